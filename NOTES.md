@@ -1,0 +1,28 @@
+# Notes
+
+## Open questions about the spec
+- **Which batches of readers compete?** Adding a reader to a batch never lowers the number that it
+  blocks, so no batch beats the one that has every waiting reader, and that one is the candidate.
+  Weighing a batch by its size would make smaller ones worth trying, but the spec only counts.
+- **Does a candidate count itself?** No. Five readers who block nobody lose to a writer who blocks
+  one transaction. A tie goes to the candidate that has waited longest.
+- **What is the waiting limit measured on?** On one wait for one lock. If several waiters have
+  reached theirs, the one that asked first goes first. The limit isn't a timeout.
+- **What is a wait's root cause?** The statement that's running at the head of the chain of waits,
+  tick by tick. Where readers share a lock, the chain goes through the last one to let go, since
+  hurrying the others wouldn't have shortened the wait.
+- **What happens in a deadlock?** The spec doesn't say. The transaction whose request would close
+  the circle is rolled back, and isn't tried again. So the two orders may commit different work,
+  and the report says when they do.
+
+## Rules that must always hold
+1. The candidate blocking the most transactions gets the lock, unless a waiter has reached its
+   waiting limit. Nobody who asked later is ever chosen over such a waiter.
+2. A transaction that's blocked along two paths is counted once.
+3. The ticks blamed on statements add up exactly to the ticks spent waiting.
+4. A writer never shares a row, so the rows end up as if the committed transactions had run one at
+   a time. A transaction that's rolled back leaves no trace.
+5. Every transaction ends. Nobody waits forever.
+6. After a crash, the stored rows have all of a command's changes or none, and all of them if it
+   succeeded. Damaged files are refused, and never read as rows.
+7. The first-come run is only a comparison, and never changes the stored rows.
