@@ -1,0 +1,62 @@
+// A segment is a file of entries in key order, which is written once and never changed. It's cut
+// into blocks, so that finding a row takes one small read. The index of the blocks, with their
+// checksums, is kept apart from the file.
+import bytes { Bytes }
+import crc
+import ./row { Entry, is_before }
+
+const entries_per_block = 256
+
+pub data Block { first_key: Text, offset: Size, size: Size, checksum: u32 }
+pub data Segment { number: Size, entry_count: Size, blocks: List<Block> }
+
+data BlockContents { entries: List<Entry> }
+BlockContents is Bytes { is_saved = true }
+
+// Returns the index and the file for these entries, which have to be in key order.
+pub fn encode(number: Size, entries: [Entry]) -> (Segment, List<u8>) {
+  var blocks = List<Block>(), file = List<u8>()
+  for chunk in entries.chunks(entries_per_block) {
+    encoded = bytes.encode(BlockContents { entries: copy chunk })
+    checksum = crc.crc32c(0, encoded)
+    blocks.push(Block { first_key: chunk[0].key, offset: file.size, size: encoded.size, checksum })
+    file.extend(encoded)
+  }
+
+  (Segment { number, entry_count: entries.size, blocks }, file)
+}
+
+// Returns none if these aren't the bytes that were written.
+pub fn Block.decode(self, encoded: [u8]) -> List<Entry>? {
+  if crc.crc32c(0, encoded) != @checksum { return none }
+  contents = try bytes.try_decode<BlockContents>(encoded)
+  contents.entries
+}
+
+// Returns the position of the only block that could have this key.
+pub fn Segment.find_block(self, key: Str) -> Size? {
+  Size.of(@blocks.partition_point(block => not is_before(key, block.first_key)) - 1)
+}
+
+// Finds a key among entries that are in key order.
+pub fn find_entry(entries: [Entry], key: Str) -> read Entry? {
+  entry = try entries.get(entries.partition_point(each_entry => is_before(each_entry.key, key)))
+  if entry.key == key { entry } else { none }
+}
+
+// Merges two lists that are in key order. Where both have a key, the newer entry is kept.
+pub fn merge(take older: List<Entry>, take newer: List<Entry>) -> List<Entry> {
+  var merged = List<Entry>(), pending = Deque.of(newer)
+  for entry in take older {
+    var is_replaced = false
+    while pending.first() is some(next) and not is_before(entry.key, next.key) {
+      if next.key == entry.key { is_replaced = true }
+      merged.push(pending.pop_front() else panic("it has a first entry"))
+    }
+
+    if not is_replaced { merged.push(entry) }
+  }
+
+  merged.append(pending.into_list())
+  merged
+}
