@@ -1,0 +1,132 @@
+// The tables in a database folder.
+//
+// Each table is a stack of segment files, in which a newer entry hides an older one. The file
+// `manifest` lists the tables and their segments. A change writes new segments and then replaces
+// the manifest in one step, so a crash leaves all of the change or none of it.
+import bytes { Bytes }
+import crc
+import io
+import ./row { Entry, Row }
+import ./segment { Block, Segment }
+
+const manifest_name = "manifest"
+const segment_suffix = ".rows"
+
+// The first column is the key. The segments are oldest first.
+pub data Table { columns: List<Text>, segments: List<Segment> = [] }
+
+data Manifest { tables: Map<Text, Table> = Map(), next_segment: Size = 1 }
+Manifest is Bytes { is_saved = true }
+
+pub type StoreError = no_database | damaged(file: Text) | no_table(name: Text)
+
+pub type Access = reading | writing
+
+// An open database. Its lock keeps other commands from changing the folder meanwhile.
+pub type Store { folder: io.Folder, lock: io.Lock, manifest: Manifest }
+
+pub fn Store.open(path: Path, access: Access) -> Store {
+  folder = match access {
+    :reading => io.Folder.open_to_read(path)
+    :writing => io.Folder.open_to_edit(path)
+  }
+
+  lock = folder.lock(shared: access is :reading)
+  manifest = read_manifest(folder) else fail StoreError.no_database
+  Store { folder, lock, manifest }
+}
+
+pub fn Store.open_or_create(path: Path) -> Store {
+  folder = io.Folder.open_or_create(path)
+  lock = folder.lock()
+  if read_manifest(folder) is some(manifest) { return Store { folder, lock, manifest } }
+
+  // With a manifest there from the start, segments without one can only mean damage.
+  save_manifest(folder, Manifest {})
+  Store { folder, lock, manifest: Manifest {} }
+}
+
+// Returns each table's columns, by its name.
+pub fn Store.columns(self) -> Map<Text, List<Text>> {
+  Map.of_pairs(@manifest.tables.map((name, stored) => (copy name, copy stored.columns)))
+}
+
+// Returns all of a table's rows, in key order.
+pub fn Store.scan(self, name: Str) -> List<(Text, Row)> {
+  stored = @manifest.tables.get(name) else fail StoreError.no_table(name)
+  var entries = List<Entry>()
+  for older in reverse stored.segments { entries = segment.merge(@read_segment(older), entries) }
+  entries.filter_map(entry => (copy entry.key, copy try entry.row))
+}
+
+// Creates a table, or replaces the one that has this name. The entries have to be in key order.
+pub fn Store.put_table(edit self, name: Str, columns: [Text], entries: [Entry]) {
+  var next = copy @manifest
+  first = @write_segment(edit next.next_segment, entries)
+  next.tables[name] = Table { columns, segments: [first] }
+  @switch_to(next)
+}
+
+// Removes the segments that a merge, a replaced table or a crash has left unused.
+pub fn Store.remove_unused(self) {
+  var used = Set<Text>()
+  for _, stored in @manifest.tables { used.extend(stored.segments.map(file_name)) }
+  for name in @folder.list_names("") {
+    if is_segment_name(name) and not used.has(name) { @folder.remove(name) }
+  }
+}
+
+fn Store.switch_to(edit self, take next: Manifest) {
+  save_manifest(@folder, next)
+  @manifest = next
+}
+
+fn Store.write_segment(self, edit next_number: Size, entries: [Entry]) -> Segment {
+  (written, contents) = segment.encode(next_number, entries)
+  @folder.save(file_name(written), contents)
+  next_number += 1
+  written
+}
+
+fn Store.read_segment(self, source: Segment) -> List<Entry> {
+  file = @folder.open(file_name(source))
+  var entries = List<Entry>()
+  for block in source.blocks { entries.append(read_block(file, source, block)) }
+  entries
+}
+
+fn read_block(file: io.File, source: Segment, block: Block) -> List<Entry> {
+  encoded =
+    file.read_exact(block.offset, block.size) else fail StoreError.damaged(file_name(source))
+  block.decode(encoded) else fail StoreError.damaged(file_name(source))
+}
+
+fn file_name(source: Segment) -> Text { "{source.number}{segment_suffix}" }
+
+fn is_segment_name(name: Str) -> Bool {
+  name.strip_suffix(segment_suffix) is some(number) and number.to_u64() is not none
+}
+
+// Returns none if the folder has never held a database.
+fn read_manifest(folder: io.Folder) -> Manifest? {
+  saved = folder.read(manifest_name) catch io.Error { reason: :missing, .. } {
+    if folder.list_names("").any(name => is_segment_name(name)) {
+      fail StoreError.damaged(manifest_name)
+    }
+
+    return none
+  }
+
+  decode_manifest(saved) else fail StoreError.damaged(manifest_name)
+}
+
+fn decode_manifest(saved: [u8]) -> Manifest? {
+  checksum = try saved.le32(0)
+  if crc.crc32c(0, saved[4..]) != checksum { return none }
+  bytes.try_decode<Manifest>(saved[4..])
+}
+
+fn save_manifest(folder: io.Folder, manifest: Manifest) {
+  encoded = bytes.encode(manifest)
+  folder.save(manifest_name, concat([crc.crc32c(0, encoded).le_bytes(), encoded]))
+}
