@@ -59,6 +59,52 @@ pub fn Store.scan(self, name: Str) -> List<(Text, Row)> {
   entries.filter_map(entry => (copy entry.key, copy try entry.row))
 }
 
+// Returns the row of each key, or none where there isn't one. It reads only the blocks that could
+// have those keys.
+pub fn Store.find_rows(self, name: Str, keys: [Text]) -> List<Row?> {
+  stored = @manifest.tables.get(name) else fail StoreError.no_table(name)
+  var rows = List<Row?>.filled(keys.size, none)
+  for source in stored.segments {
+    var wanted = Map<Size, List<Size>>()  // The positions in `keys`, by block.
+    for at, key in keys {
+      if source.find_block(key) is some(block) { wanted.get_or_insert(block, []).push(at) }
+    }
+
+    file = @folder.open(file_name(source))
+    for block, positions in wanted {
+      entries = read_block(file, source, source.blocks[block])
+      for at in positions {
+        if segment.find_entry(entries, keys[at]) is some(entry) { rows[at] = entry.row }
+      }
+    }
+  }
+
+  rows
+}
+
+// Saves changes to any number of tables, all or nothing. A table's entries need different keys.
+pub fn Store.commit(edit self, changes: Map<Text, List<Entry>>) {
+  if changes.is_empty() { return }
+  var next = copy @manifest
+  for name, changed in changes {
+    edit stored = next.tables.get(name) else fail StoreError.no_table(name)
+    var entries = copy changed
+    row.sort_by_key(edit entries)
+
+    // Each segment stays over twice the size of the next, so a table has few of them.
+    while stored.segments.last() is some(top) and top.entry_count <= 2 * entries.size {
+      entries = segment.merge(@read_segment(top), entries)
+      _ = stored.segments.pop()
+    }
+
+    // A deletion only has to be kept while there's an older row for it to hide.
+    if stored.segments.is_empty() { entries.retain(entry => entry.row is not none) }
+    stored.segments.push(@write_segment(edit next.next_segment, entries))
+  }
+
+  @switch_to(next)
+}
+
 // Creates a table, or replaces the one that has this name. The entries have to be in key order.
 pub fn Store.put_table(edit self, name: Str, columns: [Text], entries: [Entry]) {
   var next = copy @manifest

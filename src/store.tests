@@ -1,0 +1,58 @@
+import system { FakeDisk }
+
+with Fs, Disk, FileInfo, FileControl = FakeDisk.new()
+
+type Key = Int where 0 <= it < 12
+
+fn numbered_rows(count: Size) -> List<Entry> {
+  List.filled_by(count, key => Entry { key: "{key}", row: ["first"] })
+}
+
+fn commit_to_items(take entries: List<Entry>) {
+  var database = Store.open("db", :writing)
+  database.commit(Map.of_pairs([("items", entries)]))
+  database.remove_unused()
+}
+
+fn create_items(count: Size) {
+  var database = Store.open_or_create("db")
+  database.put_table("items", ["id", "value"], numbered_rows(count))
+}
+
+test "the stored rows match a plain list's after each commit" (commits: List<List<(Key, u8?)>>) {
+  create_items(9)
+  var model = List<Row?>.filled_by(12, key => if key < 9 { ["first"] } else { none })
+  keys = List.filled_by(12, key => "{key}")
+  for changes in commits {
+    var changed = Set<Int>()
+    for (key, value) in changes {
+      model[key] = if value is some(number) { ["{number}"] } else { none }
+      changed.add(key)
+    }
+
+    commit_to_items(changed.map(key => Entry { key: keys[key], row: model[key] }))
+
+    database = Store.open("db", :reading)
+    expect database.find_rows("items", keys) == model
+    var expected = List<(Text, Row)>()
+    for key, cells in model {
+      if cells is some(present) { expected.push((keys[key], present)) }
+    }
+
+    expect database.scan("items") == expected
+  }
+}
+
+test "small commits leave a large segment alone, and don't pile up files" {
+  create_items(1_000)
+  large = io.read("db/1.rows")
+  for key in 0..100 {
+    commit_to_items([Entry { key: "{key * 10}", row: none }])
+    expect io.list_names("db").size <= 8
+  }
+
+  expect io.read("db/1.rows") == large
+  database = Store.open("db", :reading)
+  expect database.scan("items").size == 900
+  expect database.find_rows("items", ["990", "991", "1000"]) == [none, ["first"], none]
+}
