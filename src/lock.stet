@@ -1,0 +1,103 @@
+// The lock on one row: who holds it, and who is waiting for it.
+
+pub type TransactionId = Size
+pub type Tick = Int where it >= 0
+pub type Mode = reading | writing
+
+// The waiter has reached its limit once it has waited for that many ticks.
+pub data Waiter { transaction: TransactionId, mode: Mode, since: Tick, limit: Tick }
+
+// Whom to hand a lock to, by position in its queue: one writer, or every reader before `end`.
+pub type Grant = writer(at: Size) | readers(end: Size)
+
+pub spec fn is_granted(grant: Grant, queue: [Waiter], position: Int) -> Bool {
+  match grant {
+    :writer(at) => position == at
+    :readers(end) => 0 <= position < min(end, queue.size) and queue[position].mode is :reading
+  }
+}
+
+// The queue is in the order of asking. The mode means nothing while there are no holders.
+pub type Lock {
+  pub readonly mode: Mode = :reading,
+  pub readonly holders: Set<TransactionId> = Set(),
+  pub readonly queue: List<Waiter> = [],
+}
+  // A writer never shares a row.
+  claim @mode is :reading or @holders.size <= 1
+
+pub fn Lock.new() -> Lock { Lock {} }
+
+pub fn Lock.allows(self, transaction: TransactionId, mode: Mode) -> Bool {
+  @holders.has(transaction) and (mode is :reading or @mode is :writing)
+}
+
+// Takes the lock if that needs no wait. A new reader doesn't join other readers while anyone is
+// waiting, or a stream of them could keep the lock from ever freeing up.
+pub fn Lock.try_acquire(edit self, transaction: TransactionId, mode: Mode) -> Bool {
+  claim result == @allows(transaction, mode)
+  claim if (old self).holders.is_empty() { result }
+  claim every other: TransactionId {
+    @holders.has(other) == ((old @holders).has(other) or (result and other == transaction))
+  }
+
+  // No holder loses the right to write.
+  claim if old @mode is :writing and not (old @holders).is_empty() { @mode is :writing }
+  claim @queue == old @queue
+
+  if @allows(transaction, mode) { return true }
+  if @is_free_for(transaction) {
+    @mode = mode
+  } else if mode is :writing or @mode is :writing or not @queue.is_empty() {
+    return false
+  }
+
+  @holders.add(transaction)
+  true
+}
+
+pub fn Lock.enqueue(edit self, waiter: Waiter) { @queue.push(waiter) }
+
+pub fn Lock.release(edit self, transaction: TransactionId) { @holders.swap_remove(transaction) }
+
+// Returns the position of the only holder, if that's a reader who is waiting to write.
+pub fn Lock.find_upgrade(self) -> Size? {
+  if @holders.size != 1 { return none }
+  @queue.find_where(waiter => @holders.has(waiter.transaction))
+}
+
+// Hands the lock over, and returns the waiters who now hold it.
+pub fn Lock.hand_over(edit self, grant: Grant) -> List<Waiter> {
+  require match grant {
+    :writer(at) => at < @queue.size and @is_free_for(@queue[at].transaction)
+    :readers(end) => end <= @queue.size and @holders.is_empty()
+  }
+
+  claim every waiter in result { @allows(waiter.transaction, waiter.mode) }
+  claim match grant {
+    :writer(at) => result == [(old @queue)[at]] and @queue == (old @queue).without(at)
+    :readers(end) => result == (old @queue)[..end].filter(waiter => waiter.mode is :reading)
+      and @queue
+        == (old @queue)[..end].filter(waiter => waiter.mode is :writing) + (old @queue)[end..]
+  }
+
+  match grant {
+    :writer(at) => {
+      writer = @queue.remove(at)
+      @mode = :writing
+      @holders.add(writer.transaction)
+      [writer]
+    }
+    :readers(end) => {
+      readers = @queue[..end].filter(waiter => waiter.mode is :reading)
+      @queue = @queue[..end].filter(waiter => waiter.mode is :writing) + @queue[end..]
+      @mode = :reading
+      for reader in readers { @holders.add(reader.transaction) }
+      readers
+    }
+  }
+}
+
+pub fn Lock.is_free_for(self, transaction: TransactionId) -> Bool {
+  @holders.is_empty() or (@holders.size == 1 and @holders.has(transaction))
+}
