@@ -32,6 +32,10 @@ pub fn Lock.allows(self, transaction: TransactionId, mode: Mode) -> Bool {
   @holders.has(transaction) and (mode is :reading or @mode is :writing)
 }
 
+pub spec fn Lock.has_waiter(self, transaction: Int) -> Bool {
+  @queue.any(waiter => waiter.transaction == transaction)
+}
+
 // Takes the lock if that needs no wait. A new reader doesn't join other readers while anyone is
 // waiting, or a stream of them could keep the lock from ever freeing up.
 pub fn Lock.try_acquire(edit self, transaction: TransactionId, mode: Mode) -> Bool {
@@ -74,6 +78,11 @@ pub fn Lock.hand_over(edit self, grant: Grant) -> List<Waiter> {
   }
 
   claim every waiter in result { @allows(waiter.transaction, waiter.mode) }
+  claim every other: TransactionId {
+    @holders.has(other)
+      == ((old @holders).has(other) or result.any(waiter => waiter.transaction == other))
+  }
+
   claim match grant {
     :writer(at) => result == [(old @queue)[at]] and @queue == (old @queue).without(at)
     :readers(end) => result == (old @queue)[..end].filter(waiter => waiter.mode is :reading)

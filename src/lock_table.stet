@@ -1,0 +1,207 @@
+// Every row's lock, and who is blocking whom.
+import ./lock { Grant, Lock, Mode, TransactionId, Waiter }
+
+// Rows and transactions are both numbered from 0.
+pub type RowId = Size
+
+pub type Answer = granted | waiting | deadlock
+
+// `held` lists the rows that each transaction has locked.
+pub type LockTable { pub readonly locks: List<Lock>, held: List<List<RowId>> }
+  claim every transaction, rows in @held {
+    every row in rows { row < @locks.size and @locks[row].holders.has(transaction) }
+  }
+
+  claim every row, lock in @locks {
+    every holder in lock.holders { holder < @held.size and @held[holder].has(row) }
+  }
+
+pub fn LockTable.new(row_count: Size, transaction_count: Size) -> LockTable {
+  LockTable { locks: List.filled(row_count, Lock.new()), held: List.filled(transaction_count, []) }
+}
+
+// Grants the lock or queues the request, unless it would wait for a transaction that it's blocking.
+pub fn LockTable.request(edit self, row: RowId, request: Waiter) -> Answer {
+  claim if result is :granted { @locks[row].allows(request.transaction, request.mode) }
+
+  transaction = request.transaction
+  was_holder = @locks[row].holders.has(transaction)
+  if @locks[row].try_acquire(transaction, request.mode) {
+    if not was_holder { @held[transaction].push(row) }
+    return :granted
+  }
+
+  if @blocked_by([transaction]).has_any(@locks[row].holders) { return :deadlock }
+  @locks[row].enqueue(request)
+  :waiting
+}
+
+// Releases all of a transaction's locks, and returns their rows.
+pub fn LockTable.release_all(edit self, transaction: TransactionId) -> List<RowId> {
+  claim every lock in @locks { not lock.holders.has(transaction) }
+
+  rows = replace(edit @held[transaction], [])
+  for at, row in rows {
+    invariant @locks.size == (old @locks).size
+    invariant every each_row in 0..@locks.size, holder: TransactionId {
+      @locks[each_row].holders.has(holder)
+        == ((old @locks)[each_row].holders.has(holder)
+          and not (holder == transaction and rows[..at].has(each_row)))
+    }
+
+    @locks[row].release(transaction)
+  }
+
+  rows
+}
+
+// Returns the waiters who now hold the lock.
+pub fn LockTable.hand_over(edit self, row: RowId, grant: Grant) -> List<Waiter> {
+  is_upgrade = not @locks[row].holders.is_empty()
+  winners = @locks[row].hand_over(grant)
+  if not is_upgrade {
+    for at, winner in winners {
+      invariant @held.size == (old @held).size
+      invariant every i in 0..at { winners[i].transaction < @held.size }
+      invariant every holder in 0..@held.size, each_row: RowId {
+        @held[holder].has(each_row)
+          == ((old @held)[holder].has(each_row)
+            or (each_row == row and any i in 0..at { winners[i].transaction == holder }))
+      }
+
+      @held[winner.transaction].push(row)
+    }
+  }
+
+  winners
+}
+
+// One transaction blocks another directly if it holds the lock that the other is queued for.
+pub spec fn LockTable.blocks(self, holder: Int, blocked: Int) -> Bool {
+  any row in 0..@locks.size {
+    @locks[row].holders.has(holder) and @locks[row].has_waiter(blocked)
+  }
+}
+
+// Whether a group has everyone who's blocked by a source or by one of its own members.
+pub spec fn LockTable.is_complete(
+  self,
+  sources: [TransactionId],
+  group: Set<TransactionId>,
+) -> Bool {
+  every holder: TransactionId, blocked: TransactionId {
+    if (sources.has(holder) or group.has(holder)) and @blocks(holder, blocked) {
+      group.has(blocked)
+    }
+  }
+}
+
+// Returns the transactions that any of the sources is blocking, directly or indirectly. It's a set,
+// so one that's blocked along several paths is there once.
+pub fn LockTable.blocked_by(self, sources: [TransactionId]) -> Set<TransactionId> {
+  // Nobody is missed, and nobody is there who needn't be.
+  claim @is_complete(sources, result)
+  claim every group: Set<TransactionId> {
+    if @is_complete(sources, group) {
+      every blocked in result { group.has(blocked) }
+    }
+  }
+
+  var blocked = Set<TransactionId>(), seen_rows = Set<RowId>()
+  for at, source in sources {
+    invariant @has_waiters_of(seen_rows, blocked)
+    invariant every i in 0..at, other: TransactionId {
+      if @blocks(sources[i], other) { blocked.has(other) }
+    }
+
+    invariant every group: Set<TransactionId> {
+      if @is_complete(sources, group) {
+        every member in blocked { group.has(member) }
+      }
+    }
+
+    @add_waiters(source, edit blocked, edit seen_rows)
+  }
+
+  var done = 0
+  while done < blocked.size {
+    invariant 0 <= done <= blocked.size
+    invariant @has_waiters_of(seen_rows, blocked)
+    invariant every source in sources, other: TransactionId {
+      if @blocks(source, other) { blocked.has(other) }
+    }
+
+    invariant every i in 0..done, other: TransactionId {
+      if @blocks(blocked.key_at(i), other) { blocked.has(other) }
+    }
+
+    invariant every group: Set<TransactionId> {
+      if @is_complete(sources, group) {
+        every member in blocked { group.has(member) }
+      }
+    }
+
+    @add_waiters(blocked.key_at(done), edit blocked, edit seen_rows)
+    done += 1
+  }
+
+  blocked
+}
+
+spec fn LockTable.has_waiters_of(self, rows: Set<RowId>, group: Set<TransactionId>) -> Bool {
+  every row in 0..@locks.size {
+    if rows.has(row) {
+      every waiter in @locks[row].queue { group.has(waiter.transaction) }
+    }
+  }
+}
+
+// Many readers may share a row, and `seen_rows` saves going through its queue for each of them.
+fn LockTable.add_waiters(
+  self,
+  holder: TransactionId,
+  edit blocked: Set<TransactionId>,
+  edit seen_rows: Set<RowId>,
+) {
+  proved require @has_waiters_of(seen_rows, blocked)
+  claim @has_waiters_of(seen_rows, blocked)
+  claim every other: TransactionId {
+    blocked.has(other) == ((old blocked).has(other) or @blocks(holder, other))
+  }
+
+  claim starts_with(blocked, old blocked)
+
+  rows = @held[holder]
+  for at, row in rows {
+    invariant @has_waiters_of(seen_rows, blocked)
+    invariant starts_with(blocked, old blocked)
+    invariant every other: TransactionId {
+      blocked.has(other)
+        == ((old blocked).has(other) or any i in 0..at { @locks[rows[i]].has_waiter(other) })
+    }
+
+    queue = @locks[row].queue
+    if not queue.is_empty() and seen_rows.add(row) { add_all(queue, edit blocked) }
+  }
+}
+
+fn add_all(queue: [Waiter], edit group: Set<TransactionId>) {
+  claim starts_with(group, old group)
+  claim every other: TransactionId {
+    group.has(other) == ((old group).has(other) or queue.any(waiter => waiter.transaction == other))
+  }
+
+  for at, waiter in queue {
+    invariant starts_with(group, old group)
+    invariant every other: TransactionId {
+      group.has(other)
+        == ((old group).has(other) or any i in 0..at { queue[i].transaction == other })
+    }
+
+    group.add(waiter.transaction)
+  }
+}
+
+spec fn starts_with(group: Set<TransactionId>, start: Set<TransactionId>) -> Bool {
+  start.size <= group.size and every i in 0..start.size { group.key_at(i) == start.key_at(i) }
+}

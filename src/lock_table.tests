@@ -1,0 +1,36 @@
+fn LockTable.ask(edit self, transaction: TransactionId, mode: Mode, row: RowId) -> Answer {
+  @request(row, Waiter { transaction, mode, since: 0, limit: 9 })
+}
+
+test "a transaction that's blocked along two paths is counted once" {
+  var locks = LockTable.new(3, 5)
+  expect locks.ask(0, :writing, 0) == :granted
+  expect locks.ask(1, :reading, 1) == :granted and locks.ask(2, :reading, 1) == :granted
+  expect locks.ask(3, :writing, 2) == :granted
+
+  // 0 blocks 1 and 2, both of which block 3, which blocks 4.
+  expect locks.ask(1, :writing, 0) == :waiting and locks.ask(2, :writing, 0) == :waiting
+  expect locks.ask(3, :writing, 1) == :waiting and locks.ask(4, :reading, 2) == :waiting
+  expect locks.blocked_by([0]) == Set.of([1, 2, 3, 4])
+  expect locks.blocked_by([1, 2]) == Set.of([3, 4])
+  expect locks.blocked_by([4]).is_empty()
+}
+
+test "the request that would close a circle is refused, and isn't queued" {
+  var locks = LockTable.new(3, 3)
+  for each_one in 0..3 { expect locks.ask(each_one, :writing, each_one) == :granted }
+  expect locks.ask(0, :writing, 1) == :waiting and locks.ask(1, :writing, 2) == :waiting
+  expect locks.ask(2, :reading, 0) == :deadlock
+  expect locks.locks[0].queue.is_empty()
+
+  expect locks.release_all(2) == [2]
+  expect locks.hand_over(2, :writer(0)).map(winner => winner.transaction) == [1]
+  expect locks.release_all(1) == [1, 2]
+}
+
+test "two readers who both want to write are in a deadlock" {
+  var locks = LockTable.new(1, 2)
+  expect locks.ask(0, :reading, 0) == :granted and locks.ask(1, :reading, 0) == :granted
+  expect locks.ask(0, :writing, 0) == :waiting
+  expect locks.ask(1, :writing, 0) == :deadlock
+}
