@@ -1,0 +1,129 @@
+// Who gets a lock that has freed up.
+//
+// The candidates are each waiting writer on its own, and the waiting readers as one batch. A batch
+// of only some readers could never block more transactions than that one.
+import ./lock { Grant, Tick, TransactionId, Waiter, is_granted }
+import ./lock_table { LockTable }
+
+pub type Policy = most_blocking | first_come
+
+pub type Reason = came_first | reached_limit | blocks_most(blocked: Size)
+pub data Decision { grant: Grant, reason: Reason }
+
+pub fn decide(policy: Policy, locks: LockTable, queue: [Waiter], now: Tick) -> Decision {
+  require not queue.is_empty()
+
+  // Somebody gets the lock.
+  claim any at in 0..queue.size { is_granted(result.grant, queue, at) }
+
+  // Nobody gets it ahead of an earlier waiter who has reached its limit.
+  claim every later in 0..queue.size, earlier in 0..later {
+    if is_granted(result.grant, queue, later)
+        and queue[earlier].since + queue[earlier].limit <= now {
+      is_granted(result.grant, queue, earlier)
+    }
+  }
+
+  // If anyone has reached its limit, then such a waiter is among those who get it.
+  claim if policy is :most_blocking and queue.any(waiter => waiter.since + waiter.limit <= now) {
+    any at in 0..queue.size {
+      is_granted(result.grant, queue, at) and queue[at].since + queue[at].limit <= now
+    }
+  }
+
+  // Otherwise it goes to the candidate that's blocking the most.
+  claim if policy is :most_blocking and queue.all(waiter => now < waiter.since + waiter.limit) {
+    result.reason is :blocks_most(blocked) and is_best(locks, queue, result.grant, blocked)
+  }
+
+  // In first-come order, nobody is passed at all.
+  claim if policy is :first_come {
+    every later in 0..queue.size, earlier in 0..later {
+      if is_granted(result.grant, queue, later) { is_granted(result.grant, queue, earlier) }
+    }
+  }
+
+  match policy {
+    :first_come => Decision { grant: first_in_line(queue), reason: :came_first }
+    :most_blocking => if first_at_limit(queue, now) is some(grant) {
+      Decision { grant, reason: :reached_limit }
+    } else {
+      most_blocking(locks, queue)
+    }
+  }
+}
+
+// Whether the grant is to a candidate that blocks this many, and no candidate blocks more.
+pub spec fn is_best(locks: LockTable, queue: [Waiter], grant: Grant, blocked: Int) -> Bool {
+  is_candidate(queue, grant)
+    and blocked == count_blocked(locks, queue, grant)
+    and every rival: Grant {
+      if is_candidate(queue, rival) { count_blocked(locks, queue, rival) <= blocked }
+    }
+}
+
+pub spec fn is_candidate(queue: [Waiter], grant: Grant) -> Bool {
+  match grant {
+    :writer(at) => at < queue.size and queue[at].mode is :writing
+    :readers(end) => end == queue.size and queue.any(waiter => waiter.mode is :reading)
+  }
+}
+
+fn first_in_line(queue: [Waiter]) -> Grant {
+  if queue[0].mode is :writing { return :writer(0) }
+  :readers(queue.find_where(waiter => waiter.mode is :writing) else queue.size)
+}
+
+// A reader brings the other readers along, but not past a writer who has reached its limit too.
+fn first_at_limit(queue: [Waiter], now: Tick) -> Grant? {
+  first = try queue.find_where(waiter => is_at_limit(waiter, now))
+  if queue[first].mode is :writing { return :writer(first) }
+  end = queue.find_where(waiter => waiter.mode is :writing and is_at_limit(waiter, now))
+  :readers(end else queue.size)
+}
+
+fn is_at_limit(waiter: Waiter, now: Tick) -> Bool { now - waiter.since >= waiter.limit }
+
+// A tie goes to the candidate that asked first, and the batch asked when its first reader did.
+fn most_blocking(locks: LockTable, queue: [Waiter]) -> Decision {
+  claim result.reason is :blocks_most(blocked) and is_best(locks, queue, result.grant, blocked)
+
+  first_reader = queue.find_where(waiter => waiter.mode is :reading)
+  var best: Grant? = none, most = 0
+  for at, waiter in queue {
+    invariant (best is none) == (at == 0)
+    invariant if best is some(grant) {
+      is_candidate(queue, grant) and most == count_blocked(locks, queue, grant)
+    }
+
+    invariant if first_reader is some(first) and first < at {
+      count_blocked(locks, queue, :readers(queue.size)) <= most
+    }
+
+    invariant every i in 0..at {
+      if queue[i].mode is :writing { count_blocked(locks, queue, :writer(i)) <= most }
+    }
+
+    if waiter.mode is :reading and at != first_reader { continue }
+    candidate: Grant = if waiter.mode is :writing { :writer(at) } else { :readers(queue.size) }
+    blocked = count_blocked(locks, queue, candidate)
+    if best is none or blocked > most { (best, most) = (candidate, blocked) }
+  }
+
+  Decision { grant: best else panic("someone is waiting"), reason: :blocks_most(most) }
+}
+
+pub fn count_blocked(locks: LockTable, queue: [Waiter], candidate: Grant) -> Size {
+  match candidate {
+    :writer(at) => locks.blocked_by([queue[at].transaction]).size
+    :readers(end) => locks.blocked_by(readers_of(queue[..end])).size
+  }
+}
+
+fn readers_of(queue: [Waiter]) -> List<TransactionId> {
+  claim every id: TransactionId {
+    result.has(id) == queue.any(waiter => waiter.mode is :reading and waiter.transaction == id)
+  }
+
+  queue.filter(waiter => waiter.mode is :reading).map(reader => reader.transaction)
+}
