@@ -1,0 +1,82 @@
+fn parse_for_shop(text: Str) -> List<Template> {
+  parse(text, Map.of_pairs([("products", ["sku", "name", "stock"])]))
+}
+
+fn bare(text: Str) -> Term { Term { choices: [:bare(text)] } }
+
+test "a block has its timing, its statements and its ending" {
+  [sale, audit] = parse_for_shop("""
+    # Two blocks.
+    transaction sale limit 7 at 3 times 4 every 2
+      update products mug|pen stock -= 1, name = x for 5
+      work  # one tick
+    commit
+
+    transaction audit
+      insert products cup for 2
+    rollback
+    """)
+    else panic("there are two")
+
+  expect (sale.start, sale.copies, sale.interval, sale.limit) == (3, 4, 2, 7)
+  expect sale.statements.map(statement => (statement.line, statement.ticks)) == [(3, 5), (4, 1)]
+  expect sale.statements[0].access == Access {
+    table_name: "products",
+    key: Term { choices: [:bare("mug"), :bare("pen")] },
+    action: :update([
+      Assignment { column: 1, operator: :subtract, term: bare("1") },
+      Assignment { column: 0, operator: :set, term: bare("x") },
+    ]),
+  }
+
+  expect sale.statements[1].access is none and sale.rollback_line is none
+  expect (audit.start, audit.copies, audit.limit, audit.rollback_line) == (0, 1, none, 9)
+  expect audit.statements[0].access?.action == :insert(2, [])
+}
+
+fn problem(text: Str) -> Text {
+  _ = parse_for_shop(text) catch e { return "{e.line}: {e.message}" }
+  "no problem"
+}
+
+test "a mistake in a block's outline is reported with its line" {
+  expect problem("# nothing") == "1: there are no transactions"
+  expect problem("work") == "1: expected 'transaction', but found 'work'"
+  expect problem("transaction a\nwork") == "1: a has no commit or rollback"
+  expect problem("transaction a\ncommit") == "2: a has no statements"
+  expect problem("transaction a\nwork\ncommit\ntransaction a") == "4: the name a is taken"
+  expect problem("transaction a at -1") == "1: expected a whole number from 0 up, but found '-1'"
+  expect problem("transaction a times 0") == "1: expected a whole number from 1 up, but found '0'"
+  expect problem("transaction a at 1 at 2") == "1: 'at' is given twice"
+  expect problem("transaction a every 2") == "1: 'every' needs 'times'"
+}
+
+fn statement_problem(text: Str) -> Text { problem("transaction a\n{text}\ncommit") }
+
+test "a mistake in a statement is reported before anything runs" {
+  expect statement_problem("fly") == "2: expected a statement, commit or rollback, but found 'fly'"
+  expect statement_problem("work for 0") == "2: expected a whole number from 1 up, but found '0'"
+  expect statement_problem("read carts 1") == "2: there's no table carts"
+  expect statement_problem("read products") == "2: expected a key"
+  expect statement_problem(`read products ""`) == "2: the key is empty"
+  expect statement_problem("read products a b") == "2: expected the end of the line, but found 'b'"
+  expect statement_problem("check products a size > 1") == "2: there's no column size"
+  expect statement_problem("check products a stock > 1|x") == "2: 'x' isn't a whole number"
+  expect statement_problem("insert products a stock += 1") == "2: expected '=', but found '+='"
+  expect statement_problem("update products a sku = b")
+    == "2: sku is the key, which comes after the table"
+}
+
+const every_feature = """
+  transaction a at 1 times 2 every 3 limit 4
+  check products "mé"|b$n stock >= 1 for 2 # note
+  update products a stock -= 1, name = x
+  commit
+  """
+
+test "a damaged script is read or refused, and never panics" (position: u16, new_byte: u8?) {
+  var damaged = copy every_feature.bytes
+  at = Int(position) % damaged.size
+  if new_byte is some(byte) { damaged[at] = byte } else { damaged.truncate(at) }
+  _ = problem(damaged.utf8_lossy())
+}
