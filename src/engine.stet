@@ -1,0 +1,137 @@
+// Runs a workload on simulated time, with two-phase locking: a statement locks its row before it
+// starts, and a transaction keeps its locks until it ends.
+import ./action { Refusal }
+import ./history { Handover, History, Span, Wait }
+import ./lock { Grant, Tick, TransactionId, Waiter }
+import ./lock_table { LockTable, RowId }
+import ./policy { Policy, Reason }
+import ./row { Row }
+import ./workload { Workload }
+
+pub type RollbackCause = refused(Refusal) | deadlock | requested
+pub type Ending = committed | rolled_back(line: Size, RollbackCause)
+pub data Outcome { transaction: TransactionId, tick: Tick, ending: Ending }
+
+// The outcomes are in the order that the transactions ended. The rows are by RowId.
+pub data Run { outcomes: List<Outcome> = [], rows: List<Row?>, history: History }
+
+// Within a tick, statements finish and free their locks before any others begin.
+type Phase = finish | begin
+data Event { tick: Tick, phase: Phase, transaction: TransactionId }
+
+fn is_earlier(a: Event, b: Event) -> Bool {
+  (a.tick, Int(a.phase), a.transaction) < (b.tick, Int(b.phase), b.transaction)
+}
+
+// `undo` has each row as it was before a statement changed it.
+data Progress { statement: Size = 0, undo: List<(RowId, Row?)> = [] }
+
+type Engine {
+  workload: read Workload,
+  policy: Policy,
+  locks: LockTable,
+  progress: List<Progress>,
+  events: Heap<Event> = Heap(),
+  now: Tick = 0,
+  run: Run,
+}
+
+pub fn run(workload: Workload, take rows: List<Row?>, policy: Policy) -> Run {
+  count = workload.transactions.size
+  var engine = Engine {
+    workload,
+    policy,
+    locks: LockTable.new(rows.size, count),
+    progress: List.filled(count, Progress {}),
+    run: Run { history: History.new(rows.size, count), rows },
+  }
+
+  for id, transaction in workload.transactions { engine.schedule(transaction.start, :begin, id) }
+  while engine.events.pop(is_earlier) is some(event) {
+    engine.now = event.tick
+    match event.phase {
+      :begin => engine.begin_statement(event.transaction)
+      :finish => engine.finish_statement(event.transaction)
+    }
+  }
+
+  if engine.run.outcomes.size != count { panic("a transaction was left waiting") }
+  engine.run
+}
+
+fn Engine.schedule(edit self, tick: Tick, phase: Phase, transaction: TransactionId) {
+  @events.push(Event { tick, phase, transaction }, is_earlier)
+}
+
+fn Engine.begin_statement(edit self, id: TransactionId) {
+  (statement, row) = @workload.step(id, @progress[id].statement)
+  (some(access), some(row_id)) = (statement.access, row) else return @start_running(id)
+  limit = @workload.transactions[id].limit
+  request = Waiter { transaction: id, mode: access.action.mode(), since: @now, limit }
+  match @locks.request(row_id, request) {
+    :granted => @start_running(id)
+    :waiting => {}
+    :deadlock => @end(id, :rolled_back(statement.line, :deadlock))
+  }
+}
+
+fn Engine.start_running(edit self, id: TransactionId) {
+  (statement, _) = @workload.step(id, @progress[id].statement)
+  to = @now + statement.ticks
+  @run.history.spans[id].push(Span { to, activity: :running(statement.line) })
+  @schedule(to, :finish, id)
+}
+
+// A statement takes effect when its time is up.
+fn Engine.finish_statement(edit self, id: TransactionId) {
+  (statement, row) = @workload.step(id, @progress[id].statement)
+  if statement.access is some(access) and row is some(row_id) {
+    mode = access.action.mode()
+    if not @locks.locks[row_id].allows(id, mode) { panic("a statement ran without its lock") }
+    if mode is :writing { @progress[id].undo.push((row_id, @run.rows[row_id])) }
+    access.action.apply(edit @run.rows[row_id], @workload.transactions[id].copy_number) catch e {
+      return @end(id, :rolled_back(statement.line, :refused(e)))
+    }
+  }
+
+  @progress[id].statement += 1
+  if @progress[id].statement < @workload.template_of(id).statements.size {
+    @schedule(@now, :begin, id)
+  } else if @workload.template_of(id).rollback_line is some(line) {
+    @end(id, :rolled_back(line, :requested))
+  } else {
+    @end(id, :committed)
+  }
+}
+
+fn Engine.end(edit self, id: TransactionId, ending: Ending) {
+  undo = replace(edit @progress[id].undo, [])
+  if ending is not :committed {
+    for (row_id, before) in reverse undo { @run.rows[row_id] = before }
+  }
+
+  @run.outcomes.push(Outcome { transaction: id, tick: @now, ending })
+  for row_id in @locks.release_all(id) { @pass_on(row_id, id) }
+}
+
+// Gives a lock to its waiters, if the end of the transaction `by` lets any of them have it.
+fn Engine.pass_on(edit self, row_id: RowId, by: TransactionId) {
+  lock = @locks.locks[row_id]
+  if lock.queue.is_empty() { return }
+  if lock.holders.is_empty() {
+    decision = policy.decide(@policy, @locks, lock.queue, @now)
+    @hand_over(row_id, decision.grant, Handover { tick: @now, by, reason: decision.reason })
+  } else if lock.find_upgrade() is some(at) {
+    @hand_over(row_id, :writer(at), Handover { tick: @now, by, reason: none })
+  }
+}
+
+fn Engine.hand_over(edit self, row_id: RowId, grant: Grant, handover: Handover) {
+  @run.history.handovers[row_id].push(handover)
+  for winner in @locks.hand_over(row_id, grant) {
+    id = winner.transaction
+    @run.history.waits.push(Wait { transaction: id, row: row_id, from: winner.since, to: @now })
+    @run.history.spans[id].push(Span { to: @now, activity: :waiting(row_id) })
+    @start_running(id)
+  }
+}

@@ -1,0 +1,17 @@
+// Runs scripts on a table `t`, whose columns are `key` and `n`.
+import ./engine { Run }
+import ./policy { Policy }
+import ./row { Row }
+import ./script
+import ./workload { Workload }
+
+// To keep the tests short, a semicolon stands for a line break.
+pub fn workload_of(text: Str) -> Workload {
+  workload.expand(script.parse(text.replace(";", "\n"), Map.of_pairs([("t", ["key", "n"])])), 100)
+}
+
+// Every row starts with an `n` of 1.
+pub fn run_script(text: Str, policy: Policy = :most_blocking) -> Run {
+  work = workload_of(text)
+  engine.run(work, List<Row?>.filled(work.row_names.size, ["1"]), policy)
+}

@@ -1,0 +1,27 @@
+// What a run leaves behind for working out who was to blame. Times run from `from` up to `to`.
+import ./lock { Tick, TransactionId }
+import ./lock_table { RowId }
+import ./policy { Reason }
+
+pub data Wait { transaction: TransactionId, row: RowId, from: Tick, to: Tick }
+
+// A span starts where the one before it ends, or where its transaction starts.
+pub data Span { to: Tick, activity: Activity }
+pub type Activity = running(line: Size) | waiting(row: RowId)
+
+// A lock passed to waiters, because the transaction `by` ended. An upgrade has no reason, since
+// nobody else could have had the lock.
+pub data Handover { tick: Tick, by: TransactionId, reason: Reason? }
+
+// There's a list of spans for each transaction, and of handovers for each row, both in time order.
+pub data History { waits: List<Wait>, spans: List<List<Span>>, handovers: List<List<Handover>> }
+
+pub fn History.new(row_count: Size, transaction_count: Size) -> History {
+  History {
+    waits: [],
+    spans: List.filled(transaction_count, []),
+    handovers: List.filled(row_count, []),
+  }
+}
+
+pub fn History.ticks_waited(self) -> Int { @waits.sum(wait => wait.to - wait.from) }

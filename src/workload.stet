@@ -1,0 +1,74 @@
+// A script's transactions, with every copy written out and every row given a number.
+import ./lock { Tick }
+import ./lock_table { RowId }
+import ./script { Statement, Template }
+import ./tokens { BadScript }
+
+pub data RowName { table_name: Text, key: Text }
+
+// `rows` has the row that each of the template's statements uses.
+pub data Transaction {
+  template: Size,
+  copy_number: Int,
+  start: Tick,
+  limit: Tick,
+  rows: List<RowId?>,
+}
+
+// The transactions are in the script's order.
+pub data Workload {
+  templates: List<Template>,
+  transactions: List<Transaction>,
+  row_names: List<RowName>,
+}
+
+pub fn expand(take templates: List<Template>, default_limit: Tick) -> Workload {
+  check_ticks_fit(templates)
+  var transactions = List<Transaction>(), row_ids = Map<RowName, RowId>()
+  for position, template in templates {
+    for copy_number in 1..=template.copies {
+      var rows = List<RowId?>.filled(template.statements.size, none)
+      for at, statement in template.statements {
+        access = statement.access else continue
+        name = RowName { table_name: access.table_name, key: access.key.value(copy_number) }
+        rows[at] = row_ids.get_or_insert(name, row_ids.size)
+      }
+
+      start = template.start + (copy_number - 1) * template.interval
+      limit = template.limit else default_limit
+      transactions.push(Transaction { template: position, copy_number, start, limit, rows })
+    }
+  }
+
+  Workload { templates, transactions, row_names: row_ids.keys() }
+}
+
+// Something is always running while anyone waits, so a run ends by the last start plus all the
+// work. No total in a report can be more than that for each transaction.
+fn check_ticks_fit(templates: [Template]) {
+  var count = 0, last_start = 0, work = 0
+  for template in templates {
+    too_long = BadScript { line: template.line, message: "the ticks are too many to add up" }
+    count = count.checked_add(template.copies) else fail too_long
+    start = add_times(template.start, template.copies - 1, template.interval) else fail too_long
+    last_start = max(last_start, start)
+    for statement in template.statements {
+      work = add_times(work, template.copies, statement.ticks) else fail too_long
+    }
+
+    if last_start.checked_add(work)?.checked_mul(count) is none { fail too_long }
+  }
+}
+
+fn add_times(total: Int, times: Int, amount: Int) -> Int? {
+  total.checked_add(try amount.checked_mul(times))
+}
+
+pub fn Workload.template_of(self, transaction: Size) -> read Template {
+  @templates[@transactions[transaction].template]
+}
+
+// Returns one of a transaction's statements, and its row.
+pub fn Workload.step(self, transaction: Size, at: Size) -> (read Statement, RowId?) {
+  (@template_of(transaction).statements[at], @transactions[transaction].rows[at])
+}
