@@ -1,4 +1,6 @@
+import ./blame
 import ./helpers { run_script, workload_of }
+import ./model
 import ./tokens
 
 // Returns each transaction with the tick that it ended at, in the order of ending.
@@ -55,4 +57,95 @@ test "a script whose ticks can't be added up is refused" {
     line: 1,
     message: "the ticks are too many to add up",
   }
+}
+
+// Each job takes ten lines of the script, so a line number tells the job and the step.
+fn script_of(jobs: [model.Job]) -> Text {
+  var text = ""
+  for id, job in jobs {
+    text.add("transaction job{id} at {job.start} limit {job.limit}\n")
+    for step in job.steps {
+      statement = match step.op {
+        :look => "read t {step.row}"
+        :check => "check t {step.row} n < 20"
+        :hold => "lock t {step.row}"
+        :add => "update t {step.row} n += 7"
+        :set => "update t {step.row} n = {id}"
+        :insert => "insert t {step.row} n = {id}"
+        :delete => "delete t {step.row}"
+        :work => "work"
+      }
+
+      text.add("{statement} for {step.ticks}\n")
+    }
+
+    text.add(if job.commits { "commit" } else { "rollback" })
+    text.add("\n".repeat(9 - job.steps.size))
+  }
+
+  text
+}
+
+fn values_by_key(text: Str, finished: Run) -> List<Int?> {
+  var values = List<Int?>.filled(model.row_count, 1)
+  for id, name in workload_of(text).row_names {
+    values[name.key.to_int() else panic("keys are numbers")] = finished.rows[id]?.first()?.to_int()
+  }
+
+  values
+}
+
+fn expect_same_as_model(seed: u64, policy: Policy) -> Run {
+  jobs = model.random_jobs(seed)
+  text = script_of(jobs)
+  finished = run_script(text, policy)
+  expected = model.run_model(jobs, policy is :first_come)
+  expect finished.outcomes.map(outcome => model.End {
+    id: outcome.transaction,
+    tick: outcome.tick,
+    committed: outcome.ending is :committed,
+  }) == expected.ends
+
+  expect values_by_key(text, finished) == expected.rows
+  expect finished.history.ticks_waited() == expected.ticks_waited()
+  charges = blame.rank_statements(finished.history)
+  expect Map.of(charges, charge => ((charge.line / 10, charge.line % 10 - 2), charge.ticks))
+    == expected.blame()
+  finished
+}
+
+test "endings, rows, waits and blame all match the model's" (seed: u64, policy: Policy) {
+  _ = expect_same_as_model(seed, policy)
+}
+
+test "the model's workloads reach contests, limits, upgrades and deadlocks" {
+  var contests = 0, limits = 0, upgrades = 0, deadlocks = 0
+  for seed in 0..300 {
+    finished = expect_same_as_model(u64(seed), :most_blocking)
+    handovers = finished.history.handovers.flat_map(of_row => copy of_row)
+    contests += handovers.count(handover => handover.reason is some(:blocks_most(2..=99)))
+    limits += handovers.count(handover => handover.reason is some(:reached_limit))
+    upgrades += handovers.count(handover => handover.reason is none)
+    deadlocks += finished.outcomes.count(outcome => outcome.ending is :rolled_back(_, :deadlock))
+  }
+
+  expect [contests, limits, upgrades, deadlocks].all(count => count >= 30)
+}
+
+test "the rows are as if the committed transactions had run one at a time" (
+  seed: u64,
+  policy: Policy,
+) {
+  jobs = model.random_jobs(seed)
+  text = script_of(jobs)
+  finished = run_script(text, policy)
+  var rows = List<Int?>.filled(model.row_count, 1)
+  for outcome in finished.outcomes {
+    if outcome.ending is not :committed { continue }
+    for step in jobs[outcome.transaction].steps {
+      expect model.perform(step, outcome.transaction, edit rows)
+    }
+  }
+
+  expect values_by_key(text, finished) == rows
 }

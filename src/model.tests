@@ -1,0 +1,217 @@
+// A slow, plain model of the rules in SPEC.md and NOTES.md, which goes one tick at a time. It calls
+// none of the engine's code.
+import random
+
+pub type Op = look | check | hold | add | set | insert | delete | work
+pub data Step { op: Op, row: Int, ticks: Int }
+pub data Job { start: Int, limit: Int, steps: List<Step>, commits: Bool }
+
+pub const row_count = 4
+
+// Few rows and close starts make for long queues, chains and ties.
+pub fn random_jobs(seed: u64) -> List<Job> {
+  var rng = random.new(seed), jobs = List<Job>()
+  ops: List<Op> = [:look, :look, :look, :check, :hold, :add, :add, :set, :insert, :delete, :work]
+  locks_in_order = rng.below(2) == 0  // That way, fewer of them end in a deadlock.
+  for _ in 0..2 + rng.below(12) {
+    var steps = List.filled_by(1 + rng.below(4), _ => Step {
+      op: ops[rng.below(ops.size)],
+      row: rng.below(row_count),
+      ticks: 1 + rng.below(4),
+    })
+
+    if locks_in_order { steps.sort_by(step => step.row) }
+    limit = if rng.below(3) == 0 { rng.below(10) } else { 1_000 }
+    jobs.push(Job { start: rng.below(12), limit, steps, commits: rng.below(8) > 0 })
+  }
+
+  jobs
+}
+
+// Changes a row as the step does, or returns false if the step is refused.
+pub fn perform(step: Step, id: Int, edit rows: List<Int?>) -> Bool {
+  value = rows[step.row]
+  match (step.op, value) {
+    (:look | :hold | :work, _) => {}
+    (:check, some(n)) => return n < 20
+    (:add, some(n)) => rows[step.row] = n + 7
+    (:set, some(_)) | (:insert, none) => rows[step.row] = id
+    (:delete, some(_)) => rows[step.row] = none
+    else => return false
+  }
+
+  true
+}
+
+data Request { id: Int, row: Int, writes: Bool, since: Int }
+data Hold { id: Int, row: Int, writes: Bool }
+data Snapshot { requests: List<Request>, holds: List<Hold>, steps: List<Int> }
+pub data End { id: Int, tick: Int, committed: Bool }
+
+pub data Model {
+  jobs: List<Job>,
+  is_first_come: Bool,
+  now: Int = 0,
+  rows: List<Int?> = List<Int?>.filled(row_count, 1),
+  steps: List<Int>,                       // The step that each job has reached.
+  begins: List<Int?>,                     // When it asks for that step's lock.
+  finishes: List<Int?>,                   // When that step is done.
+  drafts: Map<(Int, Int), Int?> = Map(),  // What each job would commit to each row.
+  holds: List<Hold> = [],
+  requests: List<Request> = [],
+  upgrades: List<(Int, Int)> = [],  // The jobs that waited to write a row that they'd read.
+  ends: List<End> = [],
+  snapshots: List<Snapshot> = [],
+}
+
+pub fn run_model(jobs: [Job], is_first_come: Bool) -> Model {
+  var model = Model {
+    jobs,
+    is_first_come,
+    steps: List.filled(jobs.size, 0),
+    begins: jobs.map(job => some(job.start)),
+    finishes: List<Int?>.filled(jobs.size, none),
+  }
+
+  while model.ends.size < jobs.size {
+    for id in 0..jobs.size {
+      if model.finishes[id] == model.now { model.finish(id) }
+    }
+
+    for id in 0..jobs.size {
+      if model.begins[id] == model.now { model.begin(id) }
+    }
+
+    model.snapshots.push(Snapshot {
+      requests: model.requests,
+      holds: model.holds,
+      steps: model.steps,
+    })
+
+    model.now += 1
+  }
+
+  model
+}
+
+fn Model.begin(edit self, id: Int) {
+  step = @jobs[id].steps[@steps[id]]
+  request = Request { id, row: step.row, writes: step.op is not :look | :check, since: @now }
+  others = @holds.filter(hold => hold.row == step.row and hold.id != id)
+  is_holder = @holds.any(hold => hold.row == step.row and hold.id == id)
+  conflicts = others.any(hold => hold.writes or request.writes)
+  if step.op is :work {
+    @finishes[id] = @now + step.ticks
+  } else if not conflicts and (is_holder or not @requests.any(other => other.row == step.row)) {
+    @grant(request)
+  } else if others.any(hold => @waits_for(hold.id, id)) {
+    @end(id, false)
+  } else {
+    if is_holder { @upgrades.push((id, step.row)) }
+    @requests.push(request)
+  }
+}
+
+fn Model.grant(edit self, request: Request) {
+  @requests.retain(other => other.id != request.id)
+  @holds.push(Hold { id: request.id, row: request.row, writes: request.writes })
+  @finishes[request.id] = @now + @jobs[request.id].steps[@steps[request.id]].ticks
+}
+
+fn Model.finish(edit self, id: Int) {
+  step = @jobs[id].steps[@steps[id]]
+  var view = copy @rows
+  for (job, row), value in @drafts {
+    if job == id { view[row] = value }
+  }
+
+  if not perform(step, id, edit view) { return @end(id, false) }
+  if step.op is :add | :set | :insert | :delete { @drafts[(id, step.row)] = view[step.row] }
+  @steps[id] += 1
+  if @steps[id] == @jobs[id].steps.size { @end(id, @jobs[id].commits) } else { @begins[id] = @now }
+}
+
+fn Model.end(edit self, id: Int, committed: Bool) {
+  for (job, row), value in @drafts {
+    if committed and job == id { @rows[row] = value }
+  }
+
+  @ends.push(End { id, tick: @now, committed })
+  @holds.retain(hold => hold.id != id)
+  for row in 0..row_count {
+    for winner in @winners(row) { @grant(winner) }
+  }
+}
+
+fn Model.waits_for(self, waiter: Int, target: Int) -> Bool {
+  request = @requests.first_where(each_one => each_one.id == waiter) else return false
+  @holds.any(
+    hold => hold.row == request.row
+      and hold.id != waiter
+      and (hold.id == target or @waits_for(hold.id, target))
+  )
+}
+
+fn Model.blocking(self, candidate: [Request]) -> Int {
+  @requests.count(request => candidate.any(member => @waits_for(request.id, member.id)))
+}
+
+fn Model.winners(self, row: Int) -> List<Request> {
+  queue = @requests.filter(request => request.row == row)
+  holds = @holds.filter(hold => hold.row == row)
+  if queue.is_empty() or not holds.is_empty() {
+    return queue.filter(request => holds.all(hold => hold.id == request.id))
+  }
+
+  is_due = queue.map(request => @is_first_come or @now - request.since >= @jobs[request.id].limit)
+  if is_due.find(true) is some(first) {
+    if queue[first].writes { return [queue[first]] }
+    var batch = List<Request>()
+    for at, request in queue {
+      if request.writes and is_due[at] { break }
+      if not request.writes { batch.push(request) }
+    }
+
+    return batch
+  }
+
+  readers = queue.filter(request => not request.writes)
+  candidates = queue.map(request => if request.writes { [request] } else { copy readers })
+  scores = candidates.map(candidate => @blocking(candidate))
+  most = scores.max() else panic("someone is waiting")
+
+  // No smaller batch of readers would have done better.
+  for subset in 1..1 << readers.size {
+    batch = readers.filter(reader => (subset >> (readers.find(reader) else 0)) % 2 == 1)
+    expect @blocking(batch) <= most
+  }
+
+  candidates[scores.find(most) else panic("it's one of them")]
+}
+
+pub fn Model.ticks_waited(self) -> Int { @snapshots.sum(snapshot => snapshot.requests.size) }
+
+// Returns the ticks blamed on each step of each job.
+pub fn Model.blame(self) -> Map<(Int, Int), Int> {
+  var blamed = Map<(Int, Int), Int>()
+  for snapshot in @snapshots {
+    for request in snapshot.requests {
+      var id = request.id
+      while snapshot.requests.first_where(other => other.id == id) is some(waiting) {
+        id = @last_to_let_go(snapshot.holds.filter(hold => hold.row == waiting.row))
+      }
+
+      blamed.increment((id, snapshot.steps[id]))
+    }
+  }
+
+  blamed
+}
+
+// A reader who goes on to wait for the others, in order to write, isn't the one holding things up.
+fn Model.last_to_let_go(self, holds: [Hold]) -> Int {
+  others = holds.filter(hold => not @upgrades.has((hold.id, hold.row)))
+  if others.is_empty() { return holds[0].id }
+  last = @ends.last_where(end => others.any(hold => hold.id == end.id)) else panic("they all end")
+  last.id
+}
