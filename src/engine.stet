@@ -12,6 +12,14 @@ pub type RollbackCause = refused(Refusal) | deadlock | requested
 pub type Ending = committed | rolled_back(line: Size, RollbackCause)
 pub data Outcome { transaction: TransactionId, tick: Tick, ending: Ending }
 
+pub fn RollbackCause.message(self) -> Str {
+  match self {
+    :refused(refusal) => refusal.message
+    :deadlock => "deadlock"
+    :requested => "the script asked"
+  }
+}
+
 // The outcomes are in the order that the transactions ended. The rows are by RowId.
 pub data Run { outcomes: List<Outcome> = [], rows: List<Row?>, history: History }
 

@@ -72,3 +72,5 @@ pub fn Workload.template_of(self, transaction: Size) -> read Template {
 pub fn Workload.step(self, transaction: Size, at: Size) -> (read Statement, RowId?) {
   (@template_of(transaction).statements[at], @transactions[transaction].rows[at])
 }
+
+pub fn RowName.text(self) -> Text { "{@table_name} {@key}" }

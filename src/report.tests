@@ -1,0 +1,68 @@
+import ./helpers { run_script, workload_of }
+
+fn report_on(text: Str, top: Size = 10) -> Text {
+  compare(workload_of(text), run_script(text), run_script(text, :first_come), top).trim_end()
+}
+
+const contest = """
+  transaction holder; lock t a for 10; commit
+  transaction lonely at 1; lock t a for 6; commit
+  transaction busy at 1; lock t b; lock t a for 5; commit
+  transaction behind at 3 times 2; check t b n > 1; commit
+  """
+
+test "the report compares the orders, and ranks the statements" {
+  expect report_on(contest) == """
+                         most blocking  first come
+    Committed                        3           3
+    Rolled back                      2           2
+      in a deadlock                  0           0
+    Ticks spent waiting             46          59
+    Longest wait                    14          18
+    Last tick                       21          22
+
+    Most-blocking order waited 13 ticks (22.0%) less than first-come order.
+
+    Mean ticks from start to end (and waiting)
+    transaction  copies  most blocking   first come
+    behind            2    13.0 (12.0)  19.0 (18.0)
+    lonely            1    20.0 (14.0)   15.0 (9.0)
+    busy              1     14.0 (8.0)  20.0 (14.0)
+    holder            1     10.0 (0.0)   10.0 (0.0)
+
+    Statements to blame for the waiting
+    ticks   share  first come  mostly holding  statement
+       31   67.4%          31  t a             holder:2 lock t a for 10
+       15   32.6%          10  t b             busy:9 lock t a for 5
+        0    0.0%          18                  lonely:5 lock t a for 6
+       46  100.0%          59                  in all
+
+    Rollbacks
+    count  first come  cause             statement
+        2           2  the check failed  behind:12 check t b n > 1
+    """
+}
+
+test "a shortened ranking still adds up" {
+  expect report_on(contest, top: 1).contains("""
+       31   67.4%          31  t a             holder:2 lock t a for 10
+       15   32.6%          28                  2 more
+       46  100.0%          59                  in all
+    """)
+}
+
+test "the report says when most-blocking order does worse" {
+  expect report_on(contest.replace("for 5", "for 50"))
+    .contains("Most-blocking order waited 32 ticks (21.5%) more than first-come order.")
+}
+
+test "the report says when limits decided, and when nobody waited" {
+  expect report_on(contest.replace("lonely at 1", "lonely at 1 limit 9"))
+    .contains("Both orders spent the same time waiting.\nA waiting limit decided 1 of 3 handovers.")
+  expect report_on("transaction a; work; commit").ends_with("No transaction waited for a lock.")
+}
+
+test "the report warns when the orders commit different transactions" {
+  last_one = contest.replace("lock t a for 6", "delete t a").replace("lock t a for 5", "delete t a")
+  expect report_on(last_one).contains("They committed different transactions")
+}
