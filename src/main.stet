@@ -2,8 +2,15 @@
 import cli
 import io
 import system
+import ./engine
+import ./lock { Tick }
+import ./report
+import ./row { Entry, Row }
+import ./script
 import ./store { Store, StoreError }
 import ./table_csv { BadCsv }
+import ./tokens { BadScript }
+import ./workload { RowName }
 
 // Runs timed transactions on stored tables, and reports who waited for locks, and why.
 data Options { command: Command }
@@ -11,6 +18,7 @@ data Options { command: Command }
 type Command =
   | load(Load)  // store a CSV file as a table, whose key is the first column
   | show(Show)  // print a table as CSV, or list the tables
+  | run(Run)    // run a script's transactions, save what they commit, and report on the waiting
 
 data Load {
   database: cli.File,  // a folder, which is made if it's missing
@@ -21,9 +29,18 @@ data Load {
 
 data Show { database: cli.File, name: Text? }
 
+data Run {
+  database: cli.File,
+  file: cli.File,
+  limit: Tick = 100,  // the waiting limit of a transaction that doesn't set its own
+  top: Size = 10,     // how many entries each list in the report has
+  dry_run: Bool,      // save nothing
+}
+
 Options is cli.Cli { command as "COMMAND" }
 Load is cli.Cli { database as "DB", name as "TABLE", file as "CSV" }
 Show is cli.Cli { database as "DB", name as "TABLE" }
+Run is cli.Cli { database as "DB", file as "SCRIPT", limit as "--limit TICKS" }
 
 data TableExists { name: Text }
 
@@ -49,6 +66,56 @@ fn show(options: Show) -> Text {
   table_csv.format(tables[name], rows)
 }
 
+fn run(options: Run) -> Text {
+  // A dry run saves nothing, and nor does the first-come run.
+  claim if options.dry_run { Store.commit never called }
+  claim before save_changes(_, _, _, saved) {
+    any engine.run(_, _, order) returned finished {
+      order is :most_blocking and saved == finished.rows
+    }
+  }
+
+  text = io.read_text(options.file.path())
+  var database =
+    Store.open(options.database.path(), if options.dry_run { :reading } else { :writing })
+  work = workload.expand(script.parse(text, database.columns()), options.limit)
+  before = fetch_rows(database, work.row_names)
+  ours = engine.run(work, before, :most_blocking)
+  first_come = engine.run(work, before, :first_come)
+  comparison = report.compare(work, ours, first_come, options.top)
+  if options.dry_run {
+    return "{comparison}\nThis was a dry run, so nothing was saved.\n"
+  }
+
+  count = save_changes(edit database, work.row_names, before, ours.rows)
+  "{comparison}\nSaved changes to {count.with_noun("row", "rows")}.\n"
+}
+
+fn fetch_rows(database: Store, names: [RowName]) -> List<Row?> {
+  var rows = List<Row?>.filled(names.size, none), by_table = Map<Text, List<Size>>()
+  for id, name in names { by_table.get_or_insert(name.table_name, []).push(id) }
+  for table_name, ids in by_table {
+    found = database.find_rows(table_name, ids.map(id => copy names[id].key))
+    for at, id in ids { rows[id] = found[at] }
+  }
+
+  rows
+}
+
+// Returns the number of rows that changed.
+fn save_changes(edit database: Store, names: [RowName], before: [Row?], after: [Row?]) -> Int {
+  var changes = Map<Text, List<Entry>>(), count = 0
+  for id, name in names {
+    if after[id] == before[id] { continue }
+    changes.get_or_insert(name.table_name, []).push(Entry { key: name.key, row: after[id] })
+    count += 1
+  }
+
+  database.commit(changes)
+  tidy(database)
+  count
+}
+
 // The change is saved by now, so a failure here mustn't make the command look as if it failed.
 fn tidy(database: Store) {
   database.remove_unused() catch e { Log.line("locknext: an unused file was left behind: {e}") }
@@ -59,6 +126,7 @@ fn perform(command: Command) -> Text {
   match command {
     :load(options) => load(options)
     :show(options) => show(options)
+    :run(options) => run(options)
   }
 }
 
@@ -75,6 +143,7 @@ fn main() -> u8 {
   output = perform(options.command) catch failure {
     return match failure {
       BadCsv(e) => report_error(bad_input, e.message)
+      BadScript(e) => report_error(bad_input, "line {e.line}: {e.message}")
       TableExists(e) =>
         report_error(bad_input, "{e.name} exists: add --replace to discard its rows")
       StoreError(:no_table(name)) => report_error(bad_input, "there's no table {name}")

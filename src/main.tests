@@ -1,15 +1,38 @@
 // These tests run the real main on a simulated machine.
 import server/scenarios {
-  CommandResult, check_all_or_nothing, read_file, read_file_bytes, remove_file, run_command,
-  write_file,
+  CommandResult, check_all_or_nothing, check_concurrent, read_file, read_file_bytes, remove_file,
+  run_command, write_file,
 }
 
 const products = "sku,name,stock\nmug,\"Mug, blue\",5\npen,Pen,9\n"
+
+// The blocker makes `slow` and `busy` queue for the mug. First-come order would let `slow` have it
+// first, and leave it with the name "busy".
+const sale = """
+  transaction blocker
+    lock products mug for 5
+  commit
+  transaction slow at 1
+    update products mug name = slow, stock -= 1
+    insert orders 1 sku = mug
+  commit
+  transaction busy at 1
+    delete products pen
+    update products mug name = busy
+  commit
+  transaction behind at 2
+    read products pen
+  commit
+  """
+
+const restock = "transaction restock\nupdate products mug stock += 10\ncommit"
 
 // Runs a test on a machine whose database `db` has products, and no orders yet.
 fn with_shop(scene: fn()) {
   files: List<(Str, Str)> = [
     ("products.csv", products),
+    ("sale", sale),
+    ("restock", restock),
     ("orders.csv", "id,sku\n"),
     ("other.csv", "sku,stock\ncup,1\n"),
   ]
@@ -88,4 +111,54 @@ test "a database that has lost its manifest isn't written over" with scenarios {
 test "whatever fails, a load is all or nothing" with scenarios {
   command = each("load db products other.csv --replace", "load db cups other.csv")
   with_shop(() => check_all_or_nothing(command, reads: ["show db products", "show db cups"]))
+}
+
+test "a run saves what most-blocking order commits, and the next run starts from there"
+    with scenarios {
+  with_shop(() => {
+    expect run_command("run db sale").stdout.ends_with("\n\nSaved changes to 3 rows.\n")
+    expect run_command("show db products").stdout == "sku,name,stock\nmug,slow,4\n"
+    expect run_command("run db sale").stdout.contains("the row exists")
+    expect run_command("run db restock").exit_code == 0
+    expect run_command("show db products").stdout == "sku,name,stock\nmug,slow,14\n"
+    expect run_command("show db orders").stdout == "id,sku\n1,mug\n"
+  })
+}
+
+test "--limit is the limit of a transaction that has none" with scenarios {
+  with_shop(() => {
+    expect run_command("run db sale --limit 4").exit_code == 0
+    expect run_command("show db products").stdout == "sku,name,stock\nmug,busy,4\n"
+    expect run_command("run db sale --limit=-1").exit_code == 2
+  })
+}
+
+test "a dry run, or a script with a mistake, changes nothing" with scenarios {
+  with_shop(() => {
+    expect run_command("run db sale --dry-run").stdout.ends_with("so nothing was saved.\n")
+    write_file("bad", restock + "\ntransaction b\nread carts 1\ncommit")
+    expect run_command("run db bad") == refused(1, "line 5: there's no table carts")
+    expect run_command("show db products").stdout == products
+  })
+}
+
+const both_tables: List<Text> = ["show db products", "show db orders"]
+
+test "whatever fails, a run's changes to both tables are all or nothing" with scenarios {
+  with_shop(() => check_all_or_nothing("run db sale", reads: both_tables))
+}
+
+table Concurrent | arguments: Str {
+  sale           | "run db sale"
+  restock        | "run db restock"
+  dry_run        | "run db sale --dry-run"
+  replace        | "load db products other.csv --replace"
+  show           | "show db products"
+}
+
+test "two commands at once act as if one ran after the other" (
+  first: Concurrent,
+  second: Concurrent,
+) with scenarios {
+  with_shop(() => check_concurrent(first.arguments, second.arguments, reads: both_tables))
 }

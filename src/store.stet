@@ -83,8 +83,9 @@ pub fn Store.find_rows(self, name: Str, keys: [Text]) -> List<Row?> {
 }
 
 // Saves changes to any number of tables, all or nothing. A table's entries need different keys.
+// It saves the manifest even with no changes, since the last writer may have died before syncing
+// it.
 pub fn Store.commit(edit self, changes: Map<Text, List<Entry>>) {
-  if changes.is_empty() { return }
   var next = copy @manifest
   for name, changed in changes {
     edit stored = next.tables.get(name) else fail StoreError.no_table(name)
@@ -113,7 +114,8 @@ pub fn Store.put_table(edit self, name: Str, columns: [Text], entries: [Entry]) 
   @switch_to(next)
 }
 
-// Removes the segments that a merge, a replaced table or a crash has left unused.
+// Removes the segments that a merge, a replaced table or a crash has left unused. Call it only
+// after a change is saved, or a power loss could bring back a manifest that still needs them.
 pub fn Store.remove_unused(self) {
   var used = Set<Text>()
   for _, stored in @manifest.tables { used.extend(stored.segments.map(file_name)) }
