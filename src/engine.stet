@@ -21,7 +21,21 @@ pub fn RollbackCause.message(self) -> Str {
 }
 
 // The outcomes are in the order that the transactions ended. The rows are by RowId.
-pub data Run { outcomes: List<Outcome> = [], rows: List<Row?>, history: History }
+pub data Run {
+  outcomes: List<Outcome> = [],
+  rows: List<Row?>,
+  history: History,
+  notes: List<Note> = [],
+}
+
+// A step of a traced run. `finished` has a row as a statement left it.
+pub data Note { tick: Tick, transaction: TransactionId, news: News }
+
+pub type News =
+  | queued(line: Size, RowId)
+  | granted(RowId, waited: Tick, Reason?)
+  | finished(line: Size, RowId, Row?)
+  | ended(Ending)
 
 // Within a tick, statements finish and free their locks before any others begin.
 type Phase = finish | begin
@@ -37,6 +51,7 @@ data Progress { statement: Size = 0, undo: List<(RowId, Row?)> = [] }
 type Engine {
   workload: read Workload,
   policy: Policy,
+  is_traced: Bool,
   locks: LockTable,
   progress: List<Progress>,
   events: Heap<Event> = Heap(),
@@ -44,11 +59,17 @@ type Engine {
   run: Run,
 }
 
-pub fn run(workload: Workload, take rows: List<Row?>, policy: Policy) -> Run {
+pub fn run(
+  workload: Workload,
+  take rows: List<Row?>,
+  policy: Policy,
+  is_traced: Bool = false,
+) -> Run {
   count = workload.transactions.size
   var engine = Engine {
     workload,
     policy,
+    is_traced,
     locks: LockTable.new(rows.size, count),
     progress: List.filled(count, Progress {}),
     run: Run { history: History.new(rows.size, count), rows },
@@ -71,6 +92,10 @@ fn Engine.schedule(edit self, tick: Tick, phase: Phase, transaction: Transaction
   @events.push(Event { tick, phase, transaction }, is_earlier)
 }
 
+fn Engine.note(edit self, transaction: TransactionId, take news: News) {
+  if @is_traced { @run.notes.push(Note { tick: @now, transaction, news }) }
+}
+
 fn Engine.begin_statement(edit self, id: TransactionId) {
   (statement, row) = @workload.step(id, @progress[id].statement)
   (some(access), some(row_id)) = (statement.access, row) else return @start_running(id)
@@ -78,7 +103,7 @@ fn Engine.begin_statement(edit self, id: TransactionId) {
   request = Waiter { transaction: id, mode: access.action.mode(), since: @now, limit }
   match @locks.request(row_id, request) {
     :granted => @start_running(id)
-    :waiting => {}
+    :waiting => @note(id, :queued(statement.line, row_id))
     :deadlock => @end(id, :rolled_back(statement.line, :deadlock))
   }
 }
@@ -100,6 +125,8 @@ fn Engine.finish_statement(edit self, id: TransactionId) {
     access.action.apply(edit @run.rows[row_id], @workload.transactions[id].copy_number) catch e {
       return @end(id, :rolled_back(statement.line, :refused(e)))
     }
+
+    @note(id, :finished(statement.line, row_id, @run.rows[row_id]))
   }
 
   @progress[id].statement += 1
@@ -119,6 +146,7 @@ fn Engine.end(edit self, id: TransactionId, ending: Ending) {
   }
 
   @run.outcomes.push(Outcome { transaction: id, tick: @now, ending })
+  @note(id, :ended(ending))
   for row_id in @locks.release_all(id) { @pass_on(row_id, id) }
 }
 
@@ -140,6 +168,7 @@ fn Engine.hand_over(edit self, row_id: RowId, grant: Grant, handover: Handover) 
     id = winner.transaction
     @run.history.waits.push(Wait { transaction: id, row: row_id, from: winner.since, to: @now })
     @run.history.spans[id].push(Span { to: @now, activity: :waiting(row_id) })
+    @note(id, :granted(row_id, @now - winner.since, handover.reason))
     @start_running(id)
   }
 }

@@ -9,6 +9,7 @@ import ./row { Entry, Row }
 import ./script
 import ./store { Store, StoreError }
 import ./table_csv { BadCsv }
+import ./timeline
 import ./tokens { BadScript }
 import ./workload { RowName }
 
@@ -35,12 +36,16 @@ data Run {
   limit: Tick = 100,  // the waiting limit of a transaction that doesn't set its own
   top: Size = 10,     // how many entries each list in the report has
   dry_run: Bool,      // save nothing
+  is_traced: Bool,    // first print each step of the run
 }
 
 Options is cli.Cli { command as "COMMAND" }
 Load is cli.Cli { database as "DB", name as "TABLE", file as "CSV" }
 Show is cli.Cli { database as "DB", name as "TABLE" }
-Run is cli.Cli { database as "DB", file as "SCRIPT", limit as "--limit TICKS" }
+
+Run is cli.Cli {
+  database as "DB", file as "SCRIPT", limit as "--limit TICKS", is_traced as "--trace"
+}
 
 data TableExists { name: Text }
 
@@ -70,7 +75,7 @@ fn run(options: Run) -> Text {
   // A dry run saves nothing, and nor does the first-come run.
   claim if options.dry_run { Store.commit never called }
   claim before save_changes(_, _, _, saved) {
-    any engine.run(_, _, order) returned finished {
+    any engine.run(_, _, order, _) returned finished {
       order is :most_blocking and saved == finished.rows
     }
   }
@@ -80,15 +85,16 @@ fn run(options: Run) -> Text {
     Store.open(options.database.path(), if options.dry_run { :reading } else { :writing })
   work = workload.expand(script.parse(text, database.columns()), options.limit)
   before = fetch_rows(database, work.row_names)
-  ours = engine.run(work, before, :most_blocking)
+  ours = engine.run(work, before, :most_blocking, is_traced: options.is_traced)
   first_come = engine.run(work, before, :first_come)
-  comparison = report.compare(work, ours, first_come, options.top)
+  var output = if options.is_traced { timeline.format(work, ours.notes) + "\n" } else { "" }
+  output.add(report.compare(work, ours, first_come, options.top))
   if options.dry_run {
-    return "{comparison}\nThis was a dry run, so nothing was saved.\n"
+    return "{output}\nThis was a dry run, so nothing was saved.\n"
   }
 
   count = save_changes(edit database, work.row_names, before, ours.rows)
-  "{comparison}\nSaved changes to {count.with_noun("row", "rows")}.\n"
+  "{output}\nSaved changes to {count.with_noun("row", "rows")}.\n"
 }
 
 fn fetch_rows(database: Store, names: [RowName]) -> List<Row?> {

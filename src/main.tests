@@ -142,6 +142,14 @@ test "a dry run, or a script with a mistake, changes nothing" with scenarios {
   })
 }
 
+test "--trace prints the run's steps before the report" with scenarios {
+  with_shop(() => {
+    plain = run_command("run db restock --dry-run").stdout
+    expect run_command("run db restock --dry-run --trace").stdout
+      == "1  restock  line 2: products mug is [Mug, blue|15]\n1  restock  commits\n\n" + plain
+  })
+}
+
 const both_tables: List<Text> = ["show db products", "show db orders"]
 
 test "whatever fails, a run's changes to both tables are all or nothing" with scenarios {

@@ -1,0 +1,42 @@
+// A traced run as text, with a line for each step: the tick, the transaction and what happened.
+import unicode
+import ./engine { News, Note }
+import ./policy { Reason }
+import ./workload { Workload }
+
+pub fn format(workload: Workload, notes: [Note]) -> Text {
+  var rows = List<List<Text>>()
+  for note in notes {
+    rows.push(["{note.tick}", name_of(workload, note.transaction), describe(workload, note.news)])
+  }
+
+  unicode.format_table(rows, [:right])
+}
+
+fn name_of(workload: Workload, transaction: Size) -> Text {
+  template = workload.template_of(transaction)
+  if template.copies == 1 { return template.name }
+  "{template.name}#{workload.transactions[transaction].copy_number}"
+}
+
+fn describe(workload: Workload, news: News) -> Text {
+  names = workload.row_names
+  match news {
+    :queued(line, row) => "line {line}: waits for {names[row].text()}"
+    :granted(row, waited, reason) =>
+      "gets {names[row].text()} after {waited.with_noun("tick", "ticks")}: {explain(reason)}"
+    :finished(line, row, some(cells)) => "line {line}: {names[row].text()} is [{cells.join("|")}]"
+    :finished(line, row, none) => "line {line}: {names[row].text()} doesn't exist"
+    :ended(:committed) => "commits"
+    :ended(:rolled_back(line, cause)) => "line {line}: rolls back: {cause.message()}"
+  }
+}
+
+fn explain(reason: Reason?) -> Text {
+  match reason {
+    some(:blocks_most(blocked)) => "blocking {blocked}"
+    some(:reached_limit) => "a waiting limit was reached"
+    some(:came_first) => "first in line"
+    none => "the other readers have gone"
+  }
+}
