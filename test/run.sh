@@ -1,10 +1,23 @@
 #!/bin/sh
-# Tests the output and exit codes of the built program, $PROGRAM. It runs in an empty folder.
+# Runs the example shop through the built program, $PROGRAM. It starts in an empty folder.
 set -eu
+examples=$(dirname "$0")/../examples
 
-printf 'sku,stock\nmug,5\npen,9\n' > products.csv
-"$PROGRAM" load db products products.csv
-"$PROGRAM" show db products | diff products.csv -
+"$PROGRAM" load shop products "$examples/products.csv"
+"$PROGRAM" load shop orders "$examples/orders.csv"
+"$PROGRAM" show shop products | diff "$examples/products.csv" -
+
+"$PROGRAM" run shop "$examples/checkout.txt" > report
+grep -q '^Ticks spent waiting  *3688  *4597$' report
+grep -q '^ 3688  100.0%  *4597  *in all$' report
+"$PROGRAM" show shop products | grep -qx 'tea,Green tea,300,480'
+[ "$("$PROGRAM" show shop orders | wc -l)" -eq 103 ]
+
+# Runs that overlap don't lose each other's changes.
+printf 'transaction restock\nupdate products tea stock += 1\ncommit\n' > restock
+for _ in 1 2 3 4 5 6 7 8; do "$PROGRAM" run shop restock > /dev/null & done
+wait
+"$PROGRAM" show shop products | grep -qx 'tea,Green tea,308,480'
 
 code=0
 "$PROGRAM" show missing 2> err || code=$?
