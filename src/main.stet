@@ -155,6 +155,10 @@ fn main() -> u8 {
       StoreError(:no_table(name)) => report_error(bad_input, "there's no table {name}")
       StoreError(:no_database) => report_error(bad_file, "there's no database in that folder")
       StoreError(:damaged(file)) => report_error(bad_file, "the database is damaged, in {file}")
+      StoreError(:unconfirmed(e)) => report_error(
+        bad_file,
+        "the change may or may not be saved, so look before you repeat it: {e}",
+      )
       io.Error(e) => report_error(bad_file, "{e}")
     }
   }

@@ -18,7 +18,11 @@ pub data Table { columns: List<Text>, segments: List<Segment> = [] }
 data Manifest { tables: Map<Text, Table> = Map(), next_segment: Size = 1 }
 Manifest is Bytes { is_saved = true }
 
-pub type StoreError = no_database | damaged(file: Text) | no_table(name: Text)
+pub type StoreError =
+  | no_database
+  | damaged(file: Text)
+  | no_table(name: Text)
+  | unconfirmed(io.Error)  // Saving the manifest failed, perhaps after it had been replaced.
 
 pub type Access = reading | writing
 
@@ -125,7 +129,7 @@ pub fn Store.remove_unused(self) {
 }
 
 fn Store.switch_to(edit self, take next: Manifest) {
-  save_manifest(@folder, next)
+  save_manifest(@folder, next) catch e { fail StoreError.unconfirmed(e) }
   @manifest = next
 }
 

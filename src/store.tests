@@ -56,3 +56,24 @@ test "small commits leave a large segment alone, and don't pile up files" {
   expect database.scan("items").size == 900
   expect database.find_rows("items", ["990", "991", "1000"]) == [none, ["first"], none]
 }
+
+test "a commit that fails only takes effect if it says that it may have" {
+  create_items(2)
+  Fs.failing_changes = [each(0..14)]
+  var database = Store.open("db", :writing), allowed: List<Size> = [1]
+  database.commit(Map.of_pairs([("items", [Entry { key: "0", row: none }])])) catch e {
+    allowed = if e is StoreError(:unconfirmed(_)) { [1, 2] } else { [2] }
+  }
+
+  _ = take database
+  expect allowed.has(Store.open("db", :reading).scan("items").size)
+}
+
+test "a power loss while a database is being made leaves it whole, or ready to be made again" {
+  Disk.power_loss_after = each(0..20)
+  var is_saved = true
+  create_items(3) catch _ { is_saved = false }
+  Disk.restart(each(0..10))
+  if not is_saved { create_items(3) }
+  expect Store.open("db", :reading).scan("items").size == 3
+}
