@@ -26,3 +26,23 @@
 6. After a crash, the stored rows have all of a command's changes or none, and all of them if it
    succeeded. Damaged files are refused, and never read as rows.
 7. The first-come run is only a comparison, and never changes the stored rows.
+
+## Other rules
+- A reader doesn't join a shared lock while anyone is queued for it, in either order. It then waits
+  for the lock's holders, which counts when looking for a deadlock.
+- A reader who wants to write gets the lock as soon as it's the only holder, whoever is queued. The
+  lock hasn't freed up, so that isn't a choice under rule 1. Everyone who was queued until then is
+  charged to the last of the other readers.
+- A reader at its limit brings along the readers who asked before the first writer at its limit.
+- First-come order serves the head of the queue, with the readers directly behind it if it's a
+  reader. It ignores limits.
+- Within a tick, statements finish before others begin, and otherwise the script's order decides.
+- A statement takes effect, or fails, when its ticks are up. Ending a transaction takes no time.
+- A key can be locked whether or not its row exists.
+- Cells are text, and `=` and `!=` compare it exactly. The other comparisons, `+=` and `-=` need
+  64-bit whole numbers, and roll the transaction back for anything else or on overflow.
+- A column that an `insert` doesn't name is empty. Keys can't be empty or be changed.
+- `show` lists keys that are all digits first, shortest first, and then the rest by their bytes.
+- A script with a mistake is refused before anything runs, as is one whose ticks might not add up
+  within 64 bits.
+- A command that changes a database waits for any other that's using it.
