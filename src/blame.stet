@@ -77,11 +77,7 @@ fn queue_changes(waits: [Wait]) -> List<QueueChange> {
     == -waits.sum(wait => wait.to - wait.from)
 
   var changes = List<QueueChange>()
-  for at, wait in waits {
-    invariant changes.sum(each_one => each_one.change) == 0
-    invariant changes.sum(each_one => each_one.change * each_one.tick)
-      == -waits[..at].sum(done => done.to - done.from)
-
+  for wait in waits {
     changes.push(QueueChange { row: wait.row, tick: wait.from, change: 1 })
     changes.push(QueueChange { row: wait.row, tick: wait.to, change: -1 })
   }

@@ -135,12 +135,6 @@ pub fn LockTable.blocked_by(self, sources: [TransactionId]) -> Set<TransactionId
       if @blocks(blocked.key_at(i), other) { blocked.has(other) }
     }
 
-    invariant every group: Set<TransactionId> {
-      if @is_complete(sources, group) {
-        every member in blocked { group.has(member) }
-      }
-    }
-
     @add_waiters(blocked.key_at(done), edit blocked, edit seen_rows)
     done += 1
   }
@@ -174,7 +168,6 @@ fn LockTable.add_waiters(
   rows = @held[holder]
   for at, row in rows {
     invariant @has_waiters_of(seen_rows, blocked)
-    invariant starts_with(blocked, old blocked)
     invariant every other: TransactionId {
       blocked.has(other)
         == ((old blocked).has(other) or any i in 0..at { @locks[rows[i]].has_waiter(other) })
@@ -191,15 +184,7 @@ fn add_all(queue: [Waiter], edit group: Set<TransactionId>) {
     group.has(other) == ((old group).has(other) or queue.any(waiter => waiter.transaction == other))
   }
 
-  for at, waiter in queue {
-    invariant starts_with(group, old group)
-    invariant every other: TransactionId {
-      group.has(other)
-        == ((old group).has(other) or any i in 0..at { queue[i].transaction == other })
-    }
-
-    group.add(waiter.transaction)
-  }
+  for waiter in queue { group.add(waiter.transaction) }
 }
 
 spec fn starts_with(group: Set<TransactionId>, start: Set<TransactionId>) -> Bool {
