@@ -96,7 +96,8 @@ Proved:
 - The transactions counted as blocked are exactly those that wait directly or indirectly, each once.
 - The ticks blamed on statements add up exactly to the waits that a run recorded, and are ranked
   worst first. Recording the waits, finding the statement to blame and printing are only tested.
-- A lock that's held for writing has one holder, and `read` and `check` don't change their row.
+- A lock that's held for writing has at most one holder, and a statement that takes a shared lock
+  doesn't change its row.
 - `run` commits nothing in a dry run, and the rows that it hands on for saving are those of the
   most-blocking run.
 
