@@ -54,7 +54,8 @@ fn verdict(ours: Run, first_come: Run) -> Text {
     difference = (waited - baseline).abs()
     direction = if waited < baseline { "less" } else { "more" }
     share = if baseline > 0 { " ({percent(difference, baseline)})" } else { "" }
-    "Most-blocking order waited {difference.with_noun("tick", "ticks")}{share} {direction} than first-come order.\n"
+    ticks = difference.with_noun("tick", "ticks")
+    "Most-blocking order waited {ticks}{share} {direction} than first-come order.\n"
   }
 
   if committed(ours) != committed(first_come) {
