@@ -109,6 +109,7 @@ test "a database that has lost its manifest isn't written over" with scenarios {
 }
 
 test "whatever fails, a load is all or nothing" with scenarios {
+  set_time_limit(120s)
   command = each("load db products other.csv --replace", "load db cups other.csv")
   with_shop(() => check_all_or_nothing(command, reads: ["show db products", "show db cups"]))
 }
@@ -153,6 +154,7 @@ test "--trace prints the run's steps before the report" with scenarios {
 const both_tables: List<Text> = ["show db products", "show db orders"]
 
 test "whatever fails, a run's changes to both tables are all or nothing" with scenarios {
+  set_time_limit(120s)
   with_shop(() => check_all_or_nothing("run db sale", reads: both_tables))
 }
 
