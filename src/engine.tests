@@ -24,6 +24,21 @@ test "the waiter who's blocking others goes first, unless a limit has been reach
   expect end_ticks(run_script(contest(10), :first_come)) == in_turn
 }
 
+test "a writer who's queued behind three readers counts once for their batch" {
+  finished = run_script("""
+    transaction holder; lock t tea for 10; commit
+    transaction reader times 3; read t mug; read t tea; commit
+    transaction writer at 1; lock t pot; lock t tea; commit
+    transaction behind_mug at 3; lock t mug; commit
+    transaction behind_pot at 3 times 2; lock t pot; commit
+    """)
+
+  expect finished.history.handovers[0].map(handover => handover.reason)
+    == [:blocks_most(2), :blocks_most(1)]
+  expect end_ticks(finished)
+    == [(0, 10), (4, 11), (1, 12), (2, 12), (3, 12), (6, 12), (5, 13), (7, 13)]
+}
+
 test "a rollback undoes every change before the next transaction sees the row" {
   finished = run_script("""
     transaction a; update t x n += 5; delete t x; check t y n > 1; commit

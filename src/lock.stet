@@ -17,6 +17,19 @@ pub spec fn is_granted(grant: Grant, queue: [Waiter], position: Int) -> Bool {
   }
 }
 
+// The waiters whom a grant is to, in the order that they asked.
+pub spec fn members(grant: Grant, queue: [Waiter]) -> [Waiter] {
+  claim every waiter: Waiter {
+    result.has(waiter)
+      == any at in 0..queue.size { is_granted(grant, queue, at) and queue[at] == waiter }
+  }
+
+  match grant {
+    :writer(at) => if at < queue.size { [queue[at]] } else { [] }
+    :readers(end) => queue[..min(end, queue.size)].filter(waiter => waiter.mode is :reading)
+  }
+}
+
 // The queue is in the order of asking. The mode means nothing while there are no holders.
 pub type Lock {
   pub readonly mode: Mode = :reading,

@@ -96,16 +96,24 @@ pub spec fn LockTable.is_complete(
   }
 }
 
+// Whether a group is just those whom the sources block: nobody is missed, and nobody is there who
+// needn't be.
+pub spec fn LockTable.blocks_exactly(
+  self,
+  sources: [TransactionId],
+  blocked: Set<TransactionId>,
+) -> Bool {
+  @is_complete(sources, blocked) and every group: Set<TransactionId> {
+    if @is_complete(sources, group) {
+      every member in blocked { group.has(member) }
+    }
+  }
+}
+
 // Returns the transactions that any of the sources is blocking, directly or indirectly. It's a set,
 // so one that's blocked along several paths is there once.
 pub fn LockTable.blocked_by(self, sources: [TransactionId]) -> Set<TransactionId> {
-  // Nobody is missed, and nobody is there who needn't be.
-  claim @is_complete(sources, result)
-  claim every group: Set<TransactionId> {
-    if @is_complete(sources, group) {
-      every blocked in result { group.has(blocked) }
-    }
-  }
+  claim @blocks_exactly(sources, result)
 
   var blocked = Set<TransactionId>(), seen_rows = Set<RowId>()
   for at, source in sources {

@@ -2,7 +2,7 @@
 //
 // The candidates are each waiting writer on its own, and the waiting readers as one batch. A batch
 // of only some readers could never block more transactions than that one.
-import ./lock { Grant, Tick, TransactionId, Waiter, is_granted }
+import ./lock { Grant, Tick, TransactionId, Waiter, is_granted, members }
 import ./lock_table { LockTable }
 
 pub type Policy = most_blocking | first_come
@@ -114,6 +114,13 @@ fn most_blocking(locks: LockTable, queue: [Waiter]) -> Decision {
 }
 
 pub fn count_blocked(locks: LockTable, queue: [Waiter], candidate: Grant) -> Size {
+  // It's the size of one set for the whole batch, so a transaction that's behind several of its
+  // readers is counted once.
+  claim any blocked: Set<TransactionId> {
+    locks.blocks_exactly(members(candidate, queue).map(member => member.transaction), blocked)
+      and result == blocked.size
+  }
+
   match candidate {
     :writer(at) => locks.blocked_by([queue[at].transaction]).size
     :readers(end) => locks.blocked_by(readers_of(queue[..end])).size
