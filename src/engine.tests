@@ -110,8 +110,7 @@ fn values_by_key(text: Str, finished: Run) -> List<Int?> {
   values
 }
 
-fn expect_same_as_model(seed: u64, policy: Policy) -> Run {
-  jobs = model.random_jobs(seed)
+fn expect_same_as_model(jobs: [model.Job], policy: Policy) -> Run {
   text = script_of(jobs)
   finished = run_script(text, policy)
   expected = model.run_model(jobs, policy is :first_come)
@@ -129,14 +128,18 @@ fn expect_same_as_model(seed: u64, policy: Policy) -> Run {
   finished
 }
 
-test "endings, rows, waits and blame all match the model's" (seed: u64, policy: Policy) {
-  _ = expect_same_as_model(seed, policy)
+test "endings, rows, waits and blame all match the model's" (
+  shape: model.Shape,
+  seed: u64,
+  policy: Policy,
+) {
+  _ = expect_same_as_model(model.random_jobs(shape, seed), policy)
 }
 
 test "the model's workloads reach contests, limits, upgrades and deadlocks" {
   var contests = 0, limits = 0, upgrades = 0, deadlocks = 0
   for seed in 0..300 {
-    finished = expect_same_as_model(u64(seed), :most_blocking)
+    finished = expect_same_as_model(model.random_jobs(:mixed, u64(seed)), :most_blocking)
     handovers = finished.history.handovers.flat_map(of_row => copy of_row)
     contests += handovers.count(handover => handover.reason is some(:blocks_most(2..=99)))
     limits += handovers.count(handover => handover.reason is some(:reached_limit))
@@ -147,11 +150,25 @@ test "the model's workloads reach contests, limits, upgrades and deadlocks" {
   expect [contests, limits, upgrades, deadlocks].all(count => count >= 30)
 }
 
+test "the model's workloads reach contests that two paths to one transaction decide" {
+  var batches = 0, writers = 0
+  for seed in 0..1_500 {
+    jobs = model.random_jobs(:layered, u64(seed))
+    _ = expect_same_as_model(jobs, :most_blocking)
+    (by_batches, by_writers) = model.run_model(jobs, false).lost_by_counting_once()
+    batches += by_batches
+    writers += by_writers
+  }
+
+  expect batches >= 20 and writers >= 20
+}
+
 test "the rows are as if the committed transactions had run one at a time" (
+  shape: model.Shape,
   seed: u64,
   policy: Policy,
 ) {
-  jobs = model.random_jobs(seed)
+  jobs = model.random_jobs(shape, seed)
   text = script_of(jobs)
   finished = run_script(text, policy)
   var rows = List<Int?>.filled(model.row_count, 1)

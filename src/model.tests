@@ -6,23 +6,61 @@ pub type Op = look | check | hold | add | set | insert | delete | work
 pub data Step { op: Op, row: Int, ticks: Int }
 pub data Job { start: Int, limit: Int, steps: List<Step>, commits: Bool }
 
-pub const row_count = 4
+pub const row_count = 7
+
+pub type Shape = mixed | layered
+
+pub fn random_jobs(shape: Shape, seed: u64) -> List<Job> {
+  match shape {
+    :mixed => mixed_jobs(seed)
+    :layered => layered_jobs(seed)
+  }
+}
 
 // Few rows and close starts make for long queues, chains and ties.
-pub fn random_jobs(seed: u64) -> List<Job> {
+fn mixed_jobs(seed: u64) -> List<Job> {
   var rng = random.new(seed), jobs = List<Job>()
   ops: List<Op> = [:look, :look, :look, :check, :hold, :add, :add, :set, :insert, :delete, :work]
   locks_in_order = rng.below(2) == 0  // That way, fewer of them end in a deadlock.
   for _ in 0..2 + rng.below(12) {
     var steps = List.filled_by(1 + rng.below(4), _ => Step {
       op: ops[rng.below(ops.size)],
-      row: rng.below(row_count),
+      row: rng.below(4),
       ticks: 1 + rng.below(4),
     })
 
     if locks_in_order { steps.sort_by(step => step.row) }
     limit = if rng.below(3) == 0 { rng.below(10) } else { 1_000 }
     jobs.push(Job { start: rng.below(12), limit, steps, commits: rng.below(8) > 0 })
+  }
+
+  jobs
+}
+
+// The rows form a binary tree, whose root is held for a long time. Each job takes a row, often to
+// share, and then asks for its parent. So many paths lead to the same waiter when the root frees
+// up.
+fn layered_jobs(seed: u64) -> List<Job> {
+  var rng = random.new(seed)
+  hold_root = Step { op: :hold, row: 0, ticks: 12 }
+  var jobs: List<Job> = [Job { start: 0, limit: 1_000, steps: [hold_root], commits: true }]
+  for row in 1..row_count {
+    is_shared = rng.below(3) < if row <= 2 { 1 } else { 2 }
+    for _ in 0..if is_shared { 2 + rng.below(2) } else { 1 } {
+      own = Step { op: if is_shared { :look } else { :add }, row, ticks: 1 + rng.below(3) }
+      parent = Step {
+        op: if rng.below(3) > 0 { :look } else { :add },
+        row: (row - 1) / 2,
+        ticks: 1,
+      }
+
+      jobs.push(Job { start: 0, limit: 1_000, steps: [own, parent], commits: true })
+    }
+
+    for _ in 0..rng.below(4) {
+      behind = Step { op: :set, row, ticks: 1 }
+      jobs.push(Job { start: 1 + rng.below(6), limit: 1_000, steps: [behind], commits: true })
+    }
   }
 
   jobs
@@ -62,6 +100,9 @@ pub data Model {
   upgrades: List<(Int, Int)> = [],  // The jobs that waited to write a row that they'd read.
   ends: List<End> = [],
   snapshots: List<Snapshot> = [],
+
+  // Each candidate that lost, but would have won if every path to a transaction had counted.
+  overcounted: List<List<Request>> = [],
 }
 
 pub fn run_model(jobs: [Job], is_first_come: Bool) -> Model {
@@ -156,7 +197,22 @@ fn Model.blocking(self, candidate: [Request]) -> Int {
   @requests.count(request => candidate.any(member => @waits_for(request.id, member.id)))
 }
 
-fn Model.winners(self, row: Int) -> List<Request> {
+// The wrong way to count: a transaction is counted again for each path that leads to it.
+fn Model.paths_from(self, id: Int) -> Int {
+  @requests
+    .filter(
+      request => request.id != id and @holds.any(hold => hold.id == id and hold.row == request.row)
+    )
+    .sum(request => 1 + @paths_from(request.id))
+}
+
+// Returns how many contests a batch of readers, and how many a writer, lost only because a
+// transaction that it blocked along two paths was counted once.
+pub fn Model.lost_by_counting_once(self) -> (Int, Int) {
+  (@overcounted.count(loser => loser.size > 1), @overcounted.count(loser => loser[0].writes))
+}
+
+fn Model.winners(edit self, row: Int) -> List<Request> {
   queue = @requests.filter(request => request.row == row)
   holds = @holds.filter(hold => hold.row == row)
   if queue.is_empty() or not holds.is_empty() {
@@ -186,7 +242,10 @@ fn Model.winners(self, row: Int) -> List<Request> {
     expect @blocking(batch) <= most
   }
 
-  candidates[scores.find(most) else panic("it's one of them")]
+  best = candidates[scores.find(most) else panic("it's one of them")]
+  by_paths = candidates.min_by(candidate => -candidate.sum(member => @paths_from(member.id)))
+  if by_paths is some(loser) and loser != best { @overcounted.push(loser) }
+  best
 }
 
 pub fn Model.ticks_waited(self) -> Int { @snapshots.sum(snapshot => snapshot.requests.size) }
