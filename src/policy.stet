@@ -13,8 +13,9 @@ pub data Decision { grant: Grant, reason: Reason }
 pub fn decide(policy: Policy, locks: LockTable, queue: [Waiter], now: Tick) -> Decision {
   require not queue.is_empty()
 
-  // Somebody gets the lock.
+  // Somebody gets the lock, and only a waiter who asked to write gets it as a writer.
   claim any at in 0..queue.size { is_granted(result.grant, queue, at) }
+  claim if result.grant is :writer(at) { queue[at].mode is :writing }
 
   // Nobody gets it ahead of an earlier waiter who has reached its limit.
   claim every later in 0..queue.size, earlier in 0..later {
@@ -31,7 +32,7 @@ pub fn decide(policy: Policy, locks: LockTable, queue: [Waiter], now: Tick) -> D
     }
   }
 
-  // Otherwise it goes to the candidate that's blocking the most.
+  // Otherwise it goes to the candidate that's blocking the most, and in a tie to the earliest.
   claim if policy is :most_blocking and queue.all(waiter => now < waiter.since + waiter.limit) {
     result.reason is :blocks_most(blocked) and is_best(locks, queue, result.grant, blocked)
   }
@@ -43,6 +44,17 @@ pub fn decide(policy: Policy, locks: LockTable, queue: [Waiter], now: Tick) -> D
     }
   }
 
+  // A batch has every reader up to the first writer that it may not pass.
+  claim if result.grant is :readers(end) and end != queue.size {
+    queue[end].mode is :writing
+      and (policy is :first_come or queue[end].since + queue[end].limit <= now)
+  }
+
+  // The reason that's reported is the real one.
+  claim (result.reason is :came_first) == (policy is :first_come)
+  claim (result.reason is :reached_limit)
+    == (policy is :most_blocking and queue.any(waiter => waiter.since + waiter.limit <= now))
+
   match policy {
     :first_come => Decision { grant: first_in_line(queue), reason: :came_first }
     :most_blocking => if first_at_limit(queue, now) is some(grant) {
@@ -53,13 +65,26 @@ pub fn decide(policy: Policy, locks: LockTable, queue: [Waiter], now: Tick) -> D
   }
 }
 
-// Whether the grant is to a candidate that blocks this many, and no candidate blocks more.
+// Whether the grant is to a candidate that blocks this many, and each other candidate blocks fewer,
+// or as many but asked later.
 pub spec fn is_best(locks: LockTable, queue: [Waiter], grant: Grant, blocked: Int) -> Bool {
   is_candidate(queue, grant)
     and blocked == count_blocked(locks, queue, grant)
     and every rival: Grant {
-      if is_candidate(queue, rival) { count_blocked(locks, queue, rival) <= blocked }
+      if is_candidate(queue, rival) {
+        count_blocked(locks, queue, rival) < blocked
+          or (count_blocked(locks, queue, rival) == blocked
+            and place(queue, grant) <= place(queue, rival))
+      }
     }
+}
+
+// A batch has its first reader's place in the queue.
+pub spec fn place(queue: [Waiter], candidate: Grant) -> Int {
+  match candidate {
+    :writer(at) => at
+    :readers(_) => queue.find_where(waiter => waiter.mode is :reading) else queue.size
+  }
 }
 
 pub spec fn is_candidate(queue: [Waiter], grant: Grant) -> Bool {
@@ -84,7 +109,6 @@ fn first_at_limit(queue: [Waiter], now: Tick) -> Grant? {
 
 fn is_at_limit(waiter: Waiter, now: Tick) -> Bool { now - waiter.since >= waiter.limit }
 
-// A tie goes to the candidate that asked first, and the batch asked when its first reader did.
 fn most_blocking(locks: LockTable, queue: [Waiter]) -> Decision {
   claim result.reason is :blocks_most(blocked) and is_best(locks, queue, result.grant, blocked)
 
@@ -93,15 +117,17 @@ fn most_blocking(locks: LockTable, queue: [Waiter]) -> Decision {
   for at, waiter in queue {
     invariant (best is none) == (at == 0)
     invariant if best is some(grant) {
-      is_candidate(queue, grant) and most == count_blocked(locks, queue, grant)
+      is_candidate(queue, grant)
+        and place(queue, grant) < at
+        and most == count_blocked(locks, queue, grant)
     }
 
-    invariant if first_reader is some(first) and first < at {
-      count_blocked(locks, queue, :readers(queue.size)) <= most
-    }
-
-    invariant every i in 0..at {
-      if queue[i].mode is :writing { count_blocked(locks, queue, :writer(i)) <= most }
+    invariant every rival: Grant {
+      if best is some(grant) and is_candidate(queue, rival) and place(queue, rival) < at {
+        count_blocked(locks, queue, rival) < most
+          or (count_blocked(locks, queue, rival) == most
+            and place(queue, grant) <= place(queue, rival))
+      }
     }
 
     if waiter.mode is :reading and at != first_reader { continue }
