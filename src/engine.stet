@@ -2,9 +2,9 @@
 // starts, and a transaction keeps its locks until it ends.
 import ./action { Refusal }
 import ./history { Handover, History, Span, Wait }
-import ./lock { Grant, Tick, TransactionId, Waiter }
+import ./lock { Grant, Tick, TransactionId, Waiter, members }
 import ./lock_table { LockTable, RowId }
-import ./policy { Policy, Reason }
+import ./policy { Policy, Reason, decide }
 import ./row { Row }
 import ./workload { Workload }
 
@@ -65,6 +65,15 @@ pub fn run(
   policy: Policy,
   is_traced: Bool = false,
 ) -> Run {
+  // A waiter only gets a lock from `pass_on`, which decides by the policy that was asked for.
+  // That's done for every lock that frees up before anyone else can ask for it.
+  claim never uses LockTable.hand_over except [Engine.pass_on]
+  claim before decide(order, _, _, _) { order == policy }
+  claim before LockTable.request(locks, _, _) { locks.is_settled() }
+  claim before LockTable.request(_, _, request) {
+    request.limit == workload.transactions[request.transaction].limit
+  }
+
   count = workload.transactions.size
   var engine = Engine {
     workload,
@@ -77,6 +86,8 @@ pub fn run(
 
   for id, transaction in workload.transactions { engine.schedule(transaction.start, :begin, id) }
   while engine.events.pop(is_earlier) is some(event) {
+    invariant engine.policy == policy and engine.locks.is_settled()
+
     engine.now = event.tick
     match event.phase {
       :begin => engine.begin_statement(event.transaction)
@@ -97,6 +108,8 @@ fn Engine.note(edit self, transaction: TransactionId, take news: News) {
 }
 
 fn Engine.begin_statement(edit self, id: TransactionId) {
+  claim if (old @locks).is_settled() { @locks.is_settled() }
+
   (statement, row) = @workload.step(id, @progress[id].statement)
   (some(access), some(row_id)) = (statement.access, row) else return @start_running(id)
   limit = @workload.transactions[id].limit
@@ -117,6 +130,8 @@ fn Engine.start_running(edit self, id: TransactionId) {
 
 // A statement takes effect when its time is up.
 fn Engine.finish_statement(edit self, id: TransactionId) {
+  claim if (old @locks).is_settled() { @locks.is_settled() }
+
   (statement, row) = @workload.step(id, @progress[id].statement)
   if statement.access is some(access) and row is some(row_id) {
     mode = access.action.mode()
@@ -140,6 +155,8 @@ fn Engine.finish_statement(edit self, id: TransactionId) {
 }
 
 fn Engine.end(edit self, id: TransactionId, ending: Ending) {
+  claim if (old @locks).is_settled() { @locks.is_settled() }
+
   undo = replace(edit @progress[id].undo, [])
   if ending is not :committed {
     for (row_id, before) in reverse undo { @run.rows[row_id] = before }
@@ -147,15 +164,33 @@ fn Engine.end(edit self, id: TransactionId, ending: Ending) {
 
   @run.outcomes.push(Outcome { transaction: id, tick: @now, ending })
   @note(id, :ended(ending))
-  for row_id in @locks.release_all(id) { @pass_on(row_id, id) }
+  freed = @locks.release_all(id)
+  for at, row_id in freed {
+    invariant if (old @locks).is_settled() {
+      every row, lock in @locks.locks { lock.is_settled() or freed[at..].has(row) }
+    }
+
+    @pass_on(row_id, id)
+  }
 }
 
 // Gives a lock to its waiters, if the end of the transaction `by` lets any of them have it.
 fn Engine.pass_on(edit self, row_id: RowId, by: TransactionId) {
+  // A lock that has freed up goes to the candidate that the policy chooses, and to nobody else.
+  spec freed = (old @locks).locks[row_id]
+  claim if not freed.is_settled() {
+    chosen = decide(@policy, old @locks, freed.queue, @now).grant
+    @locks.locks[row_id].is_held_by(members(chosen, freed.queue))
+  }
+
+  // One that's still held gets no new holder.
+  claim if freed.is_settled() { @locks.locks[row_id].holders == freed.holders }
+  claim @locks.locks[row_id].is_settled() and @locks.differs_only_at(row_id, old @locks)
+
   lock = @locks.locks[row_id]
   if lock.queue.is_empty() { return }
   if lock.holders.is_empty() {
-    decision = policy.decide(@policy, @locks, lock.queue, @now)
+    decision = decide(@policy, @locks, lock.queue, @now)
     @hand_over(row_id, decision.grant, Handover { tick: @now, by, reason: decision.reason })
   } else if lock.find_upgrade() is some(at) {
     @hand_over(row_id, :writer(at), Handover { tick: @now, by, reason: none })
@@ -163,6 +198,9 @@ fn Engine.pass_on(edit self, row_id: RowId, by: TransactionId) {
 }
 
 fn Engine.hand_over(edit self, row_id: RowId, grant: Grant, handover: Handover) {
+  claim @locks.locks[row_id].is_held_by(members(grant, (old @locks).locks[row_id].queue))
+  claim @locks.differs_only_at(row_id, old @locks)
+
   @run.history.handovers[row_id].push(handover)
   for winner in @locks.hand_over(row_id, grant) {
     id = winner.transaction

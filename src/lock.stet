@@ -49,11 +49,28 @@ pub spec fn Lock.has_waiter(self, transaction: Int) -> Bool {
   @queue.any(waiter => waiter.transaction == transaction)
 }
 
+// A lock is settled unless it's free while someone is waiting for it.
+pub spec fn Lock.is_settled(self) -> Bool { @queue.is_empty() or not @holders.is_empty() }
+
+// Whether the lock is held by these waiters, in the modes that they asked for, and by nobody else.
+pub spec fn Lock.is_held_by(self, winners: [Waiter]) -> Bool {
+  every winner in winners { @allows(winner.transaction, winner.mode) }
+    and every holder in @holders { winners.any(winner => winner.transaction == holder) }
+}
+
 // Takes the lock if that needs no wait. A new reader doesn't join other readers while anyone is
 // waiting, or a stream of them could keep the lock from ever freeing up.
 pub fn Lock.try_acquire(edit self, transaction: TransactionId, mode: Mode) -> Bool {
   claim result == @allows(transaction, mode)
   claim if (old self).holders.is_empty() { result }
+
+  // A newcomer never passes the queue.
+  claim if (old self).is_settled()
+      and not @queue.is_empty()
+      and not (old @holders).has(transaction) {
+    not result
+  }
+
   claim every other: TransactionId {
     @holders.has(other) == ((old @holders).has(other) or (result and other == transaction))
   }
@@ -96,11 +113,11 @@ pub fn Lock.hand_over(edit self, grant: Grant) -> List<Waiter> {
       == ((old @holders).has(other) or result.any(waiter => waiter.transaction == other))
   }
 
+  claim result == members(grant, old @queue)
   claim match grant {
-    :writer(at) => result == [(old @queue)[at]] and @queue == (old @queue).without(at)
-    :readers(end) => result == (old @queue)[..end].filter(waiter => waiter.mode is :reading)
-      and @queue
-        == (old @queue)[..end].filter(waiter => waiter.mode is :writing) + (old @queue)[end..]
+    :writer(at) => @queue == (old @queue).without(at)
+    :readers(end) =>
+      @queue == (old @queue)[..end].filter(waiter => waiter.mode is :writing) + (old @queue)[end..]
   }
 
   match grant {

@@ -1,5 +1,5 @@
 // Every row's lock, and who is blocking whom.
-import ./lock { Grant, Lock, Mode, TransactionId, Waiter }
+import ./lock { Grant, Lock, Mode, TransactionId, Waiter, members }
 
 // Rows and transactions are both numbered from 0.
 pub type RowId = Size
@@ -20,9 +20,19 @@ pub fn LockTable.new(row_count: Size, transaction_count: Size) -> LockTable {
   LockTable { locks: List.filled(row_count, Lock.new()), held: List.filled(transaction_count, []) }
 }
 
+pub spec fn LockTable.is_settled(self) -> Bool {
+  every lock in @locks { lock.is_settled() }
+}
+
+pub spec fn LockTable.differs_only_at(self, row: RowId, other: LockTable) -> Bool {
+  @locks.size == other.locks.size
+    and every at, lock in @locks { at == row or identical(lock, other.locks[at]) }
+}
+
 // Grants the lock or queues the request, unless it would wait for a transaction that it's blocking.
 pub fn LockTable.request(edit self, row: RowId, request: Waiter) -> Answer {
   claim if result is :granted { @locks[row].allows(request.transaction, request.mode) }
+  claim @locks[row].is_settled() and @differs_only_at(row, old self)
 
   transaction = request.transaction
   was_holder = @locks[row].holders.has(transaction)
@@ -39,10 +49,16 @@ pub fn LockTable.request(edit self, row: RowId, request: Waiter) -> Answer {
 // Releases all of a transaction's locks, and returns their rows.
 pub fn LockTable.release_all(edit self, transaction: TransactionId) -> List<RowId> {
   claim every lock in @locks { not lock.holders.has(transaction) }
+  claim @locks.size == (old @locks).size
+  claim every row, lock in @locks { result.has(row) or identical(lock, (old @locks)[row]) }
 
   rows = replace(edit @held[transaction], [])
   for at, row in rows {
     invariant @locks.size == (old @locks).size
+    invariant every each_row, lock in @locks {
+      rows.has(each_row) or identical(lock, (old @locks)[each_row])
+    }
+
     invariant every each_row in 0..@locks.size, holder: TransactionId {
       @locks[each_row].holders.has(holder)
         == ((old @locks)[each_row].holders.has(holder)
@@ -57,6 +73,9 @@ pub fn LockTable.release_all(edit self, transaction: TransactionId) -> List<RowI
 
 // Returns the waiters who now hold the lock.
 pub fn LockTable.hand_over(edit self, row: RowId, grant: Grant) -> List<Waiter> {
+  claim result == members(grant, (old @locks)[row].queue) and @locks[row].is_held_by(result)
+  claim @differs_only_at(row, old self)
+
   is_upgrade = not @locks[row].holders.is_empty()
   winners = @locks[row].hand_over(grant)
   if not is_upgrade {
