@@ -26,7 +26,12 @@ pub data Run {
   rows: List<Row?>,
   history: History,
   notes: List<Note> = [],
+  queued: ProofOnly<QueueTime> = proof_only(QueueTime { ticks: 0 }),
 }
+
+// The time really spent waiting: each tick of the clock, once for everyone who's in a queue then.
+// It's kept apart from the history, so that a proof can compare the two.
+pub spec data QueueTime { ticks: Int }
 
 // A step of a traced run. `finished` has a row as a statement left it.
 pub data Note { tick: Tick, transaction: TransactionId, news: News }
@@ -58,6 +63,13 @@ type Engine {
   now: Tick = 0,
   run: Run,
 }
+  // Each tick in a queue is part of a wait that's been recorded, or of one that's still going on.
+  claim @run.queued.ticks
+    == @run.history.waits.sum(wait => wait.to - wait.from) + @locks.ticks_pending(@now)
+
+  // So the clock never runs backward.
+  claim is_heap(@events.items(), is_earlier)
+    and every event in @events.items() { @now <= event.tick }
 
 pub fn run(
   workload: Workload,
@@ -65,6 +77,9 @@ pub fn run(
   policy: Policy,
   is_traced: Bool = false,
 ) -> Run {
+  // The waits that are recorded add up to the time really spent in queues.
+  claim result.history.waits.sum(wait => wait.to - wait.from) == result.queued.ticks
+
   // A waiter only gets a lock from `pass_on`, which decides by the policy that was asked for.
   // That's done for every lock that frees up before anyone else can ask for it.
   claim never uses LockTable.hand_over except [Engine.pass_on]
@@ -88,18 +103,33 @@ pub fn run(
   while engine.events.pop(is_earlier) is some(event) {
     invariant engine.policy == policy and engine.locks.is_settled()
 
-    engine.now = event.tick
+    engine.advance(event.tick)
     match event.phase {
       :begin => engine.begin_statement(event.transaction)
       :finish => engine.finish_statement(event.transaction)
     }
   }
 
-  if engine.run.outcomes.size != count { panic("a transaction was left waiting") }
+  if engine.run.outcomes.size != count
+      or engine.locks.locks.any(lock => not lock.queue.is_empty()) {
+    panic("a transaction was left waiting")
+  }
+
   engine.run
 }
 
+fn Engine.advance(edit self, to: Tick) {
+  proved require @now <= to and every event in @events.items() { to <= event.tick }
+
+  proof lock_table.time_passes(@locks, @now, to)
+  @run.queued =
+    proof_only(QueueTime { ticks: @run.queued.ticks + (to - @now) * @locks.waiter_count() })
+  @now = to
+}
+
 fn Engine.schedule(edit self, tick: Tick, phase: Phase, transaction: TransactionId) {
+  proved require @now <= tick
+
   @events.push(Event { tick, phase, transaction }, is_earlier)
 }
 
@@ -202,9 +232,14 @@ fn Engine.hand_over(edit self, row_id: RowId, grant: Grant, handover: Handover) 
   claim @locks.differs_only_at(row_id, old @locks)
 
   @run.history.handovers[row_id].push(handover)
-  for winner in @locks.hand_over(row_id, grant) {
+  winners = @locks.hand_over(row_id, grant)
+  for winner in winners {
+    wait = Wait { transaction: winner.transaction, row: row_id, from: winner.since, to: @now }
+    @run.history.waits.push(wait)
+  }
+
+  for winner in winners {
     id = winner.transaction
-    @run.history.waits.push(Wait { transaction: id, row: row_id, from: winner.since, to: @now })
     @run.history.spans[id].push(Span { to: @now, activity: :waiting(row_id) })
     @note(id, :granted(row_id, @now - winner.since, handover.reason))
     @start_running(id)

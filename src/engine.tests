@@ -122,6 +122,11 @@ fn expect_same_as_model(jobs: [model.Job], policy: Policy) -> Run {
 
   expect values_by_key(text, finished) == expected.rows
   expect finished.history.ticks_waited() == expected.ticks_waited()
+  for id in 0..jobs.size {
+    waits = finished.history.waits.filter(wait => wait.transaction == id)
+    expect waits.sum(wait => wait.to - wait.from) == expected.ticks_waited_by(id)
+  }
+
   charges = blame.rank_statements(finished.history)
   expect Map.of(charges, charge => ((charge.line / 10, charge.line % 10 - 2), charge.ticks))
     == expected.blame()

@@ -58,6 +58,9 @@ pub spec fn Lock.is_held_by(self, winners: [Waiter]) -> Bool {
     and every holder in @holders { winners.any(winner => winner.transaction == holder) }
 }
 
+// The ticks that those in the queue have waited so far.
+pub spec fn Lock.ticks_pending(self, now: Int) -> Int { @queue.sum(waiter => now - waiter.since) }
+
 // Takes the lock if that needs no wait. A new reader doesn't join other readers while anyone is
 // waiting, or a stream of them could keep the lock from ever freeing up.
 pub fn Lock.try_acquire(edit self, transaction: TransactionId, mode: Mode) -> Bool {
@@ -114,6 +117,10 @@ pub fn Lock.hand_over(edit self, grant: Grant) -> List<Waiter> {
   }
 
   claim result == members(grant, old @queue)
+  claim every now: Tick {
+    @ticks_pending(now) == (old self).ticks_pending(now) - result.sum(winner => now - winner.since)
+  }
+
   claim match grant {
     :writer(at) => @queue == (old @queue).without(at)
     :readers(end) =>

@@ -1,5 +1,5 @@
 // Every row's lock, and who is blocking whom.
-import ./lock { Grant, Lock, Mode, TransactionId, Waiter, members }
+import ./lock { Grant, Lock, Mode, Tick, TransactionId, Waiter, members }
 
 // Rows and transactions are both numbered from 0.
 pub type RowId = Size
@@ -29,10 +29,41 @@ pub spec fn LockTable.differs_only_at(self, row: RowId, other: LockTable) -> Boo
     and every at, lock in @locks { at == row or identical(lock, other.locks[at]) }
 }
 
+pub spec fn LockTable.waiter_count(self) -> Int { @locks.sum(lock => lock.queue.size) }
+
+pub spec fn LockTable.ticks_pending(self, now: Int) -> Int {
+  @locks.sum(lock => lock.ticks_pending(now))
+}
+
+pub proof fn time_passes(locks: LockTable, from: Int, to: Int) {
+  claim locks.ticks_pending(to) == locks.ticks_pending(from) + (to - from) * locks.waiter_count()
+
+  queues_age(locks.locks, from, to)
+}
+
+proof fn queues_age(locks: [Lock], from: Int, to: Int) {
+  claim locks.sum(lock => lock.ticks_pending(to))
+    == locks.sum(lock => lock.ticks_pending(from))
+      + (to - from) * locks.sum(lock => lock.queue.size)
+
+  if locks.last() is some(last) {
+    queue_ages(last.queue, from, to)
+    queues_age(locks[..locks.size - 1], from, to)
+  }
+}
+
+proof fn queue_ages(queue: [Waiter], from: Int, to: Int) {
+  claim queue.sum(waiter => to - waiter.since)
+    == queue.sum(waiter => from - waiter.since) + (to - from) * queue.size
+}
+
 // Grants the lock or queues the request, unless it would wait for a transaction that it's blocking.
 pub fn LockTable.request(edit self, row: RowId, request: Waiter) -> Answer {
   claim if result is :granted { @locks[row].allows(request.transaction, request.mode) }
   claim @locks[row].is_settled() and @differs_only_at(row, old self)
+  claim @locks[row].queue
+    == (old @locks)[row].queue + if result is :waiting { [request] } else { [] }
+  claim @ticks_pending(request.since) == (old self).ticks_pending(request.since)
 
   transaction = request.transaction
   was_holder = @locks[row].holders.has(transaction)
@@ -49,12 +80,14 @@ pub fn LockTable.request(edit self, row: RowId, request: Waiter) -> Answer {
 // Releases all of a transaction's locks, and returns their rows.
 pub fn LockTable.release_all(edit self, transaction: TransactionId) -> List<RowId> {
   claim every lock in @locks { not lock.holders.has(transaction) }
+  claim every now: Tick { @ticks_pending(now) == (old self).ticks_pending(now) }
   claim @locks.size == (old @locks).size
   claim every row, lock in @locks { result.has(row) or identical(lock, (old @locks)[row]) }
 
   rows = replace(edit @held[transaction], [])
   for at, row in rows {
     invariant @locks.size == (old @locks).size
+    invariant every now: Tick { @ticks_pending(now) == (old self).ticks_pending(now) }
     invariant every each_row, lock in @locks {
       rows.has(each_row) or identical(lock, (old @locks)[each_row])
     }
@@ -75,6 +108,9 @@ pub fn LockTable.release_all(edit self, transaction: TransactionId) -> List<RowI
 pub fn LockTable.hand_over(edit self, row: RowId, grant: Grant) -> List<Waiter> {
   claim result == members(grant, (old @locks)[row].queue) and @locks[row].is_held_by(result)
   claim @differs_only_at(row, old self)
+  claim every now: Tick {
+    @ticks_pending(now) == (old self).ticks_pending(now) - result.sum(winner => now - winner.since)
+  }
 
   is_upgrade = not @locks[row].holders.is_empty()
   winners = @locks[row].hand_over(grant)

@@ -250,6 +250,10 @@ fn Model.winners(edit self, row: Int) -> List<Request> {
 
 pub fn Model.ticks_waited(self) -> Int { @snapshots.sum(snapshot => snapshot.requests.size) }
 
+pub fn Model.ticks_waited_by(self, id: Int) -> Int {
+  @snapshots.count(snapshot => snapshot.requests.any(request => request.id == id))
+}
+
 // Returns the ticks blamed on each step of each job.
 pub fn Model.blame(self) -> Map<(Int, Int), Int> {
   var blamed = Map<(Int, Int), Int>()
