@@ -10,15 +10,26 @@ import ./lock_table { RowId }
 // transaction was holding.
 pub data Charge { line: Size, ticks: Int = 0, by_row: Map<RowId, Int> = Map() }
 
+pub spec fn Charge.is_sound(self) -> Bool {
+  @ticks > 0 and @ticks == @by_row.values().sum() and every _, ticks in @by_row { ticks > 0 }
+}
+
 // Returns the statements that caused any waiting, worst first.
 pub fn rank_statements(history: History) -> List<Charge> {
   claim result.sum(charge => charge.ticks) == history.waits.sum(wait => wait.to - wait.from)
   claim every at in 1..result.size { result[at - 1].ticks >= result[at].ticks }
 
+  // No charge can cancel out another, and a statement's split by row adds up too.
+  claim every charge in result { charge.is_sound() }
+  claim result.all_distinct(charge => charge.line)
+
   var charges = Map<Size, Charge>(), pending = queue_stretches(history.waits)
   while pending.pop() is some(stretch) {
     invariant charges.values().sum(charge => charge.ticks) + total_ticks(pending)
       == history.waits.sum(wait => wait.to - wait.from)
+
+    invariant every each_one in pending { each_one.is_real() }
+    invariant every line, charge in charges { charge.line == line and charge.is_sound() }
 
     span = holder_span(history, stretch.row, stretch.from)
     first = Stretch { ..stretch, to: min(stretch.to, span.to) }
@@ -41,6 +52,8 @@ pub fn rank_statements(history: History) -> List<Charge> {
 // these, and not each wait, makes a long queue no dearer to explain than a short one.
 data Stretch { row: RowId, from: Tick, to: Tick, waiters: Int }
 
+spec fn Stretch.is_real(self) -> Bool { @waiters > 0 and @from < @to }
+
 spec fn total_ticks(stretches: [Stretch]) -> Int {
   stretches.sum(stretch => stretch.waiters * (stretch.to - stretch.from))
 }
@@ -48,8 +61,37 @@ spec fn total_ticks(stretches: [Stretch]) -> Int {
 // Someone joining a row's queue, which is a change of 1, or leaving it, which is -1.
 data QueueChange { row: RowId, tick: Tick, change: Int }
 
+spec fn QueueChange.is_before(self, row: RowId, tick: Tick) -> Bool {
+  @row < row or (@row == row and @tick < tick)
+}
+
+spec fn are_in_order(changes: [QueueChange]) -> Bool {
+  every later in 0..changes.size, earlier in 0..later {
+    not changes[later].is_before(changes[earlier].row, changes[earlier].tick)
+  }
+}
+
+// How many are in the row's queue just before the tick, since all the earlier rows' have emptied.
+spec fn net_before(changes: [QueueChange], row: RowId, tick: Tick) -> Int {
+  changes.sum(each_one => if each_one.is_before(row, tick) { each_one.change } else { 0 })
+}
+
+// At the first change of a tick, the changes so far are just those that come before that tick.
+proof fn done_so_far(changes: [QueueChange], at: Int) {
+  require are_in_order(changes), 0 < at < changes.size, changes[at - 1].tick != changes[at].tick
+  claim changes[..at].sum(done => done.change)
+    == net_before(changes, changes[at].row, changes[at].tick)
+
+  next = changes[at]
+  prove every done in changes[..at] { done.is_before(next.row, next.tick) }
+  prove every rest in changes[at..] { not rest.is_before(next.row, next.tick) }
+  prove net_before(changes[..at], next.row, next.tick) == changes[..at].sum(done => done.change)
+  prove net_before(changes[at..], next.row, next.tick) == 0
+}
+
 fn queue_stretches(waits: [Wait]) -> List<Stretch> {
   claim total_ticks(result) == waits.sum(wait => wait.to - wait.from)
+  claim every stretch in result { stretch.is_real() }
 
   changes = queue_changes(waits)
   var stretches = List<Stretch>(), waiters = 0, from: Tick = 0
@@ -58,8 +100,15 @@ fn queue_stretches(waits: [Wait]) -> List<Stretch> {
     invariant total_ticks(stretches)
       == waiters * from - changes[..at].sum(done => done.change * done.tick)
 
+    invariant at == 0 or from == changes[at - 1].tick
+    invariant every stretch in stretches { stretch.is_real() }
+
     // A queue ends up empty, so no stretch runs from one row's changes into the next one's.
     if waiters != 0 and next.tick != from {
+      proof done_so_far(changes, at)
+      prove waiters
+        == waits.count(wait => wait.row == next.row and wait.from < next.tick <= wait.to)
+      prove changes.any(other => other.row == next.row and other.tick < next.tick)
       stretches.push(Stretch { row: next.row, from, to: next.tick, waiters })
     }
 
@@ -76,8 +125,23 @@ fn queue_changes(waits: [Wait]) -> List<QueueChange> {
   claim result.sum(each_one => each_one.change * each_one.tick)
     == -waits.sum(wait => wait.to - wait.from)
 
+  claim are_in_order(result)
+  claim every wait in waits {
+    result.any(other => other.row == wait.row and other.tick == wait.from)
+  }
+
+  claim every row: RowId, tick: Tick {
+    net_before(result, row, tick)
+      == waits.count(wait => wait.row == row and wait.from < tick <= wait.to)
+  }
+
   var changes = List<QueueChange>()
-  for wait in waits {
+  for at, wait in waits {
+    invariant every row: RowId, tick: Tick {
+      net_before(changes, row, tick)
+        == waits[..at].count(done => done.row == row and done.from < tick <= done.to)
+    }
+
     changes.push(QueueChange { row: wait.row, tick: wait.from, change: 1 })
     changes.push(QueueChange { row: wait.row, tick: wait.to, change: -1 })
   }

@@ -1,6 +1,7 @@
 // Runs a workload on simulated time, with two-phase locking: a statement locks its row before it
 // starts, and a transaction keeps its locks until it ends.
 import ./action { Refusal }
+import ./blame
 import ./history { Handover, History, Span, Wait }
 import ./lock { Grant, Tick, TransactionId, Waiter, members }
 import ./lock_table { LockTable, RowId }
@@ -116,6 +117,15 @@ pub fn run(
   }
 
   engine.run
+}
+
+// The ticks blamed on statements, and the total that's reported, are the ticks spent waiting.
+pub proof fn blame_adds_up(workload: Workload, rows: List<Row?>, policy: Policy, is_traced: Bool) {
+  claim if run(workload, rows, policy, is_traced) returns finished
+      and blame.rank_statements(finished.history) returns charges {
+    charges.sum(charge => charge.ticks) == finished.queued.ticks
+      and finished.history.ticks_waited() == finished.queued.ticks
+  }
 }
 
 fn Engine.advance(edit self, to: Tick) {

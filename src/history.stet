@@ -3,7 +3,7 @@ import ./lock { Tick, TransactionId }
 import ./lock_table { RowId }
 import ./policy { Reason }
 
-pub data Wait { transaction: TransactionId, row: RowId, from: Tick, to: Tick }
+pub data Wait { transaction: TransactionId, row: RowId, from: Tick, to: Tick } where from <= to
 
 // A span starts where the one before it ends, or where its transaction starts.
 pub data Span { to: Tick, activity: Activity }
