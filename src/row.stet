@@ -13,7 +13,19 @@ fn rank(key: Str) -> Int {
   if key.bytes.all(byte => byte.is_digit()) { key.size } else { Int.max_value() }
 }
 
+// Each key is there once, and they're in order.
+pub spec fn in_key_order(entries: [Entry]) -> Bool {
+  every later in 0..entries.size, earlier in 0..later {
+    is_before(entries[earlier].key, entries[later].key)
+  }
+}
+
+pub spec fn has_key(entries: [Entry], key: Str) -> Bool { entries.any(entry => entry.key == key) }
+
 pub fn sort_by_key(edit entries: List<Entry>) {
+  claim is_permutation(entries, old entries)
+  claim if (old entries).all_distinct(entry => entry.key) { in_key_order(entries) }
+
   entries.sort_with((a, b) => is_before(a.key, b.key))
 }
 

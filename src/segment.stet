@@ -3,7 +3,7 @@
 // checksums, is kept apart from the file.
 import bytes { Bytes }
 import crc
-import ./row { Entry, is_before }
+import ./row { Entry, has_key, in_key_order, is_before }
 
 const entries_per_block = 256
 
@@ -40,16 +40,50 @@ pub fn Segment.find_block(self, key: Str) -> Size? {
 
 // Finds a key among entries that are in key order.
 pub fn find_entry(entries: [Entry], key: Str) -> read Entry? {
+  claim if result is some(entry) { entry.key == key and entries.has(entry) }
+  claim if in_key_order(entries) {
+    every entry in entries {
+      if entry.key == key { result == entry }
+    }
+  }
+
   entry = try entries.get(entries.partition_point(each_entry => is_before(each_entry.key, key)))
   if entry.key == key { entry } else { none }
 }
 
 // Merges two lists that are in key order. Where both have a key, the newer entry is kept.
 pub fn merge(take older: List<Entry>, take newer: List<Entry>) -> List<Entry> {
+  spec are_ordered = in_key_order(old older) and in_key_order(old newer)
+  claim if are_ordered { in_key_order(result) }
+  claim every entry: Entry {
+    if are_ordered {
+      result.has(entry)
+        == ((old newer).has(entry)
+          or ((old older).has(entry) and not has_key(old newer, entry.key)))
+    }
+  }
+
   var merged = List<Entry>(), pending = Deque.of(newer)
-  for entry in take older {
+  spec (olds, news) = (old older, old newer)
+  for at, entry in take older {
+    invariant if are_ordered { has_merged(merged, olds, at, news, news.size - pending.size) }
+    invariant pending.size <= news.size and pending.items() == news[news.size - pending.size..]
+    invariant if are_ordered and at < olds.size {
+      every done in merged { is_before(done.key, olds[at].key) }
+    }
+
     var is_replaced = false
     while pending.first() is some(next) and not is_before(entry.key, next.key) {
+      invariant pending.size <= news.size and pending.items() == news[news.size - pending.size..]
+      invariant if are_ordered { has_merged(merged, olds, at, news, news.size - pending.size) }
+      invariant if are_ordered {
+        every done in merged { not is_before(entry.key, done.key) }
+      }
+
+      invariant if are_ordered {
+        is_replaced == has_key(news[..news.size - pending.size], entry.key)
+      }
+
       if next.key == entry.key { is_replaced = true }
       merged.push(pending.pop_front() else panic("it has a first entry"))
     }
@@ -59,4 +93,23 @@ pub fn merge(take older: List<Entry>, take newer: List<Entry>) -> List<Entry> {
 
   merged.append(pending.into_list())
   merged
+}
+
+// Whether `merged` is the merge of the entries before `older_at` and `newer_at`.
+spec fn has_merged(
+  merged: [Entry],
+  older: [Entry],
+  older_at: Int,
+  newer: [Entry],
+  newer_at: Int,
+) -> Bool {
+  0 <= older_at <= older.size
+    and 0 <= newer_at <= newer.size
+    and in_key_order(merged)
+    and every done in merged, i in newer_at..newer.size { is_before(done.key, newer[i].key) }
+    and every entry: Entry {
+      merged.has(entry)
+        == (newer[..newer_at].has(entry)
+          or (older[..older_at].has(entry) and not has_key(newer, entry.key)))
+    }
 }
