@@ -13,10 +13,45 @@ pub data Segment { number: Size, entry_count: Size, blocks: List<Block> }
 data BlockContents { entries: List<Entry> }
 BlockContents is Bytes { is_saved = true }
 
+// Whether this is the index of a file that has these entries.
+pub spec fn Segment.is_index_of(self, entries: [Entry]) -> Bool {
+  @entry_count == entries.size
+    and @blocks.size == entries.size.ceil_div(entries_per_block)
+    and every at, block in @blocks { block.first_key == entries[at * entries_per_block].key }
+}
+
+pub spec fn block_start(entries: [Entry], block: Int) -> Int {
+  min(max(block, 0) * entries_per_block, entries.size)
+}
+
+pub spec fn in_block(entries: [Entry], block: Int) -> [Entry] {
+  entries[block_start(entries, block)..block_start(entries, block + 1)]
+}
+
 // Returns the index and the file for these entries, which have to be in key order.
 pub fn encode(number: Size, entries: [Entry]) -> (Segment, List<u8>) {
+  claim result.0.number == number and result.0.is_index_of(entries)
+
+  // Each block reads back as the entries that went into it.
+  claim every at, block in result.0.blocks {
+    block.decode(result.1[block.offset..block.offset + block.size]) is some(decoded)
+      and decoded == in_block(entries, at)
+  }
+
   var blocks = List<Block>(), file = List<u8>()
-  for chunk in entries.chunks(entries_per_block) {
+  for position in 0..entries.size.ceil_div(entries_per_block) {
+    invariant blocks.size == position
+    invariant every at, block in blocks {
+      block.first_key == entries[at * entries_per_block].key
+        and block.offset + block.size <= file.size
+    }
+
+    invariant every at, block in blocks {
+      block.decode(file[block.offset..block.offset + block.size]) is some(decoded)
+        and decoded == in_block(entries, at)
+    }
+
+    chunk = entries[position * entries_per_block..].first_items(entries_per_block)
     encoded = bytes.encode(BlockContents { entries: copy chunk })
     checksum = crc.crc32c(0, encoded)
     blocks.push(Block { first_key: chunk[0].key, offset: file.size, size: encoded.size, checksum })
@@ -35,6 +70,13 @@ pub fn Block.decode(self, encoded: [u8]) -> List<Entry>? {
 
 // Returns the position of the only block that could have this key.
 pub fn Segment.find_block(self, key: Str) -> Size? {
+  claim if result is some(block) { block < @blocks.size }
+  claim every entries: List<Entry> {
+    if @is_index_of(entries) and in_key_order(entries) and has_key(entries, key) {
+      result is some(block) and has_key(in_block(entries, block), key)
+    }
+  }
+
   Size.of(@blocks.partition_point(block => not is_before(key, block.first_key)) - 1)
 }
 
