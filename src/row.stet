@@ -22,6 +22,17 @@ pub spec fn in_key_order(entries: [Entry]) -> Bool {
 
 pub spec fn has_key(entries: [Entry], key: Str) -> Bool { entries.any(entry => entry.key == key) }
 
+// The row in the newest entry for a key, among layers of entries that are oldest first.
+pub spec fn newest(layers: [List<Entry>], key: Str) -> Row? {
+  top = try layers.last()
+  row_or(top, key, newest(layers[..layers.size - 1], key))
+}
+
+// The row in a key's entry, or else the row from the layers below.
+pub spec fn row_or(entries: [Entry], key: Str, below: Row?) -> Row? {
+  if entries.find_where(entry => entry.key == key) is some(at) { entries[at].row } else { below }
+}
+
 pub fn sort_by_key(edit entries: List<Entry>) {
   claim is_permutation(entries, old entries)
   claim if (old entries).all_distinct(entry => entry.key) { in_key_order(entries) }

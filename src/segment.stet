@@ -3,7 +3,7 @@
 // checksums, is kept apart from the file.
 import bytes { Bytes }
 import crc
-import ./row { Entry, has_key, in_key_order, is_before }
+import ./row { Entry, Row, has_key, in_key_order, is_before, row_or }
 
 const entries_per_block = 256
 
@@ -78,6 +78,50 @@ pub fn Segment.find_block(self, key: Str) -> Size? {
   }
 
   Size.of(@blocks.partition_point(block => not is_before(key, block.first_key)) - 1)
+}
+
+// Returns the positions in `keys`, by the block that could have them.
+pub fn Segment.group_by_block(self, keys: [Text]) -> Map<Size, List<Size>> {
+  claim every key in keys {
+    if @find_block(key) is some(block) { result.has(block) }
+  }
+
+  claim every block, positions in result {
+    every at, key in keys { positions.has(at) == (@find_block(key) == block) }
+  }
+
+  var groups = Map<Size, List<Size>>()
+  for at, key in keys {
+    invariant every i in 0..at {
+      if @find_block(keys[i]) is some(block) { groups.has(block) }
+    }
+
+    invariant every block, positions in groups {
+      every i in 0..keys.size {
+        positions.has(i) == (i < at and @find_block(keys[i]) == block)
+      }
+    }
+
+    if @find_block(key) is some(block) { groups.get_or_insert(block, []).push(at) }
+  }
+
+  groups
+}
+
+// Looking in the block that the index gives is as good as looking through the whole segment.
+pub spec fn Segment.narrows_down(self, entries: [Entry]) -> Bool {
+  every key: Text, below: Row? {
+    match @find_block(key) {
+      some(block) => in_key_order(in_block(entries, block))
+        and row_or(entries, key, below) == row_or(in_block(entries, block), key, below)
+      none => row_or(entries, key, below) == below
+    }
+  }
+}
+
+pub proof fn index_narrows_down(source: Segment, entries: List<Entry>) {
+  require source.is_index_of(entries), in_key_order(entries)
+  claim source.narrows_down(entries)
 }
 
 // Finds a key among entries that are in key order.

@@ -6,8 +6,8 @@
 import bytes { Bytes }
 import crc
 import io
-import ./row { Entry, Row }
-import ./segment { Block, Segment }
+import ./row { Entry, Row, has_key, in_key_order, is_before, newest, row_or }
+import ./segment { Segment, in_block }
 
 const manifest_name = "manifest"
 const segment_suffix = ".rows"
@@ -28,6 +28,20 @@ pub type Access = reading | writing
 
 // An open database. Its lock keeps other commands from changing the folder meanwhile.
 pub type Store { folder: io.Folder, lock: io.Lock, manifest: Manifest }
+
+// A proof can't see into a file, so this is the condition of each claim about one: the segment was
+// encoded from these entries, and every block that's been read from it was as it was written.
+spec fn holds(source: Segment, entries: [Entry]) -> Bool {
+  in_key_order(entries)
+    and source.is_index_of(entries)
+    and every read_block(_, from, block) returned found {
+      from != source or found == in_block(entries, block)
+    }
+}
+
+spec fn all_hold(segments: [Segment], layers: [List<Entry>]) -> Bool {
+  layers.size == segments.size and every at, source in segments { holds(source, layers[at]) }
+}
 
 pub fn Store.open(path: Path, access: Access) -> Store {
   folder = match access {
@@ -66,24 +80,82 @@ pub fn Store.scan(self, name: Str) -> List<(Text, Row)> {
 // Returns the row of each key, or none where there isn't one. It reads only the blocks that could
 // have those keys.
 pub fn Store.find_rows(self, name: Str, keys: [Text]) -> List<Row?> {
-  stored = @manifest.tables.get(name) else fail StoreError.no_table(name)
-  var rows = List<Row?>.filled(keys.size, none)
-  for source in stored.segments {
-    var wanted = Map<Size, List<Size>>()  // The positions in `keys`, by block.
-    for at, key in keys {
-      if source.find_block(key) is some(block) { wanted.get_or_insert(block, []).push(at) }
-    }
-
-    file = @folder.open(file_name(source))
-    for block, positions in wanted {
-      entries = read_block(file, source, source.blocks[block])
-      for at in positions {
-        if segment.find_entry(entries, keys[at]) is some(entry) { rows[at] = entry.row }
-      }
+  claim if succeeds { result.size == keys.size }
+  claim every layers: List<List<Entry>> {
+    if succeeds and all_hold(@manifest.tables[name].segments, layers) {
+      every at, key in keys { result[at] == newest(layers, key) }
     }
   }
 
+  stored = @manifest.tables.get(name) else fail StoreError.no_table(name)
+  var rows = List<Row?>.filled(keys.size, none)
+  for done, source in stored.segments {
+    invariant every layers: List<List<Entry>> {
+      if all_hold(stored.segments, layers) {
+        every at, key in keys { rows[at] == newest(layers[..done], key) }
+      }
+    }
+
+    @overlay(source, keys, edit rows)
+  }
+
   rows
+}
+
+// Replaces the row of each key that has an entry in this segment.
+fn Store.overlay(self, source: Segment, keys: [Text], edit rows: [Row?]) {
+  require rows.size == keys.size
+  claim every written: List<Entry> {
+    if succeeds and holds(source, written) {
+      every at, key in keys { rows[at] == row_or(written, key, (old rows)[at]) }
+    }
+  }
+
+  prove every written: List<Entry> {
+    if source.is_index_of(written) and in_key_order(written) { source.narrows_down(written) }
+  } by {
+    segment.index_narrows_down(source, written)
+  }
+
+  wanted = source.group_by_block(keys)
+  file = @folder.open(file_name(source))
+  for block, positions in wanted {
+    invariant every written: List<Entry> {
+      if holds(source, written) {
+        every at, key in keys {
+          is_pending = source.find_block(key) is some(home) and _rest.has(home)
+          rows[at] == if is_pending { (old rows)[at] } else { row_or(written, key, (old rows)[at]) }
+        }
+      }
+    }
+
+    overlay_block(read_block(file, source, block), keys, positions, edit rows)
+  }
+}
+
+fn overlay_block(entries: [Entry], keys: [Text], positions: [Size], edit rows: [Row?]) {
+  require rows.size == keys.size
+  claim if in_key_order(entries) {
+    every at, key in keys {
+      rows[at]
+        == if positions.has(at) { row_or(entries, key, (old rows)[at]) } else { (old rows)[at] }
+    }
+  }
+
+  for done, at in positions {
+    invariant if in_key_order(entries) {
+      every i, key in keys {
+        rows[i]
+          == if positions[..done].has(i) {
+            row_or(entries, key, (old rows)[i])
+          } else {
+            (old rows)[i]
+          }
+      }
+    }
+
+    if segment.find_entry(entries, keys[at]) is some(entry) { rows[at] = entry.row }
+  }
 }
 
 // Saves changes to any number of tables, all or nothing. A table's entries need different keys.
@@ -141,13 +213,25 @@ fn Store.write_segment(self, edit next_number: Size, entries: [Entry]) -> Segmen
 }
 
 fn Store.read_segment(self, source: Segment) -> List<Entry> {
+  claim every written: List<Entry> {
+    if succeeds and holds(source, written) { result == written }
+  }
+
   file = @folder.open(file_name(source))
   var entries = List<Entry>()
-  for block in source.blocks { entries.append(read_block(file, source, block)) }
+  for block in 0..source.blocks.size {
+    invariant every written: List<Entry> {
+      if holds(source, written) { entries == written[..segment.block_start(written, block)] }
+    }
+
+    entries.append(read_block(file, source, block))
+  }
+
   entries
 }
 
-fn read_block(file: io.File, source: Segment, block: Block) -> List<Entry> {
+fn read_block(file: io.File, source: Segment, position: Size) -> List<Entry> {
+  block = source.blocks[position]
   encoded =
     file.read_exact(block.offset, block.size) else fail StoreError.damaged(file_name(source))
   block.decode(encoded) else fail StoreError.damaged(file_name(source))

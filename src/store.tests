@@ -1,3 +1,4 @@
+import random
 import system { FakeDisk }
 
 with Fs, Disk, FileInfo, FileControl = FakeDisk.new()
@@ -19,6 +20,15 @@ fn create_items(count: Size) {
   database.put_table("items", ["id", "value"], numbered_rows(count))
 }
 
+fn present_rows(keys: [Text], model: [Row?]) -> List<(Text, Row)> {
+  var rows = List<(Text, Row)>()
+  for at, cells in model {
+    if cells is some(present) { rows.push((keys[at], present)) }
+  }
+
+  rows
+}
+
 test "the stored rows match a plain list's after each commit" (commits: List<List<(Key, u8?)>>) {
   create_items(9)
   var model = List<Row?>.filled_by(12, key => if key < 9 { ["first"] } else { none })
@@ -34,12 +44,30 @@ test "the stored rows match a plain list's after each commit" (commits: List<Lis
 
     database = Store.open("db", :reading)
     expect database.find_rows("items", keys) == model
-    var expected = List<(Text, Row)>()
-    for key, cells in model {
-      if cells is some(present) { expected.push((keys[key], present)) }
+    expect database.scan("items") == present_rows(keys, model)
+  }
+}
+
+test "rows are found across several segments of several blocks" (seed: u64) {
+  create_items(1_400)
+  keys = List.filled_by(1_500, key => "{key}")
+  var model = List<Row?>.filled_by(1_500, key => if key < 1_400 { ["first"] } else { none })
+  var rng = random.new(seed), order = List.filled_by(1_500, key => key)
+
+  // The first three commits pile up, and the last merges them all.
+  for (size, segment_count) in [(600, 2), (257, 3), (20, 4), (200, 1)] {
+    rng.shuffle(edit order)
+    for key in order[..size] {
+      model[key] = if rng.below(3) > 0 { ["{size}"] } else { none }
     }
 
-    expect database.scan("items") == expected
+    commit_to_items(order[..size].map(key => Entry { key: keys[key], row: model[key] }))
+
+    database = Store.open("db", :reading)
+    expect database.manifest.tables["items"].segments.size == segment_count
+    expect database.find_rows("items", order.map(key => copy keys[key]))
+      == order.map(key => copy model[key])
+    expect database.scan("items") == present_rows(keys, model)
   }
 }
 
