@@ -40,5 +40,21 @@ pub fn sort_by_key(edit entries: List<Entry>) {
   entries.sort_with((a, b) => is_before(a.key, b.key))
 }
 
+pub spec fn are_sorted(rows: [(Text, Row)]) -> Bool {
+  every later in 0..rows.size, earlier in 0..later { is_before(rows[earlier].0, rows[later].0) }
+}
+
+// Returns the rows that aren't deleted, with their keys.
+pub fn present_rows(entries: [Entry]) -> List<(Text, Row)> {
+  claim if in_key_order(entries) { are_sorted(result) }
+  claim every key: Text, cells: Row {
+    if in_key_order(entries) {
+      result.has((key, cells)) == (row_or(entries, key, none) == cells)
+    }
+  }
+
+  entries.filter_map(entry => (copy entry.key, copy try entry.row))
+}
+
 expect is_before("9", "10") and is_before("10", "cup") and is_before("cup", "mug")
 expect is_before("10", "1a") and not is_before("mug", "mug")

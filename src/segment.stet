@@ -149,6 +149,13 @@ pub fn merge(take older: List<Entry>, take newer: List<Entry>) -> List<Entry> {
     }
   }
 
+  // So the result can stand in for both, on top of any other segments.
+  claim every key: Text, below: Row? {
+    if are_ordered {
+      row_or(result, key, below) == row_or(old newer, key, row_or(old older, key, below))
+    }
+  }
+
   var merged = List<Entry>(), pending = Deque.of(newer)
   spec (olds, news) = (old older, old newer)
   for at, entry in take older {

@@ -6,7 +6,7 @@
 import bytes { Bytes }
 import crc
 import io
-import ./row { Entry, Row, has_key, in_key_order, is_before, newest, row_or }
+import ./row { Entry, Row, are_sorted, has_key, in_key_order, is_before, newest, row_or }
 import ./segment { Segment, in_block }
 
 const manifest_name = "manifest"
@@ -71,10 +71,25 @@ pub fn Store.columns(self) -> Map<Text, List<Text>> {
 
 // Returns all of a table's rows, in key order.
 pub fn Store.scan(self, name: Str) -> List<(Text, Row)> {
+  claim every layers: List<List<Entry>> {
+    if succeeds and all_hold(@manifest.tables[name].segments, layers) {
+      are_sorted(result) and every key: Text, cells: Row {
+        result.has((key, cells)) == (newest(layers, key) == cells)
+      }
+    }
+  }
+
   stored = @manifest.tables.get(name) else fail StoreError.no_table(name)
   var entries = List<Entry>()
-  for older in reverse stored.segments { entries = segment.merge(@read_segment(older), entries) }
-  entries.filter_map(entry => (copy entry.key, copy try entry.row))
+  for at, older in reverse stored.segments {
+    invariant every layers: List<List<Entry>> {
+      if all_hold(stored.segments, layers) { stands_in(entries, layers, at, []) }
+    }
+
+    entries = merge_down(@read_segment(older), entries)
+  }
+
+  row.present_rows(entries)
 }
 
 // Returns the row of each key, or none where there isn't one. It reads only the blocks that could
@@ -165,21 +180,66 @@ pub fn Store.commit(edit self, changes: Map<Text, List<Entry>>) {
   var next = copy @manifest
   for name, changed in changes {
     edit stored = next.tables.get(name) else fail StoreError.no_table(name)
-    var entries = copy changed
-    row.sort_by_key(edit entries)
-
-    // Each segment stays over twice the size of the next, so a table has few of them.
-    while stored.segments.last() is some(top) and top.entry_count <= 2 * entries.size {
-      entries = segment.merge(@read_segment(top), entries)
-      _ = stored.segments.pop()
-    }
-
-    // A deletion only has to be kept while there's an older row for it to hide.
-    if stored.segments.is_empty() { entries.retain(entry => entry.row is not none) }
+    entries = @absorb(edit stored.segments, changed)
     stored.segments.push(@write_segment(edit next.next_segment, entries))
   }
 
   @switch_to(next)
+}
+
+// Takes the small segments off the top, and returns the entries of one that stands in for them and
+// for the changes.
+fn Store.absorb(self, edit segments: List<Segment>, changed: [Entry]) -> List<Entry> {
+  claim segments.is_prefix_of(old segments)
+
+  // Each changed key has its new row, and no other row is lost, changed or brought back.
+  claim every layers: List<List<Entry>> {
+    if succeeds and all_hold(old segments, layers) and changed.all_distinct(entry => entry.key) {
+      stands_in(result, layers, segments.size, changed)
+    }
+  }
+
+  var entries = copy changed
+  row.sort_by_key(edit entries)
+
+  // Each segment stays over twice the size of the next, so a table has few of them.
+  while segments.last() is some(top) and top.entry_count <= 2 * entries.size {
+    invariant segments.is_prefix_of(old segments)
+    invariant every layers: List<List<Entry>> {
+      if all_hold(old segments, layers) and changed.all_distinct(entry => entry.key) {
+        stands_in(entries, layers, segments.size, changed)
+      }
+    }
+
+    entries = merge_down(@read_segment(top), entries)
+    _ = segments.pop()
+  }
+
+  // A deletion only has to be kept while there's an older row for it to hide.
+  if segments.is_empty() { entries.retain(entry => entry.row is not none) }
+  entries
+}
+
+// Whether the entries, on top of the layers that are kept, give the same rows as the changes do on
+// top of all the layers.
+spec fn stands_in(entries: [Entry], layers: [List<Entry>], kept: Int, changed: [Entry]) -> Bool {
+  0 <= kept <= layers.size and in_key_order(entries) and every key: Text {
+    row_or(entries, key, newest(layers[..kept], key)) == row_or(changed, key, newest(layers, key))
+  }
+}
+
+fn merge_down(take older: List<Entry>, take newer: List<Entry>) -> List<Entry> {
+  // The result stands in for one more layer than `newer` did.
+  claim every layers: List<List<Entry>>, kept: Size, changed: List<Entry> {
+    if kept > 0
+        and stands_in(old newer, layers, kept, changed)
+        and in_key_order(old older)
+        and layers[kept - 1] == old older {
+      stands_in(result, layers, kept - 1, changed)
+    }
+  }
+
+  segment.merge(older, newer)
 }
 
 // Creates a table, or replaces the one that has this name. The entries have to be in key order.
