@@ -49,6 +49,16 @@ Run is cli.Cli {
 
 data TableExists { name: Text }
 
+// Only `load` and `run` save anything, and a command's change takes effect in one step.
+claim never uses io.Folder.save except [load, save_changes]
+claim never uses save_changes except [run]
+claim never uses store.save_manifest except [Store.open_or_create, Store.switch_to]
+claim before Store.switch_to(_, _) { Store.switch_to never called }
+claim before Store.write_segment(_, _, _) { Store.switch_to never called }
+
+// No file is removed until the change that leaves it unused has been saved.
+claim before io.Folder.remove(_, _) { Store.switch_to returned _ }
+
 fn load(options: Load) -> Text {
   parsed = table_csv.parse(io.read_text(options.file.path()))
   var database = Store.open_or_create(options.database.path())
@@ -73,7 +83,8 @@ fn show(options: Show) -> Text {
 
 fn run(options: Run) -> Text {
   // A dry run saves nothing, and nor does the first-come run.
-  claim if options.dry_run { Store.commit never called }
+  claim if options.dry_run { Store.commit never called and save_changes never called }
+  claim if succeeds and not options.dry_run { Store.commit returned _ }
   claim before save_changes(_, _, _, saved) {
     any engine.run(_, _, order, _) returned finished {
       order is :most_blocking and saved == finished.rows
@@ -110,8 +121,14 @@ fn fetch_rows(database: Store, names: [RowName]) -> List<Row?> {
 
 // Returns the number of rows that changed.
 fn save_changes(edit database: Store, names: [RowName], before: [Row?], after: [Row?]) -> Int {
+  proved require names.all_distinct(name => name)
+  claim before Store.commit(_, changes) { are_changes(changes, names, before, after) }
+
   var changes = Map<Text, List<Entry>>(), count = 0
   for id, name in names {
+    invariant are_changes(changes, names[..id], before, after)
+    invariant every _, entries in changes { entries.all_distinct(entry => entry.key) }
+
     if after[id] == before[id] { continue }
     changes.get_or_insert(name.table_name, []).push(Entry { key: name.key, row: after[id] })
     count += 1
@@ -120,6 +137,23 @@ fn save_changes(edit database: Store, names: [RowName], before: [Row?], after: [
   database.commit(changes)
   tidy(database)
   count
+}
+
+// Whether there's an entry for each row that differs, as it is afterward, and no other entry.
+spec fn are_changes(
+  changes: Map<Text, List<Entry>>,
+  names: [RowName],
+  before: [Row?],
+  after: [Row?],
+) -> Bool {
+  names.size <= min(before.size, after.size) and every table_name: Text, entry: Entry {
+    (changes.get(table_name) is some(entries) and entries.has(entry)) == any id, name in names {
+      name.table_name == table_name
+        and name.key == entry.key
+        and entry.row == after[id]
+        and after[id] != before[id]
+    }
+  }
 }
 
 // The change is saved by now, so a failure here mustn't make the command look as if it failed.

@@ -36,6 +36,8 @@ pub spec fn row_or(entries: [Entry], key: Str, below: Row?) -> Row? {
 pub fn sort_by_key(edit entries: List<Entry>) {
   claim is_permutation(entries, old entries)
   claim if (old entries).all_distinct(entry => entry.key) { in_key_order(entries) }
+  claim in_key_order(entries)
+    or any at in 1..entries.size { entries[at - 1].key == entries[at].key }
 
   entries.sort_with((a, b) => is_before(a.key, b.key))
 }

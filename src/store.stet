@@ -173,10 +173,11 @@ fn overlay_block(entries: [Entry], keys: [Text], positions: [Size], edit rows: [
   }
 }
 
-// Saves changes to any number of tables, all or nothing. A table's entries need different keys.
-// It saves the manifest even with no changes, since the last writer may have died before syncing
-// it.
+// Saves changes to any number of tables, all or nothing. It saves the manifest even with no
+// changes, since the last writer may have died before syncing it.
 pub fn Store.commit(edit self, changes: Map<Text, List<Entry>>) {
+  proved require every _, changed in changes { changed.all_distinct(entry => entry.key) }
+
   var next = copy @manifest
   for name, changed in changes {
     edit stored = next.tables.get(name) else fail StoreError.no_table(name)
@@ -242,8 +243,10 @@ fn merge_down(take older: List<Entry>, take newer: List<Entry>) -> List<Entry> {
   segment.merge(older, newer)
 }
 
-// Creates a table, or replaces the one that has this name. The entries have to be in key order.
+// Creates a table, or replaces the one that has this name.
 pub fn Store.put_table(edit self, name: Str, columns: [Text], entries: [Entry]) {
+  proved require in_key_order(entries)
+
   var next = copy @manifest
   first = @write_segment(edit next.next_segment, entries)
   next.tables[name] = Table { columns, segments: [first] }

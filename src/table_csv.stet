@@ -1,13 +1,15 @@
 // Tables as CSV. The header names the columns, and the first column is the key.
 import csv
-import ./row { Entry, Row }
+import ./row { Entry, Row, in_key_order }
 
 pub data Parsed { columns: List<Text>, entries: List<Entry> }
 pub data BadCsv { message: Text }
 
-// The entries that it returns are in key order.
 pub fn parse(text: Str) -> Parsed {
-  parsed = read_rows(text) catch csv.ParseError(e) { fail BadCsv { message: "{e}" } }
+  claim if succeeds { in_key_order(result.entries) }
+
+  var parsed = read_rows(text) catch csv.ParseError(e) { fail BadCsv { message: "{e}" } }
+  row.sort_by_key(edit parsed.entries)
   for at in 1..parsed.entries.size {
     key = parsed.entries[at].key
     if key == parsed.entries[at - 1].key { fail BadCsv { message: "two rows have the key {key}" } }
@@ -32,7 +34,6 @@ fn read_rows(text: Str) -> Parsed {
     entries.push(Entry { key, row: copy reader.row[1..] })
   }
 
-  row.sort_by_key(edit entries)
   Parsed { columns: reader.names, entries }
 }
 

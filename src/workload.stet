@@ -23,6 +23,9 @@ pub data Workload {
 }
 
 pub fn expand(take templates: List<Template>, default_limit: Tick) -> Workload {
+  // No row has two numbers, which would give it two locks.
+  claim if succeeds { result.row_names.all_distinct(name => name) }
+
   check_ticks_fit(templates)
   var transactions = List<Transaction>(), row_ids = Map<RowName, RowId>()
   for position, template in templates {
