@@ -59,6 +59,13 @@ claim before Store.write_segment(_, _, _) { Store.switch_to never called }
 // No file is removed until the change that leaves it unused has been saved.
 claim before io.Folder.remove(_, _) { Store.switch_to returned _ }
 
+// A command that has met a damaged or missing segment saves no change.
+claim before Store.switch_to(_, _) { has_read_all() }
+
+spec fn has_read_all() -> Bool {
+  store.read_block never failed and io.Folder.open never failed
+}
+
 fn load(options: Load) -> Text {
   parsed = table_csv.parse(io.read_text(options.file.path()))
   var database = Store.open_or_create(options.database.path())
@@ -163,6 +170,8 @@ fn tidy(database: Store) {
 
 // Returns what to print. The database is closed by then, so a slow reader holds nobody up.
 fn perform(command: Command) -> Text {
+  claim if succeeds { has_read_all() }
+
   match command {
     :load(options) => load(options)
     :show(options) => show(options)

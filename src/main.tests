@@ -89,14 +89,53 @@ test "a bad CSV file is refused" with scenarios {
   })
 }
 
-test "a damaged file is refused" (in_manifest: Bool, position: u16, is_cut: Bool) with scenarios {
+table Reader | arguments: Str {
+  show       | "show db products"
+  run        | "run db restock"
+  dry_run    | "run db restock --dry-run"
+}
+
+test "a damaged file is refused" (reader: Reader, in_manifest: Bool, position: u16, is_cut: Bool)
+    with scenarios {
   name = if in_manifest { "manifest" } else { "1.rows" }
   with_shop(() => {
     var contents = read_file_bytes("db/{name}") else panic("it was saved")
     at = Int(position) % contents.size
     if is_cut { contents.truncate(at) } else { contents[at] ^= 4 }
     write_file("db/{name}", contents)
-    expect run_command("show db products") == refused(2, "the database is damaged, in {name}")
+    expect run_command(reader.arguments) == refused(2, "the database is damaged, in {name}")
+    expect read_file_bytes("db/{name}") == contents
+  })
+}
+
+test "damage that only a merge comes across stops the run, and loses no file" with scenarios {
+  with_shop(() => {
+    write_file("ids.csv", "id\n" + List.filled_by(300, id => "{id}\n").join(""))
+    write_file("purge", "transaction purge times 200\ndelete ids $n\ncommit")
+    expect run_command("load db ids ids.csv").exit_code == 0
+
+    // The script's rows are all in the first block, and the damage is in the second.
+    var contents = read_file_bytes("db/3.rows") else panic("it was saved")
+    contents[contents.size - 1] ^= 4
+    write_file("db/3.rows", contents)
+    manifest = read_file_bytes("db/manifest")
+    expect run_command("run db purge --dry-run").exit_code == 0
+    expect run_command("run db purge") == refused(2, "the database is damaged, in 3.rows")
+    expect read_file_bytes("db/manifest") == manifest and read_file_bytes("db/3.rows") == contents
+  })
+}
+
+test "a segment that's missing isn't read as an empty one" with scenarios {
+  reader = each(Reader.all)
+  with_shop(() => {
+    remove_file("db/1.rows")
+    expect run_command(reader.arguments) == refused(2, `"db/1.rows": no such file or folder`)
+  })
+}
+
+test "a folder that has no database is refused" with scenarios {
+  with_shop(() => {
+    expect run_command("run . restock") == refused(2, "there's no database in that folder")
   })
 }
 
