@@ -1,6 +1,7 @@
 import ./blame
 import ./helpers { run_script, workload_of }
 import ./model
+import ./report
 import ./tokens
 
 // Returns each transaction with the tick that it ended at, in the order of ending.
@@ -74,6 +75,26 @@ test "a script whose ticks can't be added up is refused" {
   }
 }
 
+test "a script whose work or copies can't be added up is refused" {
+  most = Int.max_value()
+  text = each(
+    "transaction a; work for {most}; work; commit",
+    "transaction a times 2; work for {most / 2 + 1}; commit",
+    "transaction a; work; commit; transaction b times {most}; work; commit",
+  )
+
+  expect workload_of(text) fails tokens.BadScript {
+    message: "the ticks are too many to add up",
+    ..,
+  }
+}
+
+test "waits near the last tick that's allowed are blamed exactly" {
+  start = Int.max_value() / 2 - 20
+  finished = run_script("transaction a at {start} times 2; lock t x for 10; commit")
+  expect blame.rank_statements(finished.history).map(charge => charge.ticks) == [10]
+}
+
 // Each job takes ten lines of the script, so a line number tells the job and the step.
 fn script_of(jobs: [model.Job]) -> Text {
   var text = ""
@@ -101,13 +122,27 @@ fn script_of(jobs: [model.Job]) -> Text {
   text
 }
 
+// Returns the model's number for each of the engine's rows.
+fn row_keys(text: Str) -> List<Int> {
+  workload_of(text).row_names.map(name => name.key.to_int() else panic("keys are numbers"))
+}
+
 fn values_by_key(text: Str, finished: Run) -> List<Int?> {
   var values = List<Int?>.filled(model.row_count, 1)
-  for id, name in workload_of(text).row_names {
-    values[name.key.to_int() else panic("keys are numbers")] = finished.rows[id]?.first()?.to_int()
+  for id, key in row_keys(text) { values[key] = finished.rows[id]?.first()?.to_int() }
+  values
+}
+
+fn blame_by_step(text: Str, finished: Run) -> Map<(Int, Int, Int), Int> {
+  keys = row_keys(text)
+  var blamed = Map<(Int, Int, Int), Int>()
+  for charge in blame.rank_statements(finished.history) {
+    for row, ticks in charge.by_row {
+      blamed[(charge.line / 10, charge.line % 10 - 2, keys[row])] = ticks
+    }
   }
 
-  values
+  blamed
 }
 
 fn expect_same_as_model(jobs: [model.Job], policy: Policy) -> Run {
@@ -127,9 +162,7 @@ fn expect_same_as_model(jobs: [model.Job], policy: Policy) -> Run {
     expect waits.sum(wait => wait.to - wait.from) == expected.ticks_waited_by(id)
   }
 
-  charges = blame.rank_statements(finished.history)
-  expect Map.of(charges, charge => ((charge.line / 10, charge.line % 10 - 2), charge.ticks))
-    == expected.blame()
+  expect blame_by_step(text, finished) == expected.blame()
   finished
 }
 
@@ -139,6 +172,35 @@ test "endings, rows, waits and blame all match the model's" (
   policy: Policy,
 ) {
   _ = expect_same_as_model(model.random_jobs(shape, seed), policy)
+}
+
+test "the printed blame adds up to the model's waiting, however short the ranking" (
+  shape: model.Shape,
+  seed: u64,
+  top: u8,
+) {
+  jobs = model.random_jobs(shape, seed)
+  text = script_of(jobs)
+  (ours, theirs) =
+    (model.run_model(jobs, false).ticks_waited(), model.run_model(jobs, true).ticks_waited())
+  printed = report.compare(workload_of(text), run_script(text), run_script(text, :first_come), top)
+  totals = printed.lines().filter(line => line.starts_with("Ticks spent waiting"))
+  expect totals.map(two_numbers) == [(ours, theirs)]
+
+  (_, some(rest)) = printed.cut_text("Statements to blame for the waiting\n") else {
+    expect ours == 0 and theirs == 0
+    return
+  }
+
+  var rows = rest.cut_text("\n\n").0.lines()[1..].map(two_numbers)
+  expect rows.pop() == (ours, theirs)
+  expect (rows.sum(row => row.0), rows.sum(row => row.1)) == (ours, theirs)
+}
+
+// Returns a line's first two whole numbers, which are the ticks in each order.
+fn two_numbers(line: Str) -> (Int, Int) {
+  numbers = line.words().filter_map(word => word.to_int())
+  (numbers[0], numbers[1])
 }
 
 test "the model's workloads reach contests, limits, upgrades and deadlocks" {

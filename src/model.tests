@@ -254,17 +254,18 @@ pub fn Model.ticks_waited_by(self, id: Int) -> Int {
   @snapshots.count(snapshot => snapshot.requests.any(request => request.id == id))
 }
 
-// Returns the ticks blamed on each step of each job.
-pub fn Model.blame(self) -> Map<(Int, Int), Int> {
-  var blamed = Map<(Int, Int), Int>()
+// Returns the ticks blamed by job, step and the row that the job was holding.
+pub fn Model.blame(self) -> Map<(Int, Int, Int), Int> {
+  var blamed = Map<(Int, Int, Int), Int>()
   for snapshot in @snapshots {
     for request in snapshot.requests {
-      var id = request.id
+      var id = request.id, row = request.row
       while snapshot.requests.first_where(other => other.id == id) is some(waiting) {
-        id = @last_to_let_go(snapshot.holds.filter(hold => hold.row == waiting.row))
+        row = waiting.row
+        id = @last_to_let_go(snapshot.holds.filter(hold => hold.row == row))
       }
 
-      blamed.increment((id, snapshot.steps[id]))
+      blamed.increment((id, snapshot.steps[id], row))
     }
   }
 

@@ -66,3 +66,12 @@ test "the report warns when the orders commit different transactions" {
   last_one = contest.replace("lock t a for 6", "delete t a").replace("lock t a for 5", "delete t a")
   expect report_on(last_one).contains("They committed different transactions")
 }
+
+test "a rollback that the script asks for is listed by its line" {
+  text = "transaction a times 2; work; rollback; transaction b; check t a n > 1; commit"
+  expect report_on(text, top: 1).ends_with("""
+    count  first come  cause             statement
+        2           2  the script asked  a:3 rollback
+                                         1 more
+    """)
+}
