@@ -223,8 +223,14 @@ fn Engine.pass_on(edit self, row_id: RowId, by: TransactionId) {
     @locks.locks[row_id].is_held_by(members(chosen, freed.queue))
   }
 
-  // One that's still held gets no new holder.
+  // One that's still held gets no new holder, but its only holder isn't left waiting to write.
   claim if freed.is_settled() { @locks.locks[row_id].holders == freed.holders }
+  claim every waiter in freed.queue {
+    if freed.holders.size == 1 and freed.holders.has(waiter.transaction) {
+      @locks.locks[row_id].allows(waiter.transaction, :writing)
+    }
+  }
+
   claim @locks.locks[row_id].is_settled() and @locks.differs_only_at(row_id, old @locks)
 
   lock = @locks.locks[row_id]
@@ -239,6 +245,7 @@ fn Engine.pass_on(edit self, row_id: RowId, by: TransactionId) {
 
 fn Engine.hand_over(edit self, row_id: RowId, grant: Grant, handover: Handover) {
   claim @locks.locks[row_id].is_held_by(members(grant, (old @locks).locks[row_id].queue))
+  claim if grant is :writer(_) { @locks.locks[row_id].mode is :writing }
   claim @locks.differs_only_at(row_id, old @locks)
 
   @run.history.handovers[row_id].push(handover)

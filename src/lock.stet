@@ -81,6 +81,7 @@ pub fn Lock.try_acquire(edit self, transaction: TransactionId, mode: Mode) -> Bo
   // No holder loses the right to write.
   claim if old @mode is :writing and not (old @holders).is_empty() { @mode is :writing }
   claim @queue == old @queue
+  claim result or identical(self, old self)
 
   if @allows(transaction, mode) { return true }
   if @is_free_for(transaction) {

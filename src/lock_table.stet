@@ -65,6 +65,12 @@ pub fn LockTable.request(edit self, row: RowId, request: Waiter) -> Answer {
     == (old @locks)[row].queue + if result is :waiting { [request] } else { [] }
   claim @ticks_pending(request.since) == (old self).ticks_pending(request.since)
 
+  // Nobody waits for a transaction that it's blocking, and nobody is refused for any other reason.
+  claim if result is not :granted {
+    (result is :deadlock)
+      == (old self).blocked_by([request.transaction]).has_any((old @locks)[row].holders)
+  }
+
   transaction = request.transaction
   was_holder = @locks[row].holders.has(transaction)
   if @locks[row].try_acquire(transaction, request.mode) {
