@@ -81,12 +81,6 @@ proof fn done_so_far(changes: [QueueChange], at: Int) {
   require are_in_order(changes), 0 < at < changes.size, changes[at - 1].tick != changes[at].tick
   claim changes[..at].sum(done => done.change)
     == net_before(changes, changes[at].row, changes[at].tick)
-
-  next = changes[at]
-  prove every done in changes[..at] { done.is_before(next.row, next.tick) }
-  prove every rest in changes[at..] { not rest.is_before(next.row, next.tick) }
-  prove net_before(changes[..at], next.row, next.tick) == changes[..at].sum(done => done.change)
-  prove net_before(changes[at..], next.row, next.tick) == 0
 }
 
 fn queue_stretches(waits: [Wait]) -> List<Stretch> {
@@ -101,10 +95,10 @@ fn queue_stretches(waits: [Wait]) -> List<Stretch> {
       == waiters * from - changes[..at].sum(done => done.change * done.tick)
 
     invariant at == 0 or from == changes[at - 1].tick
-    invariant every stretch in stretches { stretch.is_real() }
 
     // A queue ends up empty, so no stretch runs from one row's changes into the next one's.
     if waiters != 0 and next.tick != from {
+      // The running total counts the waits that are open, so it's positive, and one began earlier.
       proof done_so_far(changes, at)
       prove waiters
         == waits.count(wait => wait.row == next.row and wait.from < next.tick <= wait.to)

@@ -177,11 +177,8 @@ pub fn LockTable.blocked_by(self, sources: [TransactionId]) -> Set<TransactionId
   claim @blocks_exactly(sources, result)
 
   var blocked = Set<TransactionId>(), seen_rows = Set<RowId>()
-  for at, source in sources {
+  for source in sources {
     invariant @has_waiters_of(seen_rows, blocked)
-    invariant every i in 0..at, other: TransactionId {
-      if @blocks(sources[i], other) { blocked.has(other) }
-    }
 
     invariant every group: Set<TransactionId> {
       if @is_complete(sources, group) {
@@ -194,8 +191,6 @@ pub fn LockTable.blocked_by(self, sources: [TransactionId]) -> Set<TransactionId
 
   var done = 0
   while done < blocked.size {
-    invariant 0 <= done <= blocked.size
-    invariant @has_waiters_of(seen_rows, blocked)
     invariant every source in sources, other: TransactionId {
       if @blocks(source, other) { blocked.has(other) }
     }

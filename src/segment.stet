@@ -41,10 +41,6 @@ pub fn encode(number: Size, entries: [Entry]) -> (Segment, List<u8>) {
   var blocks = List<Block>(), file = List<u8>()
   for position in 0..entries.size.ceil_div(entries_per_block) {
     invariant blocks.size == position
-    invariant every at, block in blocks {
-      block.first_key == entries[at * entries_per_block].key
-        and block.offset + block.size <= file.size
-    }
 
     invariant every at, block in blocks {
       block.decode(file[block.offset..block.offset + block.size]) is some(decoded)
