@@ -26,6 +26,8 @@
 6. After a crash, the stored rows have all of a command's changes or none, and all of them if it
    succeeded. Damaged files are refused, and never read as rows.
 7. The first-come run is only a comparison, and never changes the stored rows.
+8. A key reads as the row that was last saved for it, however its table's segments have been merged.
+   A deleted row never comes back.
 
 ## Other rules
 - A reader doesn't join a shared lock while anyone is queued for it, in either order. It then waits
@@ -45,4 +47,5 @@
 - `show` lists keys that are all digits first, shortest first, and then the rest by their bytes.
 - A script with a mistake is refused before anything runs, as is one whose ticks might not add up
   within 64 bits.
+- Damage is noticed in the blocks that a command reads, so a run that needs none of them succeeds.
 - A command that changes a database waits for any other that's using it.

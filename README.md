@@ -88,25 +88,44 @@ grows with the square of a queue's length: 20,000 waiters for one row take up to
 
 ## What's proved, and what's only tested
 
-Proved:
-- When nobody has reached a waiting limit, the choice falls on a candidate that no other beats for
-  transactions blocked. Otherwise a waiter at its limit is chosen, and no later waiter is chosen over
-  one. Counting from the right members of each candidate, breaking ties, and the engine's acting on
-  the choice are only tested.
-- The transactions counted as blocked are exactly those that wait directly or indirectly, each once.
-- The ticks blamed on statements add up exactly to the waits that a run recorded, and are ranked
-  worst first. Recording the waits, finding the statement to blame and printing are only tested.
-- A lock that's held for writing has at most one holder, and a statement that takes a shared lock
-  doesn't change its row.
-- `run` commits nothing in a dry run, and the rows that it hands on for saving are those of the
-  most-blocking run.
+The proofs are about calls that return: they don't rule out a panic or a run that never ends.
 
-Checked on every run: each statement holds its lock when it takes effect, every transaction ends,
-and each block and manifest that's read matches its checksum.
+Proved, with where each proof stops:
+- **Who gets a lock.** When nobody has reached a waiting limit, the choice falls on the candidate
+  that blocks the most, and in a tie on the one that asked first. Otherwise a waiter at its limit is
+  chosen, and no later waiter is chosen over one. First-come order passes nobody. The engine hands
+  every freed lock that has waiters to the chosen candidate alone, before anyone else can ask for
+  it. Getting each transaction's limit from the script is only tested.
+- **Counted once.** A candidate's count is the number of different transactions that wait, directly
+  or indirectly, for any of its members. That goes for a batch of readers too.
+- **Blame adds up.** The ticks blamed on statements equal the ticks that passed while transactions
+  were in lock queues. Every charge is positive, as is each part of its split by row, and those
+  parts add up to it. No statement is ranked twice, and the worst is first. Which statement and row
+  are blamed, whose wait it was, and printing the numbers are only tested.
+- **Locks.** A lock that's held for writing has at most one holder, and a statement that takes a
+  shared lock doesn't change its row. A request that can't be granted is a deadlock exactly when it
+  would wait for a transaction that it's blocking.
+- **The newest row.** Merging segments, finding keys in a table and listing it all give the newest
+  entry for each key. A commit's merging gives the changed keys their new rows, and loses, alters or
+  brings back no other. This supposes that each segment was written in key order, and that each
+  block is read as it was written. The entries from a load or a merge are proved to be in key order,
+  and each encoded block to decode to its entries. Their trip through the files and the manifest,
+  and matching the rows found to the script's keys, are only tested.
+- **What's saved.** A dry run commits nothing. Any other run that succeeds has handed the store
+  exactly the rows that the most-blocking run changed. A command switches to its new manifest at
+  most once, writes no segment after that, and removes no file before it. A command that fails to
+  open a segment, or to read a block, fails without saving its change.
+
+Checked on every run: each statement holds its lock when it takes effect, a lock is only handed over
+when nobody else holds it, no wait ends before it began, every transaction ends and leaves no
+request in a queue, and each block and manifest that's read matches its checksum.
 
 Only tested:
-- Endings, rows, waiting and blame match a separate tick-by-tick model, on generated workloads.
-- The rows end up as if the committed transactions had run one at a time.
+- Endings, rows, each transaction's waiting, and blame by statement and row match a separate
+  tick-by-tick model, on generated workloads. Those are checked to reach limits, upgrades, deadlocks
+  and contests that two paths to one transaction decide.
+- The rows end up as if the committed transactions had run one at a time, and a rollback leaves no
+  trace.
 - A command's changes are all or nothing across kills, power losses and disk failures, and commands
   that overlap act as if they took turns.
 - Reading scripts and CSV files, and the report's text.
