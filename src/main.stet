@@ -92,9 +92,12 @@ fn run(options: Run) -> Text {
   // A dry run saves nothing, and nor does the first-come run.
   claim if options.dry_run { Store.commit never called and save_changes never called }
   claim if succeeds and not options.dry_run { Store.commit returned _ }
-  claim before save_changes(_, _, _, saved) {
-    any engine.run(_, _, order, _) returned finished {
-      order is :most_blocking and saved == finished.rows
+  claim before save_changes(_, names, fetched, saved) {
+    any engine.run(played, rows, order, _) returned finished {
+      order is :most_blocking
+        and names == played.row_names
+        and fetched == rows
+        and saved == finished.rows
     }
   }
 
