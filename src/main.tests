@@ -70,6 +70,15 @@ test "a table is only replaced on request, and its old file is removed" with sce
   })
 }
 
+test "a load doesn't remove its own CSV file from the database's folder" with scenarios {
+  name = each("db/2026.rows", "db/001.rows")
+  with_shop(() => {
+    write_file(name, products)
+    expect run_command("load db archive {name}").exit_code == 0
+    expect read_file(name) == products
+  })
+}
+
 table BadFile | text: Str         | message: Str {
   empty       | ""                | "the first line has to name every column"
   unnamed     | "id,\n"           | "the first line has to name every column"
