@@ -58,6 +58,7 @@ claim before Store.write_segment(_, _, _) { Store.switch_to never called }
 
 // No file is removed until the change that leaves it unused has been saved.
 claim before io.Folder.remove(_, _) { Store.switch_to returned _ }
+claim never uses io.Folder.remove except [Store.remove_unused]
 
 // A command that has met a damaged or missing segment saves no change.
 claim before Store.switch_to(_, _) { has_read_all() }

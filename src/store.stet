@@ -256,8 +256,24 @@ pub fn Store.put_table(edit self, name: Str, columns: [Text], entries: [Entry]) 
 // Removes the segments that a merge, a replaced table or a crash has left unused. Call it only
 // after a change is saved, or a power loss could bring back a manifest that still needs them.
 pub fn Store.remove_unused(self) {
+  // Nobody loses a row, or a file whose name the store hasn't given out.
+  claim before io.Folder.remove(_, removed) {
+    every _, stored in @manifest.tables, source in stored.segments { removed != file_name(source) }
+  }
+
+  claim before io.Folder.remove(_, removed) {
+    any number in 1..@manifest.next_segment { removed == "{number}{segment_suffix}" }
+  }
+
   var used = Set<Text>()
-  for _, stored in @manifest.tables { used.extend(stored.segments.map(file_name)) }
+  for _, stored in @manifest.tables {
+    invariant every table_name, done in @manifest.tables, source in done.segments {
+      _rest.has(table_name) or used.has(file_name(source))
+    }
+
+    for source in stored.segments { used.add(file_name(source)) }
+  }
+
   for name in @folder.list_names("") {
     if is_segment_name(name) and not used.has(name) { @folder.remove(name) }
   }
