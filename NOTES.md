@@ -14,6 +14,9 @@
 - **What happens in a deadlock?** The spec doesn't say. The transaction whose request would close
   the circle is rolled back, and isn't tried again. So the two orders may commit different work,
   and the report says when they do.
+- **May a database share its folder?** It may, but it takes the names `manifest`, and `1.rows`,
+  `2.rows` and so on in turn. A file that already has the next name is written over, since it looks
+  like what a crash leaves. The alternative is for `load` to insist on an empty folder.
 
 ## Rules that must always hold
 1. The candidate blocking the most transactions gets the lock, unless a waiter has reached its
@@ -28,6 +31,7 @@
 7. The first-come run is only a comparison, and never changes the stored rows.
 8. A key reads as the row that was last saved for it, however its table's segments have been merged.
    A deleted row never comes back.
+9. A file is only removed if the store gave out its name, and no table uses it any longer.
 
 ## Other rules
 - A reader doesn't join a shared lock while anyone is queued for it, in either order. It then waits

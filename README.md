@@ -113,8 +113,9 @@ Proved, with where each proof stops:
   and matching the rows found to the script's keys, are only tested.
 - **What's saved.** A dry run commits nothing. Any other run that succeeds has handed the store
   exactly the rows that the most-blocking run changed. A command switches to its new manifest at
-  most once, writes no segment after that, and removes no file before it. A command that fails to
-  open a segment, or to read a block, fails without saving its change.
+  most once, writes no segment after that, and removes no file before it. It only removes a file
+  that's named as one of the segments so far, and that no table lists. A command that fails to open
+  a segment, or to read a block, fails without saving its change.
 
 Checked on every run: each statement holds its lock when it takes effect, a lock is only handed over
 when nobody else holds it, no wait ends before it began, every transaction ends and leaves no

@@ -253,8 +253,9 @@ pub fn Store.put_table(edit self, name: Str, columns: [Text], entries: [Entry]) 
   @switch_to(next)
 }
 
-// Removes the segments that a merge, a replaced table or a crash has left unused. Call it only
-// after a change is saved, or a power loss could bring back a manifest that still needs them.
+// Removes the segments that a merge or a replaced table has left unused. Call it only after a
+// change is saved, or a power loss could bring back a manifest that still needs them. A segment
+// from a change that was never saved stays until a later change takes its number.
 pub fn Store.remove_unused(self) {
   // Nobody loses a row, or a file whose name the store hasn't given out.
   claim before io.Folder.remove(_, removed) {
@@ -275,7 +276,8 @@ pub fn Store.remove_unused(self) {
   }
 
   for name in @folder.list_names("") {
-    if is_segment_name(name) and not used.has(name) { @folder.remove(name) }
+    number = segment_number(name) else continue
+    if number < @manifest.next_segment and not used.has(name) { @folder.remove(name) }
   }
 }
 
@@ -318,14 +320,16 @@ fn read_block(file: io.File, source: Segment, position: Size) -> List<Entry> {
 
 fn file_name(source: Segment) -> Text { "{source.number}{segment_suffix}" }
 
-fn is_segment_name(name: Str) -> Bool {
-  name.strip_suffix(segment_suffix) is some(number) and number.to_u64() is not none
+// Returns none if no segment could have this file name.
+fn segment_number(name: Str) -> Int? {
+  number = try name.strip_suffix(segment_suffix)?.to_int()
+  if number >= 1 and name == "{number}{segment_suffix}" { number } else { none }
 }
 
 // Returns none if the folder has never held a database.
 fn read_manifest(folder: io.Folder) -> Manifest? {
   saved = folder.read(manifest_name) catch io.Error { reason: :missing, .. } {
-    if folder.list_names("").any(name => is_segment_name(name)) {
+    if folder.list_names("").any(name => segment_number(name) is not none) {
       fail StoreError.damaged(manifest_name)
     }
 
