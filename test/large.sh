@@ -26,3 +26,19 @@ awk 'BEGIN {
 }' > chain
 "$PROGRAM" run shop chain > report
 grep -q '^1999000  100.0%  *1999000  *in all$' report
+
+# 3,000 buyers with no limit in reach share a row, and 3,001 others are queued behind it.
+cat > crowd <<'END'
+transaction buy times 3000 limit 1000000
+  read products 1
+  update products 2 stock -= 1
+commit
+transaction reprice at 1
+  lock products 1
+commit
+transaction browse at 1 times 3000
+  read products 1
+commit
+END
+(ulimit -t 30; "$PROGRAM" run shop crowd > report)
+grep -q '^13504500  100.0%  *13504500  *in all$' report
