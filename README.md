@@ -83,8 +83,12 @@ NOTES.md has the finer points, such as ties and deadlocks.
 
 A table is a few sorted files of checksummed blocks, which are merged as they pile up. A run reads
 just the blocks that it needs, and takes effect by replacing one manifest file. A million rows load
-in about 2 seconds, and a million uncontested transactions take about 8 seconds and 1.5 GB. Time
-grows with the square of a queue's length: 20,000 waiters for one row take up to 3 seconds.
+in about 2 seconds, and a million uncontested transactions take about 8 seconds and 1.5 GB.
+
+Time grows with the square of a queue's length. With no waiting limit in reach, 20,000 waiters for
+one row take about 2 seconds, and 10,000 who block 10,000 more take about 7. It grows with the cube
+if the waiters all block one crowd, and each also blocks a different set of shared rows: 1,000 of
+those take about 5 seconds.
 
 ## What's proved, and what's only tested
 

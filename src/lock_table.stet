@@ -7,7 +7,7 @@ pub type RowId = Size
 pub type Answer = granted | waiting | deadlock
 
 // `held` lists the rows that each transaction has locked.
-pub type LockTable { pub readonly locks: List<Lock>, held: List<List<RowId>> }
+pub type LockTable { pub readonly locks: List<Lock>, pub readonly held: List<List<RowId>> }
   claim every transaction, rows in @held {
     every row in rows { row < @locks.size and @locks[row].holders.has(transaction) }
   }
@@ -171,6 +171,10 @@ pub spec fn LockTable.blocks_exactly(
   }
 }
 
+pub spec fn LockTable.blocks_this_many(self, sources: [TransactionId], count: Int) -> Bool {
+  any blocked: Set<TransactionId> { @blocks_exactly(sources, blocked) and count == blocked.size }
+}
+
 // Returns the transactions that any of the sources is blocking, directly or indirectly. It's a set,
 // so one that's blocked along several paths is there once.
 pub fn LockTable.blocked_by(self, sources: [TransactionId]) -> Set<TransactionId> {
@@ -206,7 +210,7 @@ pub fn LockTable.blocked_by(self, sources: [TransactionId]) -> Set<TransactionId
   blocked
 }
 
-spec fn LockTable.has_waiters_of(self, rows: Set<RowId>, group: Set<TransactionId>) -> Bool {
+pub spec fn LockTable.has_waiters_of(self, rows: Set<RowId>, group: Set<TransactionId>) -> Bool {
   every row in 0..@locks.size {
     if rows.has(row) {
       every waiter in @locks[row].queue { group.has(waiter.transaction) }
@@ -242,7 +246,7 @@ fn LockTable.add_waiters(
   }
 }
 
-fn add_all(queue: [Waiter], edit group: Set<TransactionId>) {
+pub fn add_all(queue: [Waiter], edit group: Set<TransactionId>) {
   claim starts_with(group, old group)
   claim every other: TransactionId {
     group.has(other) == ((old group).has(other) or queue.any(waiter => waiter.transaction == other))
@@ -251,6 +255,6 @@ fn add_all(queue: [Waiter], edit group: Set<TransactionId>) {
   for waiter in queue { group.add(waiter.transaction) }
 }
 
-spec fn starts_with(group: Set<TransactionId>, start: Set<TransactionId>) -> Bool {
+pub spec fn starts_with(group: Set<TransactionId>, start: Set<TransactionId>) -> Bool {
   start.size <= group.size and every i in 0..start.size { group.key_at(i) == start.key_at(i) }
 }

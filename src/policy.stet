@@ -2,6 +2,7 @@
 //
 // The candidates are each waiting writer on its own, and the waiting readers as one batch. A batch
 // of only some readers could never block more transactions than that one.
+import ./blocking
 import ./lock { Grant, Tick, TransactionId, Waiter, is_granted, members }
 import ./lock_table { LockTable }
 
@@ -68,15 +69,20 @@ pub fn decide(policy: Policy, locks: LockTable, queue: [Waiter], now: Tick) -> D
 // Whether the grant is to a candidate that blocks this many, and each other candidate blocks fewer,
 // or as many but asked later.
 pub spec fn is_best(locks: LockTable, queue: [Waiter], grant: Grant, blocked: Int) -> Bool {
-  is_candidate(queue, grant)
-    and blocked == count_blocked(locks, queue, grant)
-    and every rival: Grant {
-      if is_candidate(queue, rival) {
-        count_blocked(locks, queue, rival) < blocked
-          or (count_blocked(locks, queue, rival) == blocked
-            and place(queue, grant) <= place(queue, rival))
+  is_candidate(queue, grant) and is_blocking(locks, queue, grant, blocked) and every rival: Grant {
+    if is_candidate(queue, rival) {
+      any count: Size {
+        is_blocking(locks, queue, rival, count)
+          and (count < blocked or (count == blocked and place(queue, grant) <= place(queue, rival)))
       }
     }
+  }
+}
+
+// The count is the size of one set for the whole batch, so a transaction that's behind several of
+// its readers is counted once.
+spec fn is_blocking(locks: LockTable, queue: [Waiter], candidate: Grant, count: Int) -> Bool {
+  locks.blocks_this_many(members(candidate, queue).map(member => member.transaction), count)
 }
 
 // A batch has its first reader's place in the queue.
@@ -113,44 +119,51 @@ fn most_blocking(locks: LockTable, queue: [Waiter]) -> Decision {
   claim result.reason is :blocks_most(blocked) and is_best(locks, queue, result.grant, blocked)
 
   first_reader = queue.find_where(waiter => waiter.mode is :reading)
+  counts = count_blocked(locks, queue)
   var best: Grant? = none, most = 0
   for at, waiter in queue {
     invariant (best is none) == (at == 0)
     invariant if best is some(grant) {
       is_candidate(queue, grant)
         and place(queue, grant) < at
-        and most == count_blocked(locks, queue, grant)
+        and most == counts[place(queue, grant)]
     }
 
     invariant every rival: Grant {
       if best is some(grant) and is_candidate(queue, rival) and place(queue, rival) < at {
-        count_blocked(locks, queue, rival) < most
-          or (count_blocked(locks, queue, rival) == most
-            and place(queue, grant) <= place(queue, rival))
+        counts[place(queue, rival)] < most
+          or (counts[place(queue, rival)] == most and place(queue, grant) <= place(queue, rival))
       }
     }
 
     if waiter.mode is :reading and at != first_reader { continue }
     candidate: Grant = if waiter.mode is :writing { :writer(at) } else { :readers(queue.size) }
-    blocked = count_blocked(locks, queue, candidate)
-    if best is none or blocked > most { (best, most) = (candidate, blocked) }
+    if best is none or counts[at] > most { (best, most) = (candidate, counts[at]) }
   }
 
   Decision { grant: best else panic("someone is waiting"), reason: :blocks_most(most) }
 }
 
-pub fn count_blocked(locks: LockTable, queue: [Waiter], candidate: Grant) -> Size {
-  // It's the size of one set for the whole batch, so a transaction that's behind several of its
-  // readers is counted once.
-  claim any blocked: Set<TransactionId> {
-    locks.blocks_exactly(members(candidate, queue).map(member => member.transaction), blocked)
-      and result == blocked.size
+// Returns the number that each candidate is blocking, by its place in the queue.
+fn count_blocked(locks: LockTable, queue: [Waiter]) -> List<Size> {
+  claim result.size == queue.size
+  claim every candidate: Grant {
+    if is_candidate(queue, candidate) {
+      is_blocking(locks, queue, candidate, result[place(queue, candidate)])
+    }
   }
 
-  match candidate {
-    :writer(at) => locks.blocked_by([queue[at].transaction]).size
-    :readers(end) => locks.blocked_by(readers_of(queue[..end])).size
+  prove every at, waiter in queue {
+    members(:writer(at), queue).map(member => member.transaction) == [waiter.transaction]
   }
+
+  var counts = blocking.count_for_writers(locks, queue)
+  if queue.find_where(waiter => waiter.mode is :reading) is some(first_reader) {
+    counts[first_reader] = locks.blocked_by(readers_of(queue)).size
+    prove is_blocking(locks, queue, :readers(queue.size), counts[first_reader])
+  }
+
+  counts
 }
 
 fn readers_of(queue: [Waiter]) -> List<TransactionId> {

@@ -1,6 +1,6 @@
 #!/bin/sh
 # A crowd that many candidates block isn't gone through again for each of them, whatever else they
-# hold and however the crowd is arranged. Each run takes a second or two, and would take minutes.
+# hold and however the crowd is arranged. Each run takes a few seconds, and would take minutes.
 set -eu
 buyers=1000
 crowd=15000
