@@ -106,9 +106,11 @@ Proved, with where each proof stops:
   were in lock queues. Every charge is positive, as is each part of its split by row, and those
   parts add up to it. No statement is ranked twice, and the worst is first. Which statement and row
   are blamed, whose wait it was, and printing the numbers are only tested.
-- **Locks.** A lock that's held for writing has at most one holder, and a statement that takes a
-  shared lock doesn't change its row. A request that can't be granted is a deadlock exactly when it
-  would wait for a transaction that it's blocking.
+- **Locks.** A lock only lets a transaction write if that's its only holder, and a statement that
+  takes a shared lock doesn't change its row. A request is granted at once if nobody else holds the
+  row, or if it's to read a row that's only being read and has no queue. One that isn't granted is a
+  deadlock exactly when it would wait for a transaction that it's blocking. Which lock each
+  statement asks for is only tested.
 - **The newest row.** Merging segments, finding keys in a table and listing it all give the newest
   entry for each key. A commit's merging gives the changed keys their new rows, and loses, alters or
   brings back no other. This supposes that each segment was written in key order, and that each

@@ -90,6 +90,9 @@ pub fn run(
     request.limit == workload.transactions[request.transaction].limit
   }
 
+  // A transaction keeps its locks until it ends.
+  claim never uses LockTable.release_all except [Engine.end]
+
   count = workload.transactions.size
   var engine = Engine {
     workload,

@@ -42,6 +42,9 @@ pub type Lock {
 pub fn Lock.new() -> Lock { Lock {} }
 
 pub fn Lock.allows(self, transaction: TransactionId, mode: Mode) -> Bool {
+  // Whoever may write a row has it to itself.
+  claim if result and mode is :writing { @holders.has(transaction) and @holders.size == 1 }
+
   @holders.has(transaction) and (mode is :reading or @mode is :writing)
 }
 
@@ -58,6 +61,14 @@ pub spec fn Lock.is_held_by(self, winners: [Waiter]) -> Bool {
     and every holder in @holders { winners.any(winner => winner.transaction == holder) }
 }
 
+// Whether nobody is in a request's way: there's no other holder, or it's to read a row that it
+// holds already, or one that's only being read and has no queue.
+pub spec fn Lock.is_clear_for(self, transaction: TransactionId, mode: Mode) -> Bool {
+  @holders.is_empty()
+    or (@holders.has(transaction) and (mode is :reading or @holders.size == 1))
+    or (mode is :reading and @mode is :reading and @queue.is_empty())
+}
+
 // The ticks that those in the queue have waited so far.
 pub spec fn Lock.ticks_pending(self, now: Int) -> Int { @queue.sum(waiter => now - waiter.since) }
 
@@ -65,7 +76,7 @@ pub spec fn Lock.ticks_pending(self, now: Int) -> Int { @queue.sum(waiter => now
 // waiting, or a stream of them could keep the lock from ever freeing up.
 pub fn Lock.try_acquire(edit self, transaction: TransactionId, mode: Mode) -> Bool {
   claim result == @allows(transaction, mode)
-  claim if (old self).holders.is_empty() { result }
+  claim if (old self).is_clear_for(transaction, mode) { result }
 
   // A newcomer never passes the queue.
   claim if (old self).is_settled()

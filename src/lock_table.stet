@@ -60,6 +60,7 @@ proof fn queue_ages(queue: [Waiter], from: Int, to: Int) {
 // Grants the lock or queues the request, unless it would wait for a transaction that it's blocking.
 pub fn LockTable.request(edit self, row: RowId, request: Waiter) -> Answer {
   claim if result is :granted { @locks[row].allows(request.transaction, request.mode) }
+  claim if (old @locks)[row].is_clear_for(request.transaction, request.mode) { result is :granted }
   claim @locks[row].is_settled() and @differs_only_at(row, old self)
   claim @locks[row].queue
     == (old @locks)[row].queue + if result is :waiting { [request] } else { [] }
