@@ -25,6 +25,12 @@ test "the waiter who's blocking others goes first, unless a limit has been reach
   expect end_ticks(run_script(contest(10), :first_come)) == in_turn
 }
 
+test "each copy has its own number, counted from the start of its block" {
+  text = "transaction a; work; commit; transaction b times 3; update t k$n n += $n|10; commit"
+  expect workload_of(text).row_names.map(name => copy name.key) == ["k1", "k2", "k3"]
+  expect run_script(text).rows == [["2"], ["11"], ["4"]]
+}
+
 test "a writer who's queued behind three readers counts once for their batch" {
   finished = run_script("""
     transaction holder; lock t tea for 10; commit

@@ -182,6 +182,27 @@ test "--limit is the limit of a transaction that has none" with scenarios {
   })
 }
 
+table Limit   | in_script: Str | option: Str | ticks: Int {
+  neither     | ""             | ""          | 100
+  option_only | ""             | "--limit 7" | 7
+  lower       | "limit 3"      | "--limit 7" | 3
+  higher      | "limit 200"    | "--limit 7" | 200
+}
+
+test "a transaction's own limit comes before --limit, which is 100 by default" with scenarios {
+  (limit, is_reached) = (each(Limit.all), each(false, true))
+  wait = if is_reached { limit.ticks } else { limit.ticks - 1 }
+  with_shop(() => {
+    write_file(
+      "pair",
+      "transaction a times 2 {limit.in_script}\nlock products mug for {wait}\ncommit",
+    )
+    reason = if is_reached { "a waiting limit was reached" } else { "blocking 0" }
+    expect run_command("run db pair --trace {limit.option}").stdout
+      .contains("after {wait} ticks: {reason}\n")
+  })
+}
+
 test "a dry run, or a script with a mistake, changes nothing" with scenarios {
   with_shop(() => {
     expect run_command("run db sale --dry-run").stdout.ends_with("so nothing was saved.\n")

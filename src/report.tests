@@ -75,3 +75,11 @@ test "a rollback that the script asks for is listed by its line" {
                                          1 more
     """)
 }
+
+test "deadlocks are counted apart from other rollbacks" {
+  text = "transaction a times 3; read t x; lock t x; commit; transaction b; work; rollback"
+  expect report_on(text).contains("""
+    Rolled back                      3           3
+      in a deadlock                  2           2
+    """)
+}
