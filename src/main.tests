@@ -203,6 +203,16 @@ test "a transaction's own limit comes before --limit, which is 100 by default" w
   })
 }
 
+test "a run whose output is lost says that its work is done" with scenarios {
+  with_shop(() => {
+    process = scenarios.start_command("run db restock")
+    process.close_output()
+    expect process.wait_for_exit(10s) == 3
+    expect process.stderr().starts_with("locknext: the command is done, but its output was lost")
+    expect run_command("show db products").stdout == products.replace(",5", ",15")
+  })
+}
+
 test "a dry run, or a script with a mistake, changes nothing" with scenarios {
   with_shop(() => {
     expect run_command("run db sale --dry-run").stdout.ends_with("so nothing was saved.\n")
