@@ -210,7 +210,7 @@ fn main() -> u8 {
     }
   }
 
-  io.with_stdout(add => add(output)) catch e {
+  io.write_stdout(output) catch e {
     return report_error(lost_output, "the command is done, but its output was lost: {e}")
   }
 
