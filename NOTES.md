@@ -14,6 +14,12 @@
 - **What happens in a deadlock?** The spec doesn't say. The transaction whose request would close
   the circle is rolled back, and isn't tried again. So the two orders may commit different work,
   and the report says when they do.
+- **When has a limit "decided" a handover?** The report counts each one at which any waiter had
+  reached its limit, even if that waiter was alone or would have won anyway. Counting only those
+  where the limit changed the winner would say more, but make long queues much slower.
+- **How large may a script be?** There's no limit. Each copy takes 350 bytes of memory or more, so
+  `times 1000000000` runs until memory is gone, and saves nothing. A cap would refuse it at once,
+  but the spec gives no number.
 - **May a database share its folder?** It may, but it takes the names `manifest`, and `1.rows`,
   `2.rows` and so on in turn. A file that already has the next name is written over, since it looks
   like what a crash leaves. The alternative is for `load` to insist on an empty folder.
