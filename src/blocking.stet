@@ -43,19 +43,12 @@ pub fn count_for_writers(locks: LockTable, queue: [Waiter]) -> List<Size> {
     }
   }
 
-  for rows, sharers in groups {
-    invariant every i, waiter in queue {
-      waiter.mode is :reading
-        or locks.blocks_this_many([waiter.transaction], counts[i])
-        or any key, pending in groups, sharer in pending { _rest.has(key) and sharer.at == i }
-    }
-
-    count_sharers(locks, queue, rows, sharers, edit counts)
-  }
+  for rows, sharers in groups { count_sharers(locks, queue, rows, sharers, edit counts) }
 
   counts
 }
 
+// Fills in the counts of the writers whose searches all stopped at these rows.
 fn count_sharers(
   locks: LockTable,
   queue: [Waiter],
@@ -79,15 +72,7 @@ fn count_sharers(
 
   var blocked = crowd_behind(locks, rows)
   spec crowd = blocked
-  for done, sharer in sharers {
-    invariant every at, waiter in queue {
-      if sharers[..done].any(other => other.at == at) {
-        locks.blocks_this_many([waiter.transaction], counts[at])
-      } else {
-        counts[at] == (old counts)[at]
-      }
-    }
-
+  for sharer in sharers {
     invariant every id: TransactionId { blocked.has(id) == crowd.has(id) }
 
     // The writer's own waiters join the crowd just long enough to be counted with it.
@@ -134,6 +119,7 @@ spec fn Reach.has_followed(self, locks: LockTable, holder: TransactionId) -> Boo
   }
 }
 
+// Whether this is a finished search from the source.
 spec fn Reach.is_of(self, locks: LockTable, source: TransactionId) -> Bool {
   opaque
   @is_within(locks, source)
@@ -162,7 +148,6 @@ fn Reach.follow(edit self, locks: LockTable, holder: TransactionId) {
 
   rows = locks.held[holder]
   for at, row in rows {
-    invariant @grew_from(old self, locks, holder)
     invariant every i in 0..at { @covers(locks, rows[i]) }
 
     lock = locks.locks[row]

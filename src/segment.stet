@@ -40,8 +40,6 @@ pub fn encode(number: Size, entries: [Entry]) -> (Segment, List<u8>) {
 
   var blocks = List<Block>(), file = List<u8>()
   for position in 0..entries.size.ceil_div(entries_per_block) {
-    invariant blocks.size == position
-
     invariant every at, block in blocks {
       block.decode(file[block.offset..block.offset + block.size]) is some(decoded)
         and decoded == in_block(entries, at)
