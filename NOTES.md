@@ -1,28 +1,12 @@
 # Notes
 
 ## Open questions about the spec
-- **Which batches of readers compete?** Adding a reader to a batch never lowers the number that it
-  blocks, so no batch beats the one that has every waiting reader, and that one is the candidate.
-  Weighing a batch by its size would make smaller ones worth trying, but the spec only counts.
-- **Does a candidate count itself?** No. Five readers who block nobody lose to a writer who blocks
-  one transaction. A tie goes to the candidate that has waited longest.
-- **What is the waiting limit measured on?** On one wait for one lock. If several waiters have
-  reached theirs, the one that asked first goes first. The limit isn't a timeout.
-- **What is a wait's root cause?** The statement that's running at the head of the chain of waits,
-  tick by tick. Where readers share a lock, the chain goes through the last one to let go, since
-  hurrying the others wouldn't have shortened the wait.
-- **What happens in a deadlock?** The spec doesn't say. The transaction whose request would close
-  the circle is rolled back, and isn't tried again. So the two orders may commit different work,
-  and the report says when they do.
 - **When has a limit "decided" a handover?** The report counts each one at which any waiter had
   reached its limit, even if that waiter was alone or would have won anyway. Counting only those
   where the limit changed the winner would say more, but make long queues much slower.
 - **How large may a script be?** There's no limit. Each copy takes 350 bytes of memory or more, so
   `times 1000000000` runs until memory is gone, and saves nothing. A cap would refuse it at once,
   but the spec gives no number.
-- **May a database share its folder?** It may, but it takes the names `manifest`, and `1.rows`,
-  `2.rows` and so on in turn. A file that already has the next name is written over, since it looks
-  like what a crash leaves. The alternative is for `load` to insist on an empty folder.
 
 ## Rules that must always hold
 1. The candidate blocking the most transactions gets the lock, unless a waiter has reached its
@@ -40,6 +24,16 @@
 9. A file is only removed if the store gave out its name, and no table uses it any longer.
 
 ## Other rules
+- The waiting readers compete as one batch, since no smaller batch could block more transactions.
+- A candidate doesn't count itself. Five readers who block nobody lose to a writer who blocks one
+  transaction. A tie goes to the candidate that has waited longest.
+- A waiting limit is measured on one wait for one lock. If several waiters have reached theirs, the
+  one that asked first goes first. The limit isn't a timeout.
+- A wait's root cause is the statement that's running at the head of the chain of waits, tick by
+  tick. Where readers share a lock, the chain goes through the last one to let go, since hurrying
+  the others wouldn't have shortened the wait.
+- In a deadlock, the transaction whose request would close the circle is rolled back, and isn't
+  tried again. So the two orders may commit different work, and the report says when they do.
 - A reader doesn't join a shared lock while anyone is queued for it, in either order. It then waits
   for the lock's holders, which counts when looking for a deadlock.
 - A reader who wants to write gets the lock as soon as it's the only holder, whoever is queued. The
@@ -57,5 +51,8 @@
 - `show` lists keys that are all digits first, shortest first, and then the rest by their bytes.
 - A script with a mistake is refused before anything runs, as is one whose ticks might not add up
   within 64 bits.
+- A database may share its folder, but it takes the names `manifest`, and `1.rows`, `2.rows` and so
+  on in turn. A file that already has the next name is written over, since it looks like what a
+  crash leaves.
 - Damage is noticed in the blocks that a command reads, so a run that needs none of them succeeds.
 - A command that changes a database waits for any other that's using it.

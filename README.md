@@ -85,6 +85,9 @@ A table is a few sorted files of checksummed blocks, which are merged as they pi
 just the blocks that it needs, and takes effect by replacing one manifest file. A million rows load
 in about 2 seconds, and a million uncontested transactions take about 8 seconds and 1.5 GB.
 
+A database may share its folder with other files, but **the names `manifest` and `<digits>.rows`
+there are the database's own.** A file of yours that has such a name may be written over or removed.
+
 Time grows with the square of a queue's length. With no waiting limit in reach, 20,000 waiters for
 one row take about 2 seconds, and 10,000 who block 10,000 more take about 7. It grows with the cube
 if the waiters all block one crowd, and each also blocks a different set of shared rows: 1,000 of
