@@ -62,6 +62,19 @@ test "the report says when limits decided, and when nobody waited" {
   expect report_on("transaction a; work; commit").ends_with("No transaction waited for a lock.")
 }
 
+test "a limit isn't credited with handovers that would have gone the same way without it" {
+  text = "transaction checkout times 200 every 5; update t a n -= 1; work for 6; commit"
+  out_of_reach = text.replace("every 5", "every 5 limit 1000000")
+  expect run_script(text).outcomes == run_script(out_of_reach).outcomes
+  expect report_on(text).contains("\nA waiter had reached its limit at 150 of 199 handovers.\n\n")
+  expect not report_on(out_of_reach).contains("handovers")
+}
+
+test "a waiter at its limit is counted even if it's alone in the queue" {
+  expect report_on("transaction a times 3 every 150; update t a n -= 1 for 260; commit")
+    .contains("same time waiting.\nA waiter had reached its limit at 2 of 2 handovers.\n\nMean")
+}
+
 test "the report warns when the orders commit different transactions" {
   last_one = contest.replace("lock t a for 6", "delete t a").replace("lock t a for 5", "delete t a")
   expect report_on(last_one).contains("They committed different transactions")
