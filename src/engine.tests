@@ -209,6 +209,23 @@ fn two_numbers(line: Str) -> (Int, Int) {
   (numbers[0], numbers[1])
 }
 
+test "all that the report says of limits is how often the model had a waiter at one" (
+  shape: model.Shape,
+  seed: u64,
+) {
+  jobs = model.random_jobs(shape, seed)
+  text = script_of(jobs)
+  expected = model.run_model(jobs, false)
+  (at_limit, total) = (expected.handovers_at_limit, expected.handovers)
+  printed = report.compare(workload_of(text), run_script(text), run_script(text, :first_come), 10)
+  about_limits = printed.lines().filter(line => line.contains("limit"))
+  if at_limit == 0 {
+    expect about_limits.is_empty()
+  } else {
+    expect about_limits == ["A waiter had reached its limit at {at_limit} of {total} handovers."]
+  }
+}
+
 test "the model's workloads reach contests, limits, upgrades and deadlocks" {
   var contests = 0, limits = 0, upgrades = 0, deadlocks = 0
   for seed in 0..300 {

@@ -100,6 +100,8 @@ pub data Model {
   upgrades: List<(Int, Int)> = [],  // The jobs that waited to write a row that they'd read.
   ends: List<End> = [],
   snapshots: List<Snapshot> = [],
+  handovers: Int = 0,           // The times that a lock with waiters freed up.
+  handovers_at_limit: Int = 0,  // Those at which any of the waiters had reached its limit.
 
   // Each candidate that lost, but would have won if every path to a transaction had counted.
   overcounted: List<List<Request>> = [],
@@ -219,7 +221,11 @@ fn Model.winners(edit self, row: Int) -> List<Request> {
     return queue.filter(request => holds.all(hold => hold.id == request.id))
   }
 
-  is_due = queue.map(request => @is_first_come or @now - request.since >= @jobs[request.id].limit)
+  is_at_limit = queue.map(request => @now - request.since >= @jobs[request.id].limit)
+  @handovers += 1
+  if is_at_limit.has(true) { @handovers_at_limit += 1 }
+
+  is_due = is_at_limit.map(has_reached => @is_first_come or has_reached)
   if is_due.find(true) is some(first) {
     if queue[first].writes { return [queue[first]] }
     var batch = List<Request>()
