@@ -1,9 +1,6 @@
 # Notes
 
 ## Open questions about the spec
-- **When has a limit "decided" a handover?** The report counts each one at which any waiter had
-  reached its limit, even if that waiter was alone or would have won anyway. Counting only those
-  where the limit changed the winner would say more, but make long queues much slower.
 - **How large may a script be?** There's no limit. Each copy takes 350 bytes of memory or more, so
   `times 1000000000` runs until memory is gone, and saves nothing. A cap would refuse it at once,
   but the spec gives no number.
@@ -40,6 +37,8 @@
   lock hasn't freed up, so that isn't a choice under rule 1. Everyone who was queued until then is
   charged to the last of the other readers.
 - A reader at its limit brings along the readers who asked before the first writer at its limit.
+- The report's handovers are the times that a lock with waiters freed up in most-blocking order. A
+  batch of readers is one handover, and a reader who goes on to write isn't one.
 - First-come order serves the head of the queue, with the readers directly behind it if it's a
   reader. It ignores limits.
 - Within a tick, statements finish before others begin, and otherwise the script's order decides.

@@ -42,6 +42,10 @@ The run prints:
 
 So half of the waiting comes from charging the card, on line 7, while the tea row is locked.
 
+The report may also say "A waiter had reached its limit at 150 of 199 handovers." Such a waiter goes
+first, but it may have won anyway, so a higher limit may change nothing. The line is left out if
+there was no such handover.
+
 | Command | What it does |
 |-|-|
 | `load DB TABLE CSV` | Stores a CSV file as a table in the folder DB. The header names the columns, and the first is the key. `--replace` discards a table that exists. |

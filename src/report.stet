@@ -64,9 +64,9 @@ fn verdict(ours: Run, first_come: Run) -> Text {
 
   reasons =
     ours.history.handovers.flat_map(of_row => of_row.filter_map(handover => handover.reason))
-  forced = reasons.count(reason => reason is :reached_limit)
-  if forced > 0 {
-    text.add("A waiting limit decided {forced} of {reasons.size} handovers.\n")
+  at_limit = reasons.count(reason => reason is :reached_limit)
+  if at_limit > 0 {
+    text.add("A waiter had reached its limit at {at_limit} of {reasons.size} handovers.\n")
   }
 
   text

@@ -56,9 +56,10 @@ test "the report says when most-blocking order does worse" {
     .contains("Most-blocking order waited 32 ticks (21.5%) more than first-come order.")
 }
 
-test "the report says when limits decided, and when nobody waited" {
-  expect report_on(contest.replace("lonely at 1", "lonely at 1 limit 9"))
-    .contains("Both orders spent the same time waiting.\nA waiting limit decided 1 of 3 handovers.")
+test "the report says when a limit was reached, and when nobody waited" {
+  expect report_on(contest.replace("lonely at 1", "lonely at 1 limit 9")).contains(
+    "Both orders spent the same time waiting.\nA waiter had reached its limit at 1 of 3 handovers."
+  )
   expect report_on("transaction a; work; commit").ends_with("No transaction waited for a lock.")
 }
 
