@@ -222,6 +222,17 @@ test "a dry run, or a script with a mistake, changes nothing" with scenarios {
   })
 }
 
+const too_large = "the script has more than 5000000 statements, counting every copy"
+
+test "a script with too many statements is refused, even if few would be reached" with scenarios {
+  long = "transaction long times 5000\ndelete products cup\n{"work\n".repeat(999)}commit"
+  with_shop(() => {
+    write_file("large", "{restock}\n{long}")
+    expect run_command("run db large") == refused(1, "line 4: {too_large}")
+    expect run_command("show db products").stdout == products
+  })
+}
+
 test "--trace prints the run's steps before the report" with scenarios {
   with_shop(() => {
     plain = run_command("run db restock --dry-run").stdout
