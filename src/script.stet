@@ -11,19 +11,28 @@ pub data Access { table_name: Text, key: Term, action: Action }
 // A statement with no access only takes time.
 pub data Statement { line: Size, text: Text, ticks: Tick, access: Access? }
 
+pub type Copies = Int where it >= 1
+
 // A `transaction` block, which stands for `copies` transactions that start `interval` apart.
 pub data Template {
   name: Text,
   line: Size,
   start: Tick,
-  copies: Int,
+  copies: Copies,
   interval: Tick,
   limit: Tick?,
   statements: List<Statement> = [],
   rollback_line: Size? = none,  // It's none if the block ends with `commit`.
 }
 
+// A script's size: each statement counts once for every copy of its transaction.
+pub spec fn statement_count(templates: [Template]) -> Int {
+  templates.sum(template => template.copies * template.statements.size)
+}
+
 pub fn parse(text: Str, schema: Schema) -> List<Template> {
+  claim if succeeds { statement_count(result) <= 5_000_000 }
+
   var templates = List<Template>(), names = Set<Text>(), open: Template? = none
   for index, line in text.trim_prefix("\u{feff}").lines() {
     var words = Tokens(index + 1, line)

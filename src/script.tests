@@ -67,6 +67,44 @@ test "a mistake in a statement is reported before anything runs" {
     == "2: sku is the key, which comes after the table"
 }
 
+const too_large = "the script has more than 5000000 statements, counting every copy"
+
+fn block(name: Str, copies: Int, length: Int, ending: Str = "commit") -> Text {
+  "transaction {name} times {copies}\n{"work\n".repeat(length)}{ending}\n"
+}
+
+// A block's copies, some of which are measured by the room that the earlier blocks have left.
+type Amount = one | half_the_room | all_the_room | one_too_many | largest | exactly(Copies)
+type Length = Int where 1 <= it <= 7
+data Block { amount: Amount, length: Length, commits: Bool }
+type Blocks = List<Block> where 1 <= it.size <= 5
+
+test "a script is refused just when it's too large, at the block that takes it over" (
+  blocks: Blocks,
+) {
+  var text = "", total: i128 = 0, first_over: Int? = none
+  for at, drawn in blocks {
+    room = Int(max(5_000_000 - total, 0)) / drawn.length
+    copies = match drawn.amount {
+      :one => 1
+      :half_the_room => max(room / 2, 1)
+      :all_the_room => max(room, 1)
+      :one_too_many => room + 1
+      :largest => Int.max_value()
+      :exactly(count) => count
+    }
+
+    total += i128(copies) * drawn.length
+    if total > 5_000_000 and first_over is none { first_over = text.count("\n") + 1 }
+    text.add(
+      block("b{at}", copies, drawn.length, if drawn.commits { "commit" } else { "rollback" })
+    )
+  }
+
+  expect problem(text)
+    == if first_over is some(line) { "{line}: {too_large}" } else { "no problem" }
+}
+
 const every_feature = """
   transaction a at 1 times 2 every 3 limit 4
   check products "mé"|b$n stock >= 1 for 2 # note

@@ -23,13 +23,26 @@ pub data Workload {
 }
 
 pub fn expand(take templates: List<Template>, default_limit: Tick) -> Workload {
+  // No more statements are ever written out than a script may have.
+  proved require script.statement_count(templates) <= 5_000_000
+  claim if succeeds {
+    result.transactions.sum(transaction => transaction.rows.size) <= 5_000_000
+  }
+
   // No row has two numbers, which would give it two locks.
   claim if succeeds { result.row_names.all_distinct(name => name) }
 
   check_ticks_fit(templates)
   var transactions = List<Transaction>(), row_ids = Map<RowName, RowId>()
   for position, template in templates {
+    invariant transactions.sum(transaction => transaction.rows.size)
+      == script.statement_count(templates[..position])
+
     for copy_number in 1..=template.copies {
+      invariant transactions.sum(transaction => transaction.rows.size)
+        == script.statement_count(templates[..position])
+          + (copy_number - 1) * template.statements.size
+
       var rows = List<RowId?>.filled(template.statements.size, none)
       for at, statement in template.statements {
         access = statement.access else continue
