@@ -1,9 +1,7 @@
 # Notes
 
 ## Open questions about the spec
-- **How large may a script be?** There's no limit. Each copy takes 350 bytes of memory or more, so
-  `times 1000000000` runs until memory is gone, and saves nothing. A cap would refuse it at once,
-  but the spec gives no number.
+None.
 
 ## Rules that must always hold
 1. The candidate blocking the most transactions gets the lock, unless a waiter has reached its
@@ -19,6 +17,8 @@
 8. A key reads as the row that was last saved for it, however its table's segments have been merged.
    A deleted row never comes back.
 9. A file is only removed if the store gave out its name, and no table uses it any longer.
+10. A script with more than 5,000,000 statements, counting every copy, is refused before anything
+    runs, however large its numbers are. A script within that is never refused for its size.
 
 ## Other rules
 - The waiting readers compete as one batch, since no smaller batch could block more transactions.
@@ -49,7 +49,7 @@
 - A column that an `insert` doesn't name is empty. Keys can't be empty or be changed.
 - `show` lists keys that are all digits first, shortest first, and then the rest by their bytes.
 - A script with a mistake is refused before anything runs, as is one whose ticks might not add up
-  within 64 bits.
+  within 64 bits. One that's also too large may be refused for either reason.
 - A database may share its folder, but it takes the names `manifest`, and `1.rows`, `2.rows` and so
   on in turn. A file that already has the next name is written over, since it looks like what a
   crash leaves.

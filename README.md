@@ -81,6 +81,10 @@ A statement takes 1 tick once it has its lock, or N with `for N`. Locks are kept
 | `delete TABLE KEY` | exclusive | there's no row |
 | `work` | none | |
 
+A script may have at most 5,000,000 statements, counting each once for every copy of its
+transaction, whether or not it's reached. `commit` and `rollback` don't count. A larger one is
+refused before anything runs, at the `transaction` line of the first block that takes it over.
+
 NOTES.md has the finer points, such as ties and deadlocks.
 
 ## Storage and size
@@ -129,6 +133,9 @@ Proved, with where each proof stops:
   most once, writes no segment after that, and removes no file before it. It only removes a file
   that's named as one of the segments so far, and that no table lists. A command that fails to open
   a segment, or to read a block, fails without saving its change.
+- **A script's size.** A script that's accepted has at most 5,000,000 statements, counting every
+  copy, and no more than that are written out to be run. That a smaller script is never refused for
+  its size, and which line a refusal names, are only tested.
 
 Checked on every run: each statement holds its lock when it takes effect, a lock is only handed over
 when nobody else holds it, no wait ends before it began, every transaction ends and leaves no
@@ -138,6 +145,7 @@ Only tested:
 - Endings, rows, each transaction's waiting, and blame by statement and row match a separate
   tick-by-tick model, on generated workloads. Those are checked to reach limits, upgrades, deadlocks
   and contests that two paths to one transaction decide.
+- The report's counts of handovers, and of those with a waiter at its limit, match that model too.
 - The rows end up as if the committed transactions had run one at a time, and a rollback leaves no
   trace.
 - A command's changes are all or nothing across kills, power losses and disk failures, and commands

@@ -74,19 +74,18 @@ test "a lock that frees up on the tick that it's asked for costs no wait" {
 test "a script whose ticks can't be added up is refused" {
   most = Int.max_value()
   expect end_ticks(run_script("transaction a at {most - 1}; work; commit")) == [(0, most)]
-  header = each("at {most}", "times {most}", "times 3 every {most}", "times 2 at {most / 2}")
+  header = each("at {most}", "times 3 every {most}", "times 2 at {most / 2}")
   expect workload_of("transaction a {header}; work; commit") fails tokens.BadScript {
     line: 1,
     message: "the ticks are too many to add up",
   }
 }
 
-test "a script whose work or copies can't be added up is refused" {
+test "a script whose work can't be added up is refused" {
   most = Int.max_value()
   text = each(
     "transaction a; work for {most}; work; commit",
     "transaction a times 2; work for {most / 2 + 1}; commit",
-    "transaction a; work; commit; transaction b times {most}; work; commit",
   )
 
   expect workload_of(text) fails tokens.BadScript {

@@ -229,6 +229,8 @@ test "a script with too many statements is refused, even if few would be reached
   with_shop(() => {
     write_file("large", "{restock}\n{long}")
     expect run_command("run db large") == refused(1, "line 4: {too_large}")
+    write_file("huge", "transaction a times 1000000000 every 1\nwork\ncommit")
+    expect run_command("run db huge --trace") == refused(1, "line 1: {too_large}")
     expect run_command("show db products").stdout == products
   })
 }

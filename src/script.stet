@@ -3,6 +3,8 @@ import ./action { Action, Assignment, Comparison, Condition, Operator, Term }
 import ./lock { Tick }
 import ./tokens { BadScript, Token, Tokens }
 
+const max_statements = 5_000_000
+
 // Each table's columns, by its name. The first column is the key.
 pub type Schema = Map<Text, List<Text>>
 
@@ -33,8 +35,12 @@ pub spec fn statement_count(templates: [Template]) -> Int {
 pub fn parse(text: Str, schema: Schema) -> List<Template> {
   claim if succeeds { statement_count(result) <= 5_000_000 }
 
-  var templates = List<Template>(), names = Set<Text>(), open: Template? = none
+  var templates = List<Template>(), names = Set<Text>(), open: Template? = none, count = 0
   for index, line in text.trim_prefix("\u{feff}").lines() {
+    invariant count <= max_statements
+    invariant count
+      == statement_count(templates) + if open is some(block) { statement_count([block]) } else { 0 }
+
     var words = Tokens(index + 1, line)
     if words.is_empty() { continue }
     if open.take() is some(unfinished) {
@@ -42,6 +48,7 @@ pub fn parse(text: Str, schema: Schema) -> List<Template> {
       if parse_body_line(edit words, line, schema, edit template) {
         templates.push(template)
       } else {
+        count = count_statement(count, template)
         open = template
       }
     } else {
@@ -62,6 +69,19 @@ pub fn parse(text: Str, schema: Schema) -> List<Template> {
   }
 
   templates
+}
+
+// Returns the script's count with one more of this block's statements. Each is counted as it's
+// read, so that no more are parsed once there are too many.
+fn count_statement(count: Int, template: Template) -> Int {
+  claim fails == (count + template.copies > 5_000_000)
+
+  if template.copies > max_statements - count {
+    message = "the script has more than {max_statements} statements, counting every copy"
+    fail BadScript { line: template.line, message }
+  }
+
+  count + template.copies
 }
 
 fn parse_header(edit words: Tokens) -> Template {

@@ -73,6 +73,15 @@ fn block(name: Str, copies: Int, length: Int, ending: Str = "commit") -> Text {
   "transaction {name} times {copies}\n{"work\n".repeat(length)}{ending}\n"
 }
 
+test "a script may have 5,000,000 statements, counting every copy" {
+  expect problem(block("a", 499_999, 10) + block("b", 10, 1)) == "no problem"
+  expect problem(block("a", 499_999, 10) + block("b", 11, 1) + block("c", 1, 1))
+    == "13: {too_large}"
+  expect problem(block("a", 100_000, 10_000)) == "1: {too_large}"
+  expect problem(block("a", Int.max_value(), 1)) == "1: {too_large}"
+  expect problem(block("a", 1, 1) + block("b", Int.max_value(), 1)) == "4: {too_large}"
+}
+
 // A block's copies, some of which are measured by the room that the earlier blocks have left.
 type Amount = one | half_the_room | all_the_room | one_too_many | largest | exactly(Copies)
 type Length = Int where 1 <= it <= 7
