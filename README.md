@@ -93,6 +93,10 @@ A table is a few sorted files of checksummed blocks, which are merged as they pi
 just the blocks that it needs, and takes effect by replacing one manifest file. A million rows load
 in about 2 seconds, and a million uncontested transactions take about 8 seconds and 1.5 GB.
 
+A script at the limit of 5,000,000 statements can take about 4 GB of memory, or 6 GB with `--trace`,
+as it does if each is a transaction that inserts its own short row. If they share one row, it takes
+about 2 GB. Long keys and wide rows take more, and the limit doesn't bound those.
+
 A database may share its folder with other files, but **the names `manifest` and `<digits>.rows`
 there are the database's own.** A file of yours that has such a name may be written over or removed.
 
