@@ -7,7 +7,7 @@ None.
 1. The candidate blocking the most transactions gets the lock, unless a waiter has reached its
    waiting limit. Nobody who asked later is ever chosen over such a waiter.
 2. A transaction that's blocked along two paths is counted once.
-3. The ticks blamed on statements add up exactly to the ticks spent waiting.
+3. The ticks blamed on statements add up exactly to the ticks spent waiting, over every try.
 4. A writer never shares a row, so the rows end up as if the committed transactions had run one at
    a time. A transaction that's rolled back leaves no trace.
 5. Every transaction ends. Nobody waits forever.
@@ -17,8 +17,13 @@ None.
 8. A key reads as the row that was last saved for it, however its table's segments have been merged.
    A deleted row never comes back.
 9. A file is only removed if the store gave out its name, and no table uses it any longer.
-10. A script with more than 5,000,000 statements, counting every copy, is refused before anything
-    runs, however large its numbers are. A script within that is never refused for its size.
+10. A script with more than 5,000,000 statements, counting every copy and every retry that it's
+    allowed, is refused before anything runs, however large its numbers are. A script within that
+    is never refused for its size.
+11. However often a copy is tried, its changes are saved once if it commits, and otherwise not at
+    all.
+12. A copy is tried again exactly when it loses a deadlock and has a retry left. "Committed" and
+    "Rolled back" add up to the number of copies.
 
 ## Other rules
 - The waiting readers compete as one batch, since no smaller batch could block more transactions.
@@ -29,8 +34,13 @@ None.
 - A wait's root cause is the statement that's running at the head of the chain of waits, tick by
   tick. Where readers share a lock, the chain goes through the last one to let go, since hurrying
   the others wouldn't have shortened the wait.
-- In a deadlock, the transaction whose request would close the circle is rolled back, and isn't
-  tried again. So the two orders may commit different work, and the report says when they do.
+- In a deadlock, the transaction whose request would close the circle is rolled back, however many
+  retries anyone has used or has left. If it has none left, that's its end. So the two orders may
+  commit different work, and the report says when they do.
+- A retry keeps its copy's place in the script's order, but joins a queue at the back.
+- `pause` is accepted with `retry 0`, and then does nothing.
+- The list of retries goes by most ticks lost in most-blocking order, then by the statement's line,
+  then by the rival's.
 - A reader doesn't join a shared lock while anyone is queued for it, in either order. It then waits
   for the lock's holders, which counts when looking for a deadlock.
 - A reader who wants to write gets the lock as soon as it's the only holder, whoever is queued. The
@@ -49,7 +59,8 @@ None.
 - A column that an `insert` doesn't name is empty. Keys can't be empty or be changed.
 - `show` lists keys that are all digits first, shortest first, and then the rest by their bytes.
 - A script with a mistake is refused before anything runs, as is one whose ticks might not add up
-  within 64 bits. One that's also too large may be refused for either reason.
+  within 64 bits. That supposes that every copy uses all of its retries, and that no two tries or
+  pauses overlap. One that's also too large may be refused for either reason.
 - A database may share its folder, but it takes the names `manifest`, and `1.rows`, `2.rows` and so
   on in turn. A file that already has the next name is written over, since it looks like what a
   crash leaves.
