@@ -222,7 +222,7 @@ test "a dry run, or a script with a mistake, changes nothing" with scenarios {
   })
 }
 
-const too_large = "the script has more than 5000000 statements, counting every copy"
+const too_large = "the script has more than 5000000 statements, counting every copy and retry"
 
 test "a script with too many statements is refused, even if few would be reached" with scenarios {
   long = "transaction long times 5000\ndelete products cup\n{"work\n".repeat(999)}commit"

@@ -14,6 +14,7 @@ pub data Access { table_name: Text, key: Term, action: Action }
 pub data Statement { line: Size, text: Text, ticks: Tick, access: Access? }
 
 pub type Copies = Int where it >= 1
+pub type Retries = Int where it >= 0
 
 // A `transaction` block, which stands for `copies` transactions that start `interval` apart.
 pub data Template {
@@ -23,13 +24,15 @@ pub data Template {
   copies: Copies,
   interval: Tick,
   limit: Tick?,
+  max_retries: Retries,
+  pause: Tick,  // A copy's kth retry starts k of these after its deadlock.
   statements: List<Statement> = [],
   rollback_line: Size? = none,  // It's none if the block ends with `commit`.
 }
 
-// A script's size: each statement counts once for every copy of its transaction.
+// A script's size: each statement counts once for every try that a copy of its block may have.
 pub spec fn statement_count(templates: [Template]) -> Int {
-  templates.sum(template => template.copies * template.statements.size)
+  templates.sum(template => template.copies * (template.max_retries + 1) * template.statements.size)
 }
 
 pub fn parse(text: Str, schema: Schema) -> List<Template> {
@@ -74,14 +77,15 @@ pub fn parse(text: Str, schema: Schema) -> List<Template> {
 // Returns the script's count with one more of this block's statements. Each is counted as it's
 // read, so that no more are parsed once there are too many.
 fn count_statement(count: Int, template: Template) -> Int {
-  claim fails == (count + template.copies > 5_000_000)
+  claim fails == (count + template.copies * (template.max_retries + 1) > 5_000_000)
 
-  if template.copies > max_statements - count {
-    message = "the script has more than {max_statements} statements, counting every copy"
+  total = i128(count) + i128(template.copies) * (i128(template.max_retries) + 1)
+  if total > max_statements {
+    message = "the script has more than {max_statements} statements, counting every copy and retry"
     fail BadScript { line: template.line, message }
   }
 
-  count + template.copies
+  Int(total)
 }
 
 fn parse_header(edit words: Tokens) -> Template {
@@ -89,15 +93,20 @@ fn parse_header(edit words: Tokens) -> Template {
   name = copy words.word("a name").text()
   var options = Map<Text, Tick>()
   while not words.is_empty() {
-    option = ["at", "times", "every", "limit"].first_where(keyword => words.is_at(keyword))
-      else fail words.expected("at, times, every or limit")
+    option = ["at", "times", "every", "limit", "retry", "pause"].first_where(
+      keyword => words.is_at(keyword)
+    ) else fail words.expected("at, times, every, limit, retry or pause")
     if options.has(option) { fail words.problem("'{option}' is given twice") }
     _ = words.eat(option)
-    options[option] = words.number(if option == "times" { 1 } else { 0 })
+    options[option] = words.number(if option is "times" | "pause" { 1 } else { 0 })
   }
 
   if options.has("every") and not options.has("times") {
     fail words.problem("'every' needs 'times'")
+  }
+
+  if options.has("pause") and not options.has("retry") {
+    fail words.problem("'pause' needs 'retry'")
   }
 
   Template {
@@ -107,6 +116,8 @@ fn parse_header(edit words: Tokens) -> Template {
     copies: options.get("times") else 1,
     interval: options.get("every") else 0,
     limit: options.get("limit"),
+    max_retries: options.get("retry") else 0,
+    pause: options.get("pause") else 1,
   }
 }
 

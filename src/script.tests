@@ -51,6 +51,29 @@ test "a mistake in a block's outline is reported with its line" {
   expect problem("transaction a every 2") == "1: 'every' needs 'times'"
 }
 
+fn retry_and_pause(options: Str) -> (Int, Int) {
+  [template] = parse_for_shop("transaction a {options}\nwork\ncommit") else panic("there's one")
+  (template.max_retries, template.pause)
+}
+
+test "a block may ask for retries, and for a pause before them" {
+  expect retry_and_pause("") == (0, 1)
+  expect retry_and_pause("retry 3") == (3, 1)
+  expect retry_and_pause("pause 4 times 2 retry 3") == (3, 4)
+  expect retry_and_pause("retry 0 pause 2") == (0, 2)
+}
+
+test "a mistake in asking for retries is reported" {
+  expect problem("transaction a pause 2") == "1: 'pause' needs 'retry'"
+  expect problem("transaction a retry -1") == "1: expected a whole number from 0 up, but found '-1'"
+  expect problem("transaction a retry 1 pause 0")
+    == "1: expected a whole number from 1 up, but found '0'"
+  expect problem("transaction a retry 1 retry 1") == "1: 'retry' is given twice"
+  expect problem("transaction a pause 1 retry 1 pause 1") == "1: 'pause' is given twice"
+  expect problem("transaction a retries 1")
+    == "1: expected at, times, every, limit, retry or pause, but found 'retries'"
+}
+
 fn statement_problem(text: Str) -> Text { problem("transaction a\n{text}\ncommit") }
 
 test "a mistake in a statement is reported before anything runs" {
@@ -67,10 +90,11 @@ test "a mistake in a statement is reported before anything runs" {
     == "2: sku is the key, which comes after the table"
 }
 
-const too_large = "the script has more than 5000000 statements, counting every copy"
+const too_large = "the script has more than 5000000 statements, counting every copy and retry"
 
-fn block(name: Str, copies: Int, length: Int, ending: Str = "commit") -> Text {
-  "transaction {name} times {copies}\n{"work\n".repeat(length)}{ending}\n"
+fn block(name: Str, copies: Int, length: Int, ending: Str = "commit", retries: Int = 0) -> Text {
+  option = if retries > 0 { " retry {retries}" } else { "" }
+  "transaction {name} times {copies}{option}\n{"work\n".repeat(length)}{ending}\n"
 }
 
 test "a script may have 5,000,000 statements, counting every copy" {
@@ -82,10 +106,21 @@ test "a script may have 5,000,000 statements, counting every copy" {
   expect problem(block("a", 1, 1) + block("b", Int.max_value(), 1)) == "4: {too_large}"
 }
 
+test "a copy counts once more for each retry that it's allowed" {
+  full = block("a", 1_000, 1, retries: 4_999)
+  expect problem(full) == "no problem"
+  expect problem(full + block("b", 1, 1)) == "4: {too_large}"
+  expect problem(block("a", 1, 2, retries: 2_499_999)) == "no problem"
+  expect problem(block("a", 1, 2, retries: 2_500_000)) == "1: {too_large}"
+  most = Int.max_value()
+  expect problem(block("a", each(1, 2, most), 1, retries: most)) == "1: {too_large}"
+}
+
 // A block's copies, some of which are measured by the room that the earlier blocks have left.
 type Amount = one | half_the_room | all_the_room | one_too_many | largest | exactly(Copies)
 type Length = Int where 1 <= it <= 7
-data Block { amount: Amount, length: Length, commits: Bool }
+type Allowance = no_retries | few(u8) | any_number(Retries)
+data Block { amount: Amount, length: Length, allowance: Allowance, commits: Bool }
 type Blocks = List<Block> where 1 <= it.size <= 5
 
 test "a script is refused just when it's too large, at the block that takes it over" (
@@ -93,7 +128,14 @@ test "a script is refused just when it's too large, at the block that takes it o
 ) {
   var text = "", total: i128 = 0, first_over: Int? = none
   for at, drawn in blocks {
-    room = Int(max(5_000_000 - total, 0)) / drawn.length
+    retries: Int = match drawn.allowance {
+      :no_retries => 0
+      :few(count) => count
+      :any_number(count) => count
+    }
+
+    per_copy = (i128(retries) + 1) * drawn.length
+    room = Int((5_000_000 - total) / per_copy)
     copies = match drawn.amount {
       :one => 1
       :half_the_room => max(room / 2, 1)
@@ -103,11 +145,14 @@ test "a script is refused just when it's too large, at the block that takes it o
       :exactly(count) => count
     }
 
-    total += i128(copies) * drawn.length
-    if total > 5_000_000 and first_over is none { first_over = text.count("\n") + 1 }
-    text.add(
-      block("b{at}", copies, drawn.length, if drawn.commits { "commit" } else { "rollback" })
-    )
+    if copies <= room {
+      total += per_copy * copies
+    } else if first_over is none {
+      first_over = text.count("\n") + 1
+    }
+
+    ending = if drawn.commits { "commit" } else { "rollback" }
+    text.add(block("b{at}", copies, drawn.length, ending, retries))
   }
 
   expect problem(text)
@@ -115,7 +160,7 @@ test "a script is refused just when it's too large, at the block that takes it o
 }
 
 const every_feature = """
-  transaction a at 1 times 2 every 3 limit 4
+  transaction a at 1 times 2 every 3 limit 4 retry 5 pause 6
   check products "mé"|b$n stock >= 1 for 2 # note
   update products a stock -= 1, name = x
   commit

@@ -36,11 +36,11 @@ pub fn expand(take templates: List<Template>, default_limit: Tick) -> Workload {
   var transactions = List<Transaction>(), row_ids = Map<RowName, RowId>()
   for position, template in templates {
     invariant transactions.sum(transaction => transaction.rows.size)
-      == script.statement_count(templates[..position])
+      <= script.statement_count(templates[..position])
 
     for copy_number in 1..=template.copies {
       invariant transactions.sum(transaction => transaction.rows.size)
-        == script.statement_count(templates[..position])
+        <= script.statement_count(templates[..position])
           + (copy_number - 1) * template.statements.size
 
       var rows = List<RowId?>.filled(template.statements.size, none)

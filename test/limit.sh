@@ -17,7 +17,8 @@ code=0
 "$PROGRAM" run shop over > report 2> err || code=$?
 [ "$code" = 1 ]
 [ ! -s report ]
-grep -qx 'locknext: line 13: the script has more than 5000000 statements, counting every copy' err
+too_large='the script has more than 5000000 statements, counting every copy and retry'
+grep -qx "locknext: line 13: $too_large" err
 
 with_sales 10 > full
 "$PROGRAM" run shop full > report
