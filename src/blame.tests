@@ -37,3 +37,12 @@ test "a statement's ticks are split by the row that was held" {
   expect rank_statements(finished.history)
     == [Charge { line: 2, ticks: 40, by_row: Map.of_pairs([(0, 30), (1, 10)]) }]
 }
+
+test "a wait behind a try that's undone is charged to its root cause, and a pause to nothing" {
+  // The first waits from tick 1 to 6 for the second, which then loses, and sits out 50 ticks.
+  expect blame_for("""
+    transaction first; lock t a; lock t b; commit
+    transaction second retry 1 pause 50; lock t b; work for 5; lock t a; commit
+    """)
+    == [(7, 5)]
+}

@@ -21,7 +21,8 @@ pub fn RollbackCause.message(self) -> Str {
   }
 }
 
-// The outcomes are in the order that the transactions ended. The rows are by RowId.
+// A transaction's outcome is that of its last try, and they're in the order of ending. The rows are
+// by RowId.
 pub data Run {
   outcomes: List<Outcome> = [],
   rows: List<Row?>,
@@ -38,6 +39,7 @@ pub spec data QueueTime { ticks: Int }
 pub data Note { tick: Tick, transaction: TransactionId, news: News }
 
 pub type News =
+  | restarted(try_number: Int)
   | queued(line: Size, RowId)
   | granted(RowId, waited: Tick, Reason?)
   | finished(line: Size, RowId, Row?)
@@ -51,8 +53,8 @@ fn is_earlier(a: Event, b: Event) -> Bool {
   (a.tick, Int(a.phase), a.transaction) < (b.tick, Int(b.phase), b.transaction)
 }
 
-// `undo` has each row as it was before a statement changed it.
-data Progress { statement: Size = 0, undo: List<(RowId, Row?)> = [] }
+// `undo` has each row as it was before a statement of this try changed it.
+data Progress { retries_used: Size = 0, statement: Size = 0, undo: List<(RowId, Row?)> = [] }
 
 type Engine {
   workload: read Workload,
@@ -90,8 +92,9 @@ pub fn run(
     request.limit == workload.transactions[request.transaction].limit
   }
 
-  // A transaction keeps its locks until it ends.
-  claim never uses LockTable.release_all except [Engine.end]
+  // A transaction keeps its locks until it ends, or is undone to be tried again.
+  claim never uses LockTable.release_all except [Engine.end_try]
+  claim never uses Engine.end_try except [Engine.end, Engine.retry]
 
   count = workload.transactions.size
   var engine = Engine {
@@ -153,6 +156,9 @@ fn Engine.note(edit self, transaction: TransactionId, take news: News) {
 fn Engine.begin_statement(edit self, id: TransactionId) {
   claim if (old @locks).is_settled() { @locks.is_settled() }
 
+  retries_used = @progress[id].retries_used
+  if retries_used > 0 and @progress[id].statement == 0 { @note(id, :restarted(retries_used + 1)) }
+
   (statement, row) = @workload.step(id, @progress[id].statement)
   (some(access), some(row_id)) = (statement.access, row) else return @start_running(id)
   limit = @workload.transactions[id].limit
@@ -160,6 +166,7 @@ fn Engine.begin_statement(edit self, id: TransactionId) {
   match @locks.request(row_id, request) {
     :granted => @start_running(id)
     :waiting => @note(id, :queued(statement.line, row_id))
+    :deadlock if retries_used < @workload.template_of(id).max_retries => @retry(id, statement.line)
     :deadlock => @end(id, :rolled_back(statement.line, :deadlock))
   }
 }
@@ -197,7 +204,25 @@ fn Engine.finish_statement(edit self, id: TransactionId) {
   }
 }
 
+// Undoes a try that has lost a deadlock, and starts the next one after its pause.
+fn Engine.retry(edit self, id: TransactionId, line: Size) {
+  claim if (old @locks).is_settled() { @locks.is_settled() }
+
+  retries_used = @progress[id].retries_used + 1
+  start = @now + retries_used * @workload.template_of(id).pause
+  @end_try(id, :rolled_back(line, :deadlock))
+  @progress[id] = Progress { retries_used }
+  @schedule(start, :begin, id)
+}
+
 fn Engine.end(edit self, id: TransactionId, ending: Ending) {
+  claim if (old @locks).is_settled() { @locks.is_settled() }
+
+  @run.outcomes.push(Outcome { transaction: id, tick: @now, ending })
+  @end_try(id, ending)
+}
+
+fn Engine.end_try(edit self, id: TransactionId, ending: Ending) {
   claim if (old @locks).is_settled() { @locks.is_settled() }
 
   undo = replace(edit @progress[id].undo, [])
@@ -205,7 +230,6 @@ fn Engine.end(edit self, id: TransactionId, ending: Ending) {
     for (row_id, before) in reverse undo { @run.rows[row_id] = before }
   }
 
-  @run.outcomes.push(Outcome { transaction: id, tick: @now, ending })
   @note(id, :ended(ending))
   freed = @locks.release_all(id)
   for at, row_id in freed {
@@ -217,7 +241,7 @@ fn Engine.end(edit self, id: TransactionId, ending: Ending) {
   }
 }
 
-// Gives a lock to its waiters, if the end of the transaction `by` lets any of them have it.
+// Gives a lock to its waiters, if the end of a try of `by` lets any of them have it.
 fn Engine.pass_on(edit self, row_id: RowId, by: TransactionId) {
   // A lock that has freed up goes to the candidate that the policy chooses, and to nobody else.
   spec freed = (old @locks).locks[row_id]

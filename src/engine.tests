@@ -65,6 +65,54 @@ test "two buyers of the last item don't both get it" {
   expect finished.rows == [["0"]]
 }
 
+test "a retry sees the rows as they now are, and only a deadlock is retried" {
+  finished = run_script("""
+    transaction buy times 2 retry 5; update t own$n n += 1; check t x n >= 1; update t x n -= 1
+    commit
+    transaction undecided at 9 retry 5; work; rollback
+    """)
+
+  expect finished.outcomes.map(outcome => outcome.ending)
+    == [:committed, :rolled_back(3, :refused(:check_failed)), :rolled_back(8, :requested)]
+  expect end_ticks(finished) == [(0, 3), (1, 5), (2, 10)]
+  expect finished.rows == [["2"], ["0"], ["1"]]
+}
+
+test "the kth retry starts k pauses after its deadlock, until there are none left" {
+  // The second copy wins on its second try, which starts at 11, and the third on its third, at 32.
+  finished = run_script("transaction a times 4 retry 2 pause 10; read t x; lock t x; commit")
+  expect end_ticks(finished) == [(0, 2), (1, 13), (3, 33), (2, 34)]
+  expect finished.outcomes[2].ending == :rolled_back(3, :deadlock)
+}
+
+type Few = Int where 0 <= it <= 6
+
+test "however often a copy is tried, it ends once, and its changes are kept once or not at all" (
+  interval: Few,
+  retries: Few,
+  extra_pause: Few,
+  policy: Policy,
+) {
+  text = """
+    transaction a times 8 every {interval} retry {retries} pause {1 + extra_pause}
+    update t own$n n += 10|20; read t total for 3; update t total n += $n; commit
+    """
+
+  finished = run_script(text, policy)
+  expect finished.outcomes.map(outcome => outcome.transaction).sorted() == [0, 1, 2, 3, 4, 5, 6, 7]
+  var added = Map<Text, Int>()
+  for outcome in finished.outcomes {
+    if outcome.ending is not :committed { continue }
+    number = outcome.transaction + 1
+    added["own{number}"] = if number % 2 == 1 { 10 } else { 20 }
+    added.get_or_insert("total", 0) += number
+  }
+
+  for id, name in workload_of(text).row_names {
+    expect finished.rows[id] == ["{1 + (added.get(name.key) else 0)}"]
+  }
+}
+
 test "a lock that frees up on the tick that it's asked for costs no wait" {
   finished =
     run_script("transaction late at 2; lock t x; commit; transaction a; lock t x for 2; commit")
@@ -104,7 +152,8 @@ test "waits near the last tick that's allowed are blamed exactly" {
 fn script_of(jobs: [model.Job]) -> Text {
   var text = ""
   for id, job in jobs {
-    text.add("transaction job{id} at {job.start} limit {job.limit}\n")
+    retry = if job.retry > 0 { " retry {job.retry} pause {job.pause}" } else { "" }
+    text.add("transaction job{id} at {job.start} limit {job.limit}{retry}\n")
     for step in job.steps {
       statement = match step.op {
         :look => "read t {step.row}"

@@ -5,11 +5,12 @@ import ./policy { Reason }
 
 pub data Wait { transaction: TransactionId, row: RowId, from: Tick, to: Tick } where from <= to
 
-// A span starts where the one before it ends, or where its transaction starts.
+// A span starts where the one before it ends, or where its try starts. A pause has none, since
+// a transaction that holds no locks keeps nobody waiting.
 pub data Span { to: Tick, activity: Activity }
 pub type Activity = running(line: Size) | waiting(row: RowId)
 
-// A lock passed to waiters, because the transaction `by` ended. An upgrade has no reason, since
+// A lock passed to waiters, because a try of `by` ended. An upgrade has no reason, since
 // nobody else could have had the lock.
 pub data Handover { tick: Tick, by: TransactionId, reason: Reason? }
 

@@ -4,16 +4,25 @@ import random
 
 pub type Op = look | check | hold | add | set | insert | delete | work
 pub data Step { op: Op, row: Int, ticks: Int }
-pub data Job { start: Int, limit: Int, steps: List<Step>, commits: Bool }
+
+pub data Job {
+  start: Int,
+  limit: Int,
+  steps: List<Step>,
+  commits: Bool,
+  retry: Int = 0,
+  pause: Int = 1,
+}
 
 pub const row_count = 7
 
-pub type Shape = mixed | layered
+pub type Shape = mixed | layered | retrying
 
 pub fn random_jobs(shape: Shape, seed: u64) -> List<Job> {
   match shape {
     :mixed => mixed_jobs(seed)
     :layered => layered_jobs(seed)
+    :retrying => retrying_jobs(seed)
   }
 }
 
@@ -32,6 +41,20 @@ fn mixed_jobs(seed: u64) -> List<Job> {
     if locks_in_order { steps.sort_by(step => step.row) }
     limit = if rng.below(3) == 0 { rng.below(10) } else { 1_000 }
     jobs.push(Job { start: rng.below(12), limit, steps, commits: rng.below(8) > 0 })
+  }
+
+  jobs
+}
+
+// Mixed jobs with retries. Many begin by sharing a row, which makes for deadlocks that come back.
+fn retrying_jobs(seed: u64) -> List<Job> {
+  var rng = random.new(~seed), jobs = mixed_jobs(seed)
+  for edit job in jobs {
+    job.retry = rng.below(4)
+    job.pause = 1 + rng.below(4)
+    if rng.below(3) > 0 {
+      job.steps.insert(0, Step { op: :look, row: rng.below(4), ticks: 1 + rng.below(4) })
+    }
   }
 
   jobs
@@ -82,7 +105,7 @@ pub fn perform(step: Step, id: Int, edit rows: List<Int?>) -> Bool {
 }
 
 data Request { id: Int, row: Int, writes: Bool, since: Int }
-data Hold { id: Int, row: Int, writes: Bool }
+data Hold { id: Int, try_number: Int, row: Int, writes: Bool }
 data Snapshot { requests: List<Request>, holds: List<Hold>, steps: List<Int> }
 pub data End { id: Int, tick: Int, committed: Bool }
 
@@ -92,12 +115,14 @@ pub data Model {
   now: Int = 0,
   rows: List<Int?> = List<Int?>.filled(row_count, 1),
   steps: List<Int>,                       // The step that each job has reached.
+  tries: List<Int>,                       // The try that it's on, from 1.
   begins: List<Int?>,                     // When it asks for that step's lock.
   finishes: List<Int?>,                   // When that step is done.
   drafts: Map<(Int, Int), Int?> = Map(),  // What each job would commit to each row.
   holds: List<Hold> = [],
   requests: List<Request> = [],
-  upgrades: List<(Int, Int)> = [],  // The jobs that waited to write a row that they'd read.
+  upgrades: List<(Int, Int, Int)> = [],  // The tries that waited to write a row that they'd read.
+  releases: List<(Int, Int)> = [],       // Each job and try, in the order that they let go.
   ends: List<End> = [],
   snapshots: List<Snapshot> = [],
   handovers: Int = 0,           // The times that a lock with waiters freed up.
@@ -112,6 +137,7 @@ pub fn run_model(jobs: [Job], is_first_come: Bool) -> Model {
     jobs,
     is_first_come,
     steps: List.filled(jobs.size, 0),
+    tries: List.filled(jobs.size, 1),
     begins: jobs.map(job => some(job.start)),
     finishes: List<Int?>.filled(jobs.size, none),
   }
@@ -148,16 +174,29 @@ fn Model.begin(edit self, id: Int) {
   } else if not conflicts and (is_holder or not @requests.any(other => other.row == step.row)) {
     @grant(request)
   } else if others.any(hold => @waits_for(hold.id, id)) {
-    @end(id, false)
+    if @tries[id] <= @jobs[id].retry { @try_again(id) } else { @end(id, false) }
   } else {
-    if is_holder { @upgrades.push((id, step.row)) }
+    if is_holder { @upgrades.push((id, @tries[id], step.row)) }
     @requests.push(request)
   }
 }
 
+fn Model.try_again(edit self, id: Int) {
+  @let_go(id)
+  @steps[id] = 0
+  @begins[id] = @now + @tries[id] * @jobs[id].pause
+  @tries[id] += 1
+}
+
 fn Model.grant(edit self, request: Request) {
   @requests.retain(other => other.id != request.id)
-  @holds.push(Hold { id: request.id, row: request.row, writes: request.writes })
+  @holds.push(Hold {
+    id: request.id,
+    try_number: @tries[request.id],
+    row: request.row,
+    writes: request.writes,
+  })
+
   @finishes[request.id] = @now + @jobs[request.id].steps[@steps[request.id]].ticks
 }
 
@@ -180,6 +219,12 @@ fn Model.end(edit self, id: Int, committed: Bool) {
   }
 
   @ends.push(End { id, tick: @now, committed })
+  @let_go(id)
+}
+
+fn Model.let_go(edit self, id: Int) {
+  @drafts.retain((key, _) => key.0 != id)
+  @releases.push((id, @tries[id]))
   @holds.retain(hold => hold.id != id)
   for row in 0..row_count {
     for winner in @winners(row) { @grant(winner) }
@@ -280,8 +325,9 @@ pub fn Model.blame(self) -> Map<(Int, Int, Int), Int> {
 
 // A reader who goes on to wait for the others, in order to write, isn't the one holding things up.
 fn Model.last_to_let_go(self, holds: [Hold]) -> Int {
-  others = holds.filter(hold => not @upgrades.has((hold.id, hold.row)))
+  others = holds.filter(hold => not @upgrades.has((hold.id, hold.try_number, hold.row)))
   if others.is_empty() { return holds[0].id }
-  last = @ends.last_where(end => others.any(hold => hold.id == end.id)) else panic("they all end")
-  last.id
+  last = @releases.last_where(release => others.any(hold => (hold.id, hold.try_number) == release))
+    else panic("they all let go")
+  last.0
 }

@@ -22,6 +22,7 @@ fn name_of(workload: Workload, transaction: Size) -> Text {
 fn describe(workload: Workload, news: News) -> Text {
   names = workload.row_names
   match news {
+    :restarted(try_number) => "starts try {try_number}"
     :queued(line, row) => "line {line}: waits for {names[row].text()}"
     :granted(row, waited, reason) =>
       "gets {names[row].text()} after {waited.with_noun("tick", "ticks")}: {explain(reason)}"
