@@ -60,7 +60,8 @@ pub fn expand(take templates: List<Template>, default_limit: Tick) -> Workload {
 }
 
 // Something is always running while anyone waits, so a run ends by the last start plus all the
-// work. No total in a report can be more than that for each transaction.
+// work and pauses of every try that's allowed. No total in a report can be more than that for each
+// transaction.
 fn check_ticks_fit(templates: [Template]) {
   var count = 0, last_start = 0, work = 0
   for template in templates {
@@ -68,12 +69,19 @@ fn check_ticks_fit(templates: [Template]) {
     count = count.checked_add(template.copies) else fail too_long
     start = add_times(template.start, template.copies - 1, template.interval) else fail too_long
     last_start = max(last_start, start)
-    for statement in template.statements {
-      work = add_times(work, template.copies, statement.ticks) else fail too_long
-    }
-
+    per_copy = most_ticks_unblocked(template) else fail too_long
+    work = add_times(work, template.copies, per_copy) else fail too_long
     if last_start.checked_add(work)?.checked_mul(count) is none { fail too_long }
   }
+}
+
+// The ticks that a copy spends running or pausing, if it goes through all of every try.
+fn most_ticks_unblocked(template: Template) -> Int? {
+  tries = template.max_retries + 1
+  pauses = template.max_retries * tries / 2  // The kth retry is after k of them.
+  var ticks = try template.pause.checked_mul(pauses)
+  for statement in template.statements { ticks = try add_times(ticks, tries, statement.ticks) }
+  ticks
 }
 
 fn add_times(total: Int, times: Int, amount: Int) -> Int? {
