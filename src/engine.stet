@@ -13,6 +13,10 @@ pub type RollbackCause = refused(Refusal) | deadlock | requested
 pub type Ending = committed | rolled_back(line: Size, RollbackCause)
 pub data Outcome { transaction: TransactionId, tick: Tick, ending: Ending }
 
+// A deadlock that led to another try. The request at `line` closed the circle, and the rival was
+// waiting at `rival_line`. The ticks lost run from the undone try's start to the next one's.
+pub data Retry { transaction: TransactionId, line: Size, rival_line: Size, ticks_lost: Tick }
+
 pub fn RollbackCause.message(self) -> Str {
   match self {
     :refused(refusal) => refusal.message
@@ -25,6 +29,7 @@ pub fn RollbackCause.message(self) -> Str {
 // by RowId.
 pub data Run {
   outcomes: List<Outcome> = [],
+  retries: List<Retry> = [],
   rows: List<Row?>,
   history: History,
   notes: List<Note> = [],
@@ -53,8 +58,13 @@ fn is_earlier(a: Event, b: Event) -> Bool {
   (a.tick, Int(a.phase), a.transaction) < (b.tick, Int(b.phase), b.transaction)
 }
 
-// `undo` has each row as it was before a statement of this try changed it.
-data Progress { retries_used: Size = 0, statement: Size = 0, undo: List<(RowId, Row?)> = [] }
+// A transaction's latest try. `undo` has each row as it was before a statement changed it.
+data Progress {
+  start: Tick,
+  retries_used: Size = 0,
+  statement: Size = 0,
+  undo: List<(RowId, Row?)> = [],
+}
 
 type Engine {
   workload: read Workload,
@@ -102,7 +112,7 @@ pub fn run(
     policy,
     is_traced,
     locks: LockTable.new(rows.size, count),
-    progress: List.filled(count, Progress {}),
+    progress: workload.transactions.map(transaction => Progress { start: transaction.start }),
     run: Run { history: History.new(rows.size, count), rows },
   }
 
@@ -166,7 +176,8 @@ fn Engine.begin_statement(edit self, id: TransactionId) {
   match @locks.request(row_id, request) {
     :granted => @start_running(id)
     :waiting => @note(id, :queued(statement.line, row_id))
-    :deadlock if retries_used < @workload.template_of(id).max_retries => @retry(id, statement.line)
+    :deadlock if retries_used < @workload.template_of(id).max_retries =>
+      @retry(id, statement.line, row_id)
     :deadlock => @end(id, :rolled_back(statement.line, :deadlock))
   }
 }
@@ -205,13 +216,18 @@ fn Engine.finish_statement(edit self, id: TransactionId) {
 }
 
 // Undoes a try that has lost a deadlock, and starts the next one after its pause.
-fn Engine.retry(edit self, id: TransactionId, line: Size) {
+fn Engine.retry(edit self, id: TransactionId, line: Size, row_id: RowId) {
   claim if (old @locks).is_settled() { @locks.is_settled() }
 
   retries_used = @progress[id].retries_used + 1
   start = @now + retries_used * @workload.template_of(id).pause
+  rival = @locks.find_rival(row_id, id)
+  (waiting_at, _) = @workload.step(rival, @progress[rival].statement)
+  ticks_lost = start - @progress[id].start
+  @run.retries.push(Retry { transaction: id, line, rival_line: waiting_at.line, ticks_lost })
+
   @end_try(id, :rolled_back(line, :deadlock))
-  @progress[id] = Progress { retries_used }
+  @progress[id] = Progress { start, retries_used }
   @schedule(start, :begin, id)
 }
 

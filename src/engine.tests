@@ -83,6 +83,8 @@ test "the kth retry starts k pauses after its deadlock, until there are none lef
   finished = run_script("transaction a times 4 retry 2 pause 10; read t x; lock t x; commit")
   expect end_ticks(finished) == [(0, 2), (1, 13), (3, 33), (2, 34)]
   expect finished.outcomes[2].ending == :rolled_back(3, :deadlock)
+  expect finished.retries.map(retry => (retry.transaction, retry.ticks_lost))
+    == [(1, 11), (2, 11), (3, 11), (2, 21), (3, 21)]
 }
 
 type Few = Int where 0 <= it <= 6
@@ -202,6 +204,8 @@ fn script_of(jobs: [model.Job]) -> Text {
   text
 }
 
+fn line_of(job_and_step: (Int, Int)) -> Int { job_and_step.0 * 10 + job_and_step.1 + 2 }
+
 // Returns the model's number for each of the engine's rows.
 fn row_keys(text: Str) -> List<Int> {
   workload_of(text).row_names.map(name => name.key.to_int() else panic("keys are numbers"))
@@ -234,6 +238,13 @@ fn expect_same_as_model(jobs: [model.Job], policy: Policy) -> Run {
     tick: outcome.tick,
     committed: outcome.ending is :committed,
   }) == expected.ends
+
+  expect finished.retries == expected.undone.map(undone => Retry {
+    transaction: undone.loser.0,
+    line: line_of(undone.loser),
+    rival_line: line_of(undone.rival),
+    ticks_lost: undone.next_start - undone.start,
+  })
 
   expect values_by_key(text, finished) == expected.rows
   expect finished.history.ticks_waited() == expected.ticks_waited()
@@ -312,6 +323,23 @@ test "the model's workloads reach contests, limits, upgrades and deadlocks" {
   }
 
   expect [contests, limits, upgrades, deadlocks].all(count => count >= 30)
+}
+
+test "the model's workloads reach retries that commit, that are refused and that run out" {
+  var endings = List<Ending>(), repeated = 0
+  for seed in 0..300 {
+    finished = expect_same_as_model(model.random_jobs(:retrying, u64(seed)), :most_blocking)
+    for outcome in finished.outcomes {
+      retries = finished.retries.count(retry => retry.transaction == outcome.transaction)
+      if retries > 0 { endings.push(outcome.ending) }
+      if retries > 1 { repeated += 1 }
+    }
+  }
+
+  commits = endings.count(ending => ending is :committed)
+  refusals = endings.count(ending => ending is :rolled_back(_, :refused(_)))
+  deadlocks = endings.count(ending => ending is :rolled_back(_, :deadlock))
+  expect [commits, refusals, deadlocks, repeated].all(count => count >= 30)
 }
 
 test "the model's workloads reach contests that two paths to one transaction decide" {

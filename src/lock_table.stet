@@ -84,6 +84,12 @@ pub fn LockTable.request(edit self, row: RowId, request: Waiter) -> Answer {
   :waiting
 }
 
+// Returns the first of a row's holders whom the loser of a deadlock over that row is blocking.
+pub fn LockTable.find_rival(self, row: RowId, loser: TransactionId) -> TransactionId {
+  rivals = @blocked_by([loser]).intersection(@locks[row].holders)
+  rivals.keys().min() else panic("the request would close a circle")
+}
+
 // Releases all of a transaction's locks, and returns their rows.
 pub fn LockTable.release_all(edit self, transaction: TransactionId) -> List<RowId> {
   claim every lock in @locks { not lock.holders.has(transaction) }

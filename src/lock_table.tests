@@ -34,3 +34,15 @@ test "two readers who both want to write are in a deadlock" {
   expect locks.ask(0, :writing, 0) == :waiting
   expect locks.ask(1, :writing, 0) == :deadlock
 }
+
+test "the rival is the first holder whom the loser is blocking, directly or not" {
+  var locks = LockTable.new(3, 5)
+  for reader in [4, 3, 2, 1] { expect locks.ask(reader, :reading, 0) == :granted }
+  expect locks.ask(2, :writing, 1) == :granted and locks.ask(0, :writing, 2) == :granted
+
+  // 2 blocks 4 directly, and 3 by way of 0, which isn't a holder. It doesn't block 1.
+  expect locks.ask(4, :writing, 1) == :waiting and locks.ask(0, :writing, 1) == :waiting
+  expect locks.ask(3, :writing, 2) == :waiting
+  expect locks.ask(2, :writing, 0) == :deadlock
+  expect locks.find_rival(0, 2) == 3
+}

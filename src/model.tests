@@ -109,6 +109,9 @@ data Hold { id: Int, try_number: Int, row: Int, writes: Bool }
 data Snapshot { requests: List<Request>, holds: List<Hold>, steps: List<Int> }
 pub data End { id: Int, tick: Int, committed: Bool }
 
+// A try that was undone, with the job and step of the loser and of its rival.
+pub data Undone { loser: (Int, Int), rival: (Int, Int), start: Int, next_start: Int }
+
 pub data Model {
   jobs: List<Job>,
   is_first_come: Bool,
@@ -124,6 +127,7 @@ pub data Model {
   upgrades: List<(Int, Int, Int)> = [],  // The tries that waited to write a row that they'd read.
   releases: List<(Int, Int)> = [],       // Each job and try, in the order that they let go.
   ends: List<End> = [],
+  undone: List<Undone> = [],
   snapshots: List<Snapshot> = [],
   handovers: Int = 0,           // The times that a lock with waiters freed up.
   handovers_at_limit: Int = 0,  // Those at which any of the waiters had reached its limit.
@@ -174,17 +178,23 @@ fn Model.begin(edit self, id: Int) {
   } else if not conflicts and (is_holder or not @requests.any(other => other.row == step.row)) {
     @grant(request)
   } else if others.any(hold => @waits_for(hold.id, id)) {
-    if @tries[id] <= @jobs[id].retry { @try_again(id) } else { @end(id, false) }
+    if @tries[id] <= @jobs[id].retry { @try_again(id, others) } else { @end(id, false) }
   } else {
     if is_holder { @upgrades.push((id, @tries[id], step.row)) }
     @requests.push(request)
   }
 }
 
-fn Model.try_again(edit self, id: Int) {
+fn Model.try_again(edit self, id: Int, holds: [Hold]) {
+  rival = holds.map(hold => hold.id).filter(holder => @waits_for(holder, id)).min()
+    else panic("it's a deadlock")
+  start = @undone.last_where(earlier => earlier.loser.0 == id)?.next_start else @jobs[id].start
+  next_start = @now + @tries[id] * @jobs[id].pause
+  @undone.push(Undone { loser: (id, @steps[id]), rival: (rival, @steps[rival]), start, next_start })
+
   @let_go(id)
   @steps[id] = 0
-  @begins[id] = @now + @tries[id] * @jobs[id].pause
+  @begins[id] = next_start
   @tries[id] += 1
 }
 
