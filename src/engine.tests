@@ -294,6 +294,41 @@ fn two_numbers(line: Str) -> (Int, Int) {
   (numbers[0], numbers[1])
 }
 
+fn undone_at(run: model.Model, lines: (Int, Int)) -> List<model.Undone> {
+  run.undone.filter(undone => (line_of(undone.loser), line_of(undone.rival)) == lines)
+}
+
+fn ticks_lost(tries: [model.Undone]) -> Int {
+  tries.sum(undone => undone.next_start - undone.start)
+}
+
+test "the printed retries are the model's, in order, however short the list" (seed: u64, top: Few) {
+  jobs = model.random_jobs(:retrying, seed)
+  text = script_of(jobs)
+  (ours, theirs) = (model.run_model(jobs, false), model.run_model(jobs, true))
+  var pairs = (ours.undone + theirs.undone)
+    .map(undone => (line_of(undone.loser), line_of(undone.rival)))
+    .sorted_by(lines => (-ticks_lost(undone_at(ours, lines)), lines.0, lines.1))
+  pairs.dedup()
+
+  var expected = List<Text>()
+  for (line, rival) in pairs.first_items(top) {
+    (our_tries, their_tries) = (undone_at(ours, (line, rival)), undone_at(theirs, (line, rival)))
+    expected.push(
+      "{our_tries.size} ({ticks_lost(our_tries)}) {their_tries.size} ({ticks_lost(their_tries)}) "
+        + "job{rival / 10}:{rival} job{line / 10}:{line} {text.lines()[line - 1]}"
+    )
+  }
+
+  if pairs.size > top { expected.push("{pairs.size - top} more") }
+  printed = report.compare(workload_of(text), run_script(text), run_script(text, :first_come), top)
+  (_, section) = printed.cut_text("Retries after a deadlock (and ticks lost)\n")
+  expect (section is none) == pairs.is_empty()
+  if section is some(rest) {
+    expect rest.cut_text("\n\n").0.lines()[1..].map(row => row.words().list().join(" ")) == expected
+  }
+}
+
 test "all that the report says of limits is how often the model had a waiter at one" (
   shape: model.Shape,
   seed: u64,

@@ -11,6 +11,7 @@ pub fn compare(workload: Workload, ours: Run, first_come: Run, top: Size) -> Tex
     verdict(ours, first_come),
     slowest(workload, ours, first_come, top),
     to_blame(workload, ours, first_come, top),
+    retries(workload, ours, first_come, top),
     rollbacks(workload, ours, first_come, top),
   ]
 
@@ -156,6 +157,44 @@ fn mostly_holding(workload: Workload, charge: Charge) -> Text {
   worst = entries.min_by(entry => (-entry.value, entry.key)) else return ""
   workload.row_names[worst.key].text()
 }
+
+fn retries(workload: Workload, ours: Run, first_come: Run, top: Size) -> Text {
+  (our_costs, their_costs) = (retry_costs(ours), retry_costs(first_come))
+  var pairs = Set.of(our_costs.keys() + their_costs.keys()).into_list()
+  if pairs.is_empty() { return "" }
+  pairs.sort_by(pair => (-(our_costs.get(pair)?.ticks_lost else 0), pair))
+
+  sources = source_lines(workload)
+  var rows: List<List<Text>> = [["most blocking", "first come", "rival", "statement"]]
+  for pair in pairs.first_items(top) {
+    (line, rival_line) = pair
+    rows.push([
+      (our_costs.get(pair) else RetryCost {}).text(),
+      (their_costs.get(pair) else RetryCost {}).text(),
+      "{workload.template_at(rival_line).name}:{rival_line}",
+      sources[line],
+    ])
+  }
+
+  if pairs.size > top { rows.push(["", "", "", "{pairs.size - top} more"]) }
+  "Retries after a deadlock (and ticks lost)\n" + unicode.format_table(rows, [:right, :right])
+}
+
+data RetryCost { count: Int = 0, ticks_lost: Int = 0 }
+
+// Returns the costs by the statement's line and the rival's.
+fn retry_costs(run: Run) -> Map<(Size, Size), RetryCost> {
+  var costs = Map<(Size, Size), RetryCost>()
+  for retry in run.retries {
+    edit cost = costs.get_or_insert((retry.line, retry.rival_line), RetryCost {})
+    cost.count += 1
+    cost.ticks_lost += retry.ticks_lost
+  }
+
+  costs
+}
+
+fn RetryCost.text(self) -> Text { "{@count} ({@ticks_lost})" }
 
 fn rollbacks(workload: Workload, ours: Run, first_come: Run, top: Size) -> Text {
   (our_counts, their_counts) = (count_rollbacks(ours), count_rollbacks(first_come))

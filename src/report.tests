@@ -97,3 +97,37 @@ test "deadlocks are counted apart from other rollbacks" {
       in a deadlock                  2           2
     """)
 }
+
+test "a copy counts once, by its last try, and its time runs from its first start" {
+  printed = report_on("transaction a times 3 retry 1 pause 5; read t x; lock t x; commit")
+  expect printed.contains("""
+    Committed                        2           2
+    Rolled back                      1           1
+      in a deadlock                  1           1
+    """)
+  expect printed.contains("\na                 3      5.7 (0.0)   5.7 (0.0)\n")
+  expect printed.ends_with("""
+    Retries after a deadlock (and ticks lost)
+    most blocking  first come  rival  statement
+           2 (12)      2 (12)  a:3    a:3 lock t x
+
+    Rollbacks
+    count  first come  cause     statement
+        1           1  deadlock  a:3 lock t x
+    """)
+}
+
+test "retries that aren't needed leave the report as it was" {
+  expect report_on(contest.replace(" at ", " retry 3 pause 2 at ")) == report_on(contest)
+}
+
+test "of several rivals, the first by block and then by copy is named, with the line it waited at" {
+  // The rivals hold x. They wait in the order second, first#2 and first#1, at lines 13, 8 and 9.
+  text = """
+    transaction loser retry 1; lock t y; work for 9; lock t x; commit
+    transaction first at 1 times 2; read t x; read t z|y; read t y; commit
+    transaction second; read t x; read t y; commit
+    """
+
+  expect report_on(text).ends_with("1 (11)      1 (11)  first:9  loser:4 lock t x")
+}

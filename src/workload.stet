@@ -92,6 +92,11 @@ pub fn Workload.template_of(self, transaction: Size) -> read Template {
   @templates[@transactions[transaction].template]
 }
 
+// Returns the block that a statement's line is in.
+pub fn Workload.template_at(self, line: Size) -> read Template {
+  @templates[@templates.partition_point(template => template.line < line) - 1]
+}
+
 // Returns one of a transaction's statements, and its row.
 pub fn Workload.step(self, transaction: Size, at: Size) -> (read Statement, RowId?) {
   (@template_of(transaction).statements[at], @transactions[transaction].rows[at])
