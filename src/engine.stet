@@ -176,9 +176,9 @@ fn Engine.begin_statement(edit self, id: TransactionId) {
   match @locks.request(row_id, request) {
     :granted => @start_running(id)
     :waiting => @note(id, :queued(statement.line, row_id))
-    :deadlock if retries_used < @workload.template_of(id).max_retries =>
-      @retry(id, statement.line, row_id)
-    :deadlock => @end(id, :rolled_back(statement.line, :deadlock))
+    :deadlock(rival) if retries_used < @workload.template_of(id).max_retries =>
+      @retry(id, statement.line, rival)
+    :deadlock(_) => @end(id, :rolled_back(statement.line, :deadlock))
   }
 }
 
@@ -216,12 +216,11 @@ fn Engine.finish_statement(edit self, id: TransactionId) {
 }
 
 // Undoes a try that has lost a deadlock, and starts the next one after its pause.
-fn Engine.retry(edit self, id: TransactionId, line: Size, row_id: RowId) {
+fn Engine.retry(edit self, id: TransactionId, line: Size, rival: TransactionId) {
   claim if (old @locks).is_settled() { @locks.is_settled() }
 
   retries_used = @progress[id].retries_used + 1
   start = @now + retries_used * @workload.template_of(id).pause
-  rival = @locks.find_rival(row_id, id)
   (waiting_at, _) = @workload.step(rival, @progress[rival].statement)
   ticks_lost = start - @progress[id].start
   @run.retries.push(Retry { transaction: id, line, rival_line: waiting_at.line, ticks_lost })

@@ -4,7 +4,8 @@ import ./lock { Grant, Lock, Mode, Tick, TransactionId, Waiter, members }
 // Rows and transactions are both numbered from 0.
 pub type RowId = Size
 
-pub type Answer = granted | waiting | deadlock
+// The rival is the first of the row's holders whom the asker is blocking.
+pub type Answer = granted | waiting | deadlock(rival: TransactionId)
 
 // `held` lists the rows that each transaction has locked.
 pub type LockTable { pub readonly locks: List<Lock>, pub readonly held: List<List<RowId>> }
@@ -68,7 +69,7 @@ pub fn LockTable.request(edit self, row: RowId, request: Waiter) -> Answer {
 
   // Nobody waits for a transaction that it's blocking, and nobody is refused for any other reason.
   claim if result is not :granted {
-    (result is :deadlock)
+    (result is :deadlock(_))
       == (old self).blocked_by([request.transaction]).has_any((old @locks)[row].holders)
   }
 
@@ -79,15 +80,10 @@ pub fn LockTable.request(edit self, row: RowId, request: Waiter) -> Answer {
     return :granted
   }
 
-  if @blocked_by([transaction]).has_any(@locks[row].holders) { return :deadlock }
+  rivals = @blocked_by([transaction]).intersection(@locks[row].holders)
+  if rivals.keys().min() is some(rival) { return :deadlock(rival) }
   @locks[row].enqueue(request)
   :waiting
-}
-
-// Returns the first of a row's holders whom the loser of a deadlock over that row is blocking.
-pub fn LockTable.find_rival(self, row: RowId, loser: TransactionId) -> TransactionId {
-  rivals = @blocked_by([loser]).intersection(@locks[row].holders)
-  rivals.keys().min() else panic("the request would close a circle")
 }
 
 // Releases all of a transaction's locks, and returns their rows.

@@ -20,7 +20,7 @@ test "the request that would close a circle is refused, and isn't queued" {
   var locks = LockTable.new(3, 3)
   for each_one in 0..3 { expect locks.ask(each_one, :writing, each_one) == :granted }
   expect locks.ask(0, :writing, 1) == :waiting and locks.ask(1, :writing, 2) == :waiting
-  expect locks.ask(2, :reading, 0) == :deadlock
+  expect locks.ask(2, :reading, 0) == :deadlock(0)
   expect locks.locks[0].queue.is_empty()
 
   expect locks.release_all(2) == [2]
@@ -32,7 +32,7 @@ test "two readers who both want to write are in a deadlock" {
   var locks = LockTable.new(1, 2)
   expect locks.ask(0, :reading, 0) == :granted and locks.ask(1, :reading, 0) == :granted
   expect locks.ask(0, :writing, 0) == :waiting
-  expect locks.ask(1, :writing, 0) == :deadlock
+  expect locks.ask(1, :writing, 0) == :deadlock(0)
 }
 
 test "the rival is the first holder whom the loser is blocking, directly or not" {
@@ -43,6 +43,5 @@ test "the rival is the first holder whom the loser is blocking, directly or not"
   // 2 blocks 4 directly, and 3 by way of 0, which isn't a holder. It doesn't block 1.
   expect locks.ask(4, :writing, 1) == :waiting and locks.ask(0, :writing, 1) == :waiting
   expect locks.ask(3, :writing, 2) == :waiting
-  expect locks.ask(2, :writing, 0) == :deadlock
-  expect locks.find_rival(0, 2) == 3
+  expect locks.ask(2, :writing, 0) == :deadlock(3)
 }
