@@ -36,6 +36,10 @@ pub data Run {
   queued: ProofOnly<QueueTime> = proof_only(QueueTime { ticks: 0 }),
 }
 
+pub spec fn Run.retries_of(self, transaction: Int) -> Int {
+  @retries.count(retry => retry.transaction == transaction)
+}
+
 // The time really spent waiting: each tick of the clock, once for everyone who's in a queue then.
 // It's kept apart from the history, so that a proof can compare the two.
 pub spec data QueueTime { ticks: Int }
@@ -84,6 +88,13 @@ type Engine {
   claim is_heap(@events.items(), is_earlier)
     and every event in @events.items() { @now <= event.tick }
 
+  // A transaction's retries are all recorded, and it never has more than its block allows.
+  claim @progress.size == @workload.transactions.size
+  claim every id, progress in @progress {
+    @run.retries_of(id) == progress.retries_used
+      and progress.retries_used <= @workload.retries_allowed(id)
+  }
+
 pub fn run(
   workload: Workload,
   take rows: List<Row?>,
@@ -106,6 +117,12 @@ pub fn run(
   claim never uses LockTable.release_all except [Engine.end_try]
   claim never uses Engine.end_try except [Engine.end, Engine.retry]
 
+  // Only a request for a lock leads to a retry, and nobody has more than its block allows.
+  claim never uses Engine.retry except [Engine.begin_statement]
+  claim every id in 0..workload.transactions.size {
+    result.retries_of(id) <= workload.retries_allowed(id)
+  }
+
   count = workload.transactions.size
   var engine = Engine {
     workload,
@@ -119,6 +136,7 @@ pub fn run(
   for id, transaction in workload.transactions { engine.schedule(transaction.start, :begin, id) }
   while engine.events.pop(is_earlier) is some(event) {
     invariant engine.policy == policy and engine.locks.is_settled()
+    invariant identical(engine.workload, workload)
 
     engine.advance(event.tick)
     match event.phase {
@@ -165,6 +183,12 @@ fn Engine.note(edit self, transaction: TransactionId, take news: News) {
 
 fn Engine.begin_statement(edit self, id: TransactionId) {
   claim if (old @locks).is_settled() { @locks.is_settled() }
+
+  // The loser of a deadlock is tried again if it has a retry left, and otherwise it ends.
+  spec has_retry_left = (old @run).retries_of(id) < (old @workload).retries_allowed(id)
+  claim (Engine.retry called) == (LockTable.request returned :deadlock(_) and has_retry_left)
+  claim (Engine.end called) == (LockTable.request returned :deadlock(_) and not has_retry_left)
+  claim before Engine.retry(_, loser, _, _) { loser == id }
 
   retries_used = @progress[id].retries_used
   if retries_used > 0 and @progress[id].statement == 0 { @note(id, :restarted(retries_used + 1)) }
@@ -217,15 +241,24 @@ fn Engine.finish_statement(edit self, id: TransactionId) {
 
 // Undoes a try that has lost a deadlock, and starts the next one after its pause.
 fn Engine.retry(edit self, id: TransactionId, line: Size, rival: TransactionId) {
+  proved require @run.retries_of(id) < @workload.retries_allowed(id)
   claim if (old @locks).is_settled() { @locks.is_settled() }
+
+  // The kth retry begins at the first statement, k pauses from now.
+  claim @run.retries_of(id) == (old @run).retries_of(id) + 1 and @progress[id].statement == 0
+  claim any event in @events.items() {
+    event.transaction == id
+      and event.phase is :begin
+      and event.tick == @now + @run.retries_of(id) * @workload.template_of(id).pause
+  }
+
+  (waiting_at, _) = @workload.step(rival, @progress[rival].statement)
+  @end_try(id, :rolled_back(line, :deadlock))
 
   retries_used = @progress[id].retries_used + 1
   start = @now + retries_used * @workload.template_of(id).pause
-  (waiting_at, _) = @workload.step(rival, @progress[rival].statement)
   ticks_lost = start - @progress[id].start
   @run.retries.push(Retry { transaction: id, line, rival_line: waiting_at.line, ticks_lost })
-
-  @end_try(id, :rolled_back(line, :deadlock))
   @progress[id] = Progress { start, retries_used }
   @schedule(start, :begin, id)
 }

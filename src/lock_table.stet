@@ -73,6 +73,14 @@ pub fn LockTable.request(edit self, row: RowId, request: Waiter) -> Answer {
       == (old self).blocked_by([request.transaction]).has_any((old @locks)[row].holders)
   }
 
+  claim if result is :deadlock(rival) {
+    blocked = (old self).blocked_by([request.transaction])
+    holders = (old @locks)[row].holders
+    holders.has(rival) and blocked.has(rival) and every other in holders {
+      if blocked.has(other) { rival <= other }
+    }
+  }
+
   transaction = request.transaction
   was_holder = @locks[row].holders.has(transaction)
   if @locks[row].try_acquire(transaction, request.mode) {

@@ -92,6 +92,11 @@ pub fn Workload.template_of(self, transaction: Size) -> read Template {
   @templates[@transactions[transaction].template]
 }
 
+pub spec fn Workload.retries_allowed(self, transaction: Int) -> Int {
+  found = @transactions.get(transaction) else return 0
+  @templates.get(found.template)?.max_retries else 0
+}
+
 // Returns the block that a statement's line is in.
 pub fn Workload.template_at(self, line: Size) -> read Template {
   @templates[@templates.partition_point(template => template.line < line) - 1]
