@@ -70,6 +70,11 @@ data Progress {
   undo: List<(RowId, Row?)> = [],
 }
 
+// A row as a try found it, given what the try has to undo and how the row is now.
+spec fn as_found(undo: [(RowId, Row?)], row_id: Int, current: Row?) -> Row? {
+  if undo.find_where(entry => entry.0 == row_id) is some(at) { undo[at].1 } else { current }
+}
+
 type Engine {
   workload: read Workload,
   policy: Policy,
@@ -217,6 +222,14 @@ fn Engine.start_running(edit self, id: TransactionId) {
 fn Engine.finish_statement(edit self, id: TransactionId) {
   claim if (old @locks).is_settled() { @locks.is_settled() }
 
+  // A try that goes on can still put every row back as it found it.
+  claim if Engine.end never called {
+    every row_id, before in old @run.rows {
+      as_found(@progress[id].undo, row_id, @run.rows[row_id])
+        == as_found((old @progress)[id].undo, row_id, before)
+    }
+  }
+
   (statement, row) = @workload.step(id, @progress[id].statement)
   if statement.access is some(access) and row is some(row_id) {
     mode = access.action.mode()
@@ -243,6 +256,13 @@ fn Engine.finish_statement(edit self, id: TransactionId) {
 fn Engine.retry(edit self, id: TransactionId, line: Size, rival: TransactionId) {
   proved require @run.retries_of(id) < @workload.retries_allowed(id)
   claim if (old @locks).is_settled() { @locks.is_settled() }
+
+  // The lost try's changes are all taken back, and can't be taken back a second time.
+  claim every row_id, before in old @run.rows {
+    @run.rows[row_id] == as_found((old @progress)[id].undo, row_id, before)
+  }
+
+  claim @progress[id].undo.is_empty()
 
   // The kth retry begins at the first statement, k pauses from now.
   claim @run.retries_of(id) == (old @run).retries_of(id) + 1 and @progress[id].statement == 0
@@ -275,7 +295,14 @@ fn Engine.end_try(edit self, id: TransactionId, ending: Ending) {
 
   undo = replace(edit @progress[id].undo, [])
   if ending is not :committed {
-    for (row_id, before) in reverse undo { @run.rows[row_id] = before }
+    for at, (row_id, before) in reverse undo {
+      invariant @run.rows.size == (old @run.rows).size
+      invariant every each_id, current in old @run.rows {
+        @run.rows[each_id] == as_found(undo[at..], each_id, current)
+      }
+
+      @run.rows[row_id] = before
+    }
   }
 
   @note(id, :ended(ending))
