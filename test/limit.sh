@@ -31,3 +31,16 @@ printf 'sku,stock\nmug,490\ntea,500\n' | diff - rows
 printf 'transaction a times 5000000 every 1\nwork\ncommit\n' > most_copies
 "$PROGRAM" run shop most_copies > report
 grep -qx 'Committed  *5000000  *5000000' report
+
+# Each round, one copy commits and the rest lose a deadlock: 1,580 + 1,579 + ... + 1 retries. The
+# script's size is 1,581 * 1,581 * 2, or 4,999,122.
+cat > most_retries <<'END'
+transaction a times 1581 retry 1580
+  read products tea
+  update products tea stock += 1
+commit
+END
+"$PROGRAM" run shop most_retries > report
+grep -qx 'Committed  *1581  *1581' report
+grep -q '^1248990 (659883050)  1248990 (659883050)  a:3 ' report
+"$PROGRAM" show shop products | grep -qx tea,2081
