@@ -82,10 +82,51 @@ A statement takes 1 tick once it has its lock, or N with `for N`. Locks are kept
 | `work` | none | |
 
 A script may have at most 5,000,000 statements, counting each once for every copy of its
-transaction, whether or not it's reached. `commit` and `rollback` don't count. A larger one is
-refused before anything runs, at the `transaction` line of the first block that takes it over.
+transaction, whether or not it's reached. With `retry N`, a copy counts N + 1 times, whether or not
+it retries. `commit` and `rollback` don't count. A larger one is refused before anything runs, at
+the `transaction` line of the first block that takes it over.
 
 NOTES.md has the finer points, such as ties and deadlocks.
+
+## Trying again after a deadlock
+
+The loser of a deadlock is rolled back for good, unless its block asks for retries. This is from
+examples/retry.txt, where it starts on line 3:
+
+    transaction checkout times 200 every 5 retry 3 pause 4
+      check products tea stock >= 1
+      work for 6  # charge the card
+      update products tea stock -= 1
+    commit
+
+`retry 3` lets each copy start again up to 3 times. `pause 4` starts its first retry 4 ticks after
+the deadlock, its second 8 ticks after the next one, and its third 12. The pause is 1 by default,
+and can't be given without `retry`.
+
+Only a deadlock is retried. The lost try is undone and its locks are freed at once. The next starts
+from the first statement, on the rows as they then are, with the same `$n`, choices, limit and place
+in the script's order. `--trace` shows it as `starts try 2`.
+
+If either order retried, the report has one more list, before Rollbacks:
+
+    Retries after a deadlock (and ticks lost)
+    most blocking  first come  rival       statement
+       589 (9567)  589 (9567)  checkout:6  checkout:6 update products tea stock -= 1
+
+    Rollbacks
+    count  first come  cause     statement
+      115         115  deadlock  checkout:6 update products tea stock -= 1
+
+So the update on line 6 led to 589 retries, which lost 9,567 ticks, and 115 copies still ran out.
+- The statement is the one whose request closed the circle.
+- The rival is a holder of the requested row whom the loser was blocking, directly or indirectly,
+  with the line at which it was waiting. Of several, it's the first by block and then by copy.
+- A retry loses the ticks from the undone try's start to the next try's start. A deadlock with no
+  retry left is only listed under Rollbacks.
+
+The counts of commits and rollbacks have each copy once, by its last try. A copy's time runs from
+its first start to its last try's end. Waiting, blame and handovers include every try. A pause isn't
+waiting, and nothing is blamed for it.
 
 ## Storage and size
 
@@ -103,7 +144,8 @@ there are the database's own.** A file of yours that has such a name may be writ
 Time grows with the square of a queue's length. With no waiting limit in reach, 20,000 waiters for
 one row take about 2 seconds, and 10,000 who block 10,000 more take about 7. It grows with the cube
 if the waiters all block one crowd, and each also blocks a different set of shared rows: 1,000 of
-those take about 5 seconds.
+those take about 5 seconds. Each retry joins its queues afresh, so 2,000 transactions that queue for
+two rows and retry 600,000 times in all take about 20 seconds.
 
 ## What's proved, and what's only tested
 
@@ -126,6 +168,13 @@ Proved, with where each proof stops:
   row, or if it's to read a row that's only being read and has no queue. One that isn't granted is a
   deadlock exactly when it would wait for a transaction that it's blocking. Which lock each
   statement asks for is only tested.
+- **Retries.** A copy is tried again exactly when its request is a deadlock and it has had fewer
+  retries than its block allows. With none left, it ends. Its kth retry is scheduled k pauses later,
+  from its first statement. The rival is the first of the row's holders whom the loser is blocking.
+  Reading `retry` and `pause`, the rival's line and the ticks lost are only tested.
+- **Undoing a try.** As a try goes on, it keeps each row that it changes as it found it. A retry
+  puts all of those back, changes no other row and starts with nothing to undo. These are about
+  single steps: that a whole run saves a copy's changes once or not at all is only tested.
 - **The newest row.** Merging segments, finding keys in a table and listing it all give the newest
   entry for each key. A commit's merging gives the changed keys their new rows, and loses, alters or
   brings back no other. This supposes that each segment was written in key order, and that each
@@ -138,20 +187,21 @@ Proved, with where each proof stops:
   that's named as one of the segments so far, and that no table lists. A command that fails to open
   a segment, or to read a block, fails without saving its change.
 - **A script's size.** A script that's accepted has at most 5,000,000 statements, counting every
-  copy, and no more than that are written out to be run. That a smaller script is never refused for
-  its size, and which line a refusal names, are only tested.
+  copy and retry, and no more than that are written out to be run. That a smaller script is never
+  refused for its size, and which line a refusal names, are only tested.
 
 Checked on every run: each statement holds its lock when it takes effect, a lock is only handed over
-when nobody else holds it, no wait ends before it began, every transaction ends and leaves no
-request in a queue, and each block and manifest that's read matches its checksum.
+when nobody else holds it, no wait ends before it began, there are as many endings as copies, no
+request is left in a queue, and each block and manifest that's read matches its checksum.
 
 Only tested:
-- Endings, rows, each transaction's waiting, and blame by statement and row match a separate
-  tick-by-tick model, on generated workloads. Those are checked to reach limits, upgrades, deadlocks
-  and contests that two paths to one transaction decide.
-- The report's counts of handovers, and of those with a waiter at its limit, match that model too.
-- The rows end up as if the committed transactions had run one at a time, and a rollback leaves no
-  trace.
+- Endings, retries, rows, each transaction's waiting, and blame by statement and row match a
+  separate tick-by-tick model, on generated workloads. Those are checked to reach limits, upgrades,
+  deadlocks, repeated retries and contests that two paths to one transaction decide.
+- The report's list of retries, and its counts of handovers and of those with a waiter at its limit,
+  match that model too.
+- The rows end up as if the committed transactions had run one at a time, and a rollback or an
+  undone try leaves no trace.
 - A command's changes are all or nothing across kills, power losses and disk failures, and commands
   that overlap act as if they took turns.
 - Reading scripts and CSV files, and the report's text.

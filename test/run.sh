@@ -13,6 +13,10 @@ grep -q '^ 3688  100.0%  *4597  *in all$' report
 "$PROGRAM" show shop products | grep -qx 'tea,Green tea,300,480'
 [ "$("$PROGRAM" show shop orders | wc -l)" -eq 103 ]
 
+"$PROGRAM" run shop "$examples/retry.txt" --dry-run > report
+grep -q '^   589 (9567)  589 (9567)  checkout:6  checkout:6 update' report
+grep -q '^  115         115  deadlock  checkout:6 update' report
+
 # Runs that overlap don't lose each other's changes.
 printf 'transaction restock\nupdate products tea stock += 1\ncommit\n' > restock
 for _ in 1 2 3 4 5 6 7 8; do "$PROGRAM" run shop restock > /dev/null & done
