@@ -194,6 +194,7 @@ fn Engine.begin_statement(edit self, id: TransactionId) {
   claim (Engine.retry called) == (LockTable.request returned :deadlock(_) and has_retry_left)
   claim (Engine.end called) == (LockTable.request returned :deadlock(_) and not has_retry_left)
   claim before Engine.retry(_, loser, _, _) { loser == id }
+  claim before Engine.end(_, loser, ending) { loser == id and ending is :rolled_back(_, :deadlock) }
 
   retries_used = @progress[id].retries_used
   if retries_used > 0 and @progress[id].statement == 0 { @note(id, :restarted(retries_used + 1)) }
