@@ -94,6 +94,26 @@ pub fn LockTable.request(edit self, row: RowId, request: Waiter) -> Answer {
   :waiting
 }
 
+// Releases a transaction's lock on one row, or returns false if it has none.
+pub fn LockTable.release(edit self, row: RowId, transaction: TransactionId) -> Bool {
+  claim result == (old @locks)[row].holders.has(transaction)
+  claim result or identical(self, old self)
+
+  // No other row's lock changes, and this row keeps its other holders and its queue.
+  claim @differs_only_at(row, old self) and @locks[row].queue == (old @locks)[row].queue
+  claim every holder: TransactionId {
+    @locks[row].holders.has(holder)
+      == ((old @locks)[row].holders.has(holder) and holder != transaction)
+  }
+
+  claim every now: Tick { @ticks_pending(now) == (old self).ticks_pending(now) }
+
+  if not @locks[row].holders.has(transaction) { return false }
+  @locks[row].release(transaction)
+  @held[transaction].retain(other => other != row)
+  true
+}
+
 // Releases all of a transaction's locks, and returns their rows.
 pub fn LockTable.release_all(edit self, transaction: TransactionId) -> List<RowId> {
   claim every lock in @locks { not lock.holders.has(transaction) }

@@ -45,3 +45,14 @@ test "the rival is the first holder whom the loser is blocking, directly or not"
   expect locks.ask(3, :writing, 2) == :waiting
   expect locks.ask(2, :writing, 0) == :deadlock(3)
 }
+
+test "a release leaves the transaction's other locks, and the row's other readers" {
+  var locks = LockTable.new(3, 3)
+  for row in 0..3 { expect locks.ask(0, :reading, row) == :granted }
+  expect locks.ask(1, :reading, 0) == :granted and locks.ask(2, :writing, 0) == :waiting
+
+  expect locks.release(0, 0)
+  expect not locks.release(0, 0) and not locks.release(0, 2)
+  expect locks.blocked_by([0]).is_empty() and locks.blocked_by([1]) == Set.of([2])
+  expect locks.release_all(0) == [1, 2]
+}
