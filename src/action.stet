@@ -40,6 +40,7 @@ pub type Action =
   | insert(width: Size, List<Assignment>)
   | update(List<Assignment>)
   | delete
+  | release
 
 // Why a statement rolls its transaction back.
 pub table Refusal | message: Str {
@@ -50,20 +51,25 @@ pub table Refusal | message: Str {
   overflow        | "the number is too large"
 }
 
-pub fn Action.mode(self) -> Mode {
+// The lock that it needs before it can start.
+pub fn Action.mode(self) -> Mode? {
   match self {
     :read_row | :check(_) => :reading
     :lock_row | :insert(_, _) | :update(_) | :delete => :writing
+    :release => none
   }
 }
 
+pub fn Action.is_change(self) -> Bool { self is :insert(_, _) | :update(_) | :delete }
+
 // A row of none doesn't exist. After a failure, the row may be partly changed.
 pub fn Action.apply(self, edit row: Row?, copy_number: Int) {
-  // A statement that only has a reader's lock changes nothing.
-  claim if @mode() is :reading { row == old row }
+  // Only a change has anything to undo, and it needs a writer's lock.
+  claim if not @is_change() { row == old row }
+  claim if @mode() is not some(:writing) { row == old row }
 
   match self {
-    :read_row | :lock_row => {}
+    :read_row | :lock_row | :release => {}
     :check(condition) => {
       cells = row else fail Refusal.no_row
       wanted = condition.term.value(copy_number)

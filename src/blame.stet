@@ -1,6 +1,6 @@
 // Charges every tick of waiting to its root cause.
 //
-// A waiter is held up by the holder whose end next passes the lock on. If that holder is waiting
+// A waiter is held up by the holder who next passes the lock on. If that holder is waiting
 // too, the chain goes on, until it reaches a statement that's running. That statement is charged.
 import ./history { History, Span, Wait }
 import ./lock { Tick }

@@ -1,5 +1,5 @@
-// Runs a workload on simulated time, with two-phase locking: a statement locks its row before it
-// starts, and a transaction keeps its locks until it ends.
+// Runs a workload on simulated time. A statement locks its row before it starts, and a transaction
+// keeps each lock until it releases that row or ends.
 import ./action { Refusal }
 import ./blame
 import ./history { Handover, History, Span, Wait }
@@ -52,6 +52,8 @@ pub type News =
   | queued(line: Size, RowId)
   | granted(RowId, waited: Tick, Reason?)
   | finished(line: Size, RowId, Row?)
+  | released(line: Size, RowId)
+  | not_held(line: Size, RowId)
   | ended(Ending)
 
 // Within a tick, statements finish and free their locks before any others begin.
@@ -118,7 +120,8 @@ pub fn run(
     request.limit == workload.transactions[request.transaction].limit
   }
 
-  // A transaction keeps its locks until it ends, or is undone to be tried again.
+  // A transaction keeps its locks until it releases them, ends, or is undone to be tried again.
+  claim never uses LockTable.release except [Engine.release]
   claim never uses LockTable.release_all except [Engine.end_try]
   claim never uses Engine.end_try except [Engine.end, Engine.retry]
 
@@ -201,8 +204,9 @@ fn Engine.begin_statement(edit self, id: TransactionId) {
 
   (statement, row) = @workload.step(id, @progress[id].statement)
   (some(access), some(row_id)) = (statement.access, row) else return @start_running(id)
+  mode = access.action.mode() else return @start_running(id)
   limit = @workload.transactions[id].limit
-  request = Waiter { transaction: id, mode: access.action.mode(), since: @now, limit }
+  request = Waiter { transaction: id, mode, since: @now, limit }
   match @locks.request(row_id, request) {
     :granted => @start_running(id)
     :waiting => @note(id, :queued(statement.line, row_id))
@@ -233,14 +237,17 @@ fn Engine.finish_statement(edit self, id: TransactionId) {
 
   (statement, row) = @workload.step(id, @progress[id].statement)
   if statement.access is some(access) and row is some(row_id) {
-    mode = access.action.mode()
-    if not @locks.locks[row_id].allows(id, mode) { panic("a statement ran without its lock") }
-    if mode is :writing { @progress[id].undo.push((row_id, @run.rows[row_id])) }
-    access.action.apply(edit @run.rows[row_id], @workload.transactions[id].copy_number) catch e {
-      return @end(id, :rolled_back(statement.line, :refused(e)))
-    }
+    if access.action.mode() is some(mode) {
+      if not @locks.locks[row_id].allows(id, mode) { panic("a statement ran without its lock") }
+      if access.action.is_change() { @progress[id].undo.push((row_id, @run.rows[row_id])) }
+      access.action.apply(edit @run.rows[row_id], @workload.transactions[id].copy_number) catch e {
+        return @end(id, :rolled_back(statement.line, :refused(e)))
+      }
 
-    @note(id, :finished(statement.line, row_id, @run.rows[row_id]))
+      @note(id, :finished(statement.line, row_id, @run.rows[row_id]))
+    } else {
+      @release(id, statement.line, row_id)
+    }
   }
 
   @progress[id].statement += 1
@@ -251,6 +258,14 @@ fn Engine.finish_statement(edit self, id: TransactionId) {
   } else {
     @end(id, :committed)
   }
+}
+
+fn Engine.release(edit self, id: TransactionId, line: Size, row_id: RowId) {
+  claim if (old @locks).is_settled() { @locks.is_settled() }
+
+  if not @locks.release(row_id, id) { return @note(id, :not_held(line, row_id)) }
+  @note(id, :released(line, row_id))
+  @pass_on(row_id, id)
 }
 
 // Undoes a try that has lost a deadlock, and starts the next one after its pause.
@@ -317,7 +332,7 @@ fn Engine.end_try(edit self, id: TransactionId, ending: Ending) {
   }
 }
 
-// Gives a lock to its waiters, if the end of a try of `by` lets any of them have it.
+// Gives a lock to its waiters, if any of them can have it now that `by` has let go.
 fn Engine.pass_on(edit self, row_id: RowId, by: TransactionId) {
   // A lock that has freed up goes to the candidate that the policy chooses, and to nobody else.
   spec freed = (old @locks).locks[row_id]

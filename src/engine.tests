@@ -121,6 +121,45 @@ test "a lock that frees up on the tick that it's asked for costs no wait" {
   expect finished.history.waits.is_empty()
 }
 
+test "a released lock goes to the same waiters as one that a commit frees" (
+  limit: Few,
+  policy: Policy,
+) {
+  committing = contest(6 + limit)
+  releasing = committing.replace("lock t a for 10", "lock t a for 9; release t a; work for 99")
+  (early, plain) = (run_script(releasing, policy), run_script(committing, policy))
+  expect early.history.handovers == plain.history.handovers
+  expect end_ticks(early) == end_ticks(plain)[1..] + [(0, 109)]
+}
+
+test "a release never waits, and takes nobody else's lock" {
+  finished = run_script("""
+    transaction holder; lock t x for 9; commit
+    transaction stranger at 1; release t x for 2; commit
+    transaction waiter at 1; read t x; commit
+    """)
+
+  expect end_ticks(finished) == [(1, 3), (0, 9), (2, 10)]
+}
+
+test "a copy that has released a row queues for it again like anyone else" {
+  finished = run_script("""
+    transaction a; read t x; release t x; read t x; commit
+    transaction b; lock t x for 5; commit
+    """)
+
+  expect end_ticks(finished) == [(1, 7), (0, 8)]
+}
+
+test "a rollback doesn't put back a row that it only locked" {
+  finished = run_script("""
+    transaction a; lock t x; release t x; work for 5; rollback
+    transaction b; update t x n += 10; commit
+    """)
+
+  expect finished.rows == [["11"]]
+}
+
 test "a script whose ticks can't be added up is refused" {
   most = Int.max_value()
   expect end_ticks(run_script("transaction a at {most - 1}; work; commit")) == [(0, most)]

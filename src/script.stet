@@ -135,7 +135,7 @@ fn parse_body_line(edit words: Tokens, line: Str, schema: Schema, edit template:
   false
 }
 
-type Verb = read | lock | check | insert | update | delete
+type Verb = read | lock | check | insert | update | delete | release
 
 fn parse_access(edit words: Tokens, schema: Schema) -> Access {
   verb = Verb.all.first_where(each_verb => words.eat(each_verb.name))
@@ -153,6 +153,7 @@ fn parse_access(edit words: Tokens, schema: Schema) -> Access {
     :insert => :insert(columns.size - 1, parse_assignments(edit words, columns, [:set]))
     :update => :update(parse_assignments(edit words, columns, Operator.all))
     :delete => :delete
+    :release => :release
   }
 
   Access { table_name, key, action }

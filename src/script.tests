@@ -80,6 +80,8 @@ test "a mistake in a statement is reported before anything runs" {
   expect statement_problem("fly") == "2: expected a statement, commit or rollback, but found 'fly'"
   expect statement_problem("work for 0") == "2: expected a whole number from 1 up, but found '0'"
   expect statement_problem("read carts 1") == "2: there's no table carts"
+  expect statement_problem("release carts 1") == "2: there's no table carts"
+  expect statement_problem("release products") == "2: expected a key"
   expect statement_problem("read products") == "2: expected a key"
   expect statement_problem(`read products ""`) == "2: the key is empty"
   expect statement_problem("read products a b") == "2: expected the end of the line, but found 'b'"
@@ -104,6 +106,16 @@ test "a script may have 5,000,000 statements, counting every copy" {
   expect problem(block("a", 100_000, 10_000)) == "1: {too_large}"
   expect problem(block("a", Int.max_value(), 1)) == "1: {too_large}"
   expect problem(block("a", 1, 1) + block("b", Int.max_value(), 1)) == "4: {too_large}"
+}
+
+test "a release has a key and ticks, and counts toward the size" {
+  [sale] = parse_for_shop("transaction a\nrelease products a$n|\"b c\" for 3\ncommit")
+    else panic("there's one")
+  key = Term { choices: [:bare("a$n"), :quoted("b c")] }
+  expect sale.statements[0].access == Access { table_name: "products", key, action: :release }
+  expect sale.statements[0].ticks == 3
+  expect problem("transaction a times 5000000\nwork\nrelease products a\ncommit")
+    == "1: {too_large}"
 }
 
 test "a copy counts once more for each retry that it's allowed" {

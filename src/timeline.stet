@@ -28,6 +28,8 @@ fn describe(workload: Workload, news: News) -> Text {
       "gets {names[row].text()} after {waited.with_noun("tick", "ticks")}: {explain(reason)}"
     :finished(line, row, some(cells)) => "line {line}: {names[row].text()} is [{cells.join("|")}]"
     :finished(line, row, none) => "line {line}: {names[row].text()} doesn't exist"
+    :released(line, row) => "line {line}: releases {names[row].text()}"
+    :not_held(line, row) => "line {line}: doesn't hold {names[row].text()}"
     :ended(:committed) => "commits"
     :ended(:rolled_back(line, cause)) => "line {line}: rolls back: {cause.message()}"
   }
