@@ -231,6 +231,7 @@ fn script_of(jobs: [model.Job]) -> Text {
         :insert => "insert t {step.row} n = {id}"
         :delete => "delete t {step.row}"
         :work => "work"
+        :release => "release t {step.row}"
       }
 
       text.add("{statement} for {step.ticks}\n")
@@ -302,6 +303,16 @@ test "endings, rows, waits and blame all match the model's" (
   policy: Policy,
 ) {
   _ = expect_same_as_model(model.random_jobs(shape, seed), policy)
+}
+
+test "they match it wherever a release is, unless an undone change was seen" (
+  seed: u64,
+  policy: Policy,
+) {
+  jobs = model.reckless_jobs(seed)
+  if not model.run_model(jobs, policy is :first_come).has_leaked {
+    _ = expect_same_as_model(jobs, policy)
+  }
 }
 
 test "the printed blame adds up to the model's waiting, however short the ranking" (
@@ -416,6 +427,23 @@ test "the model's workloads reach retries that commit, that are refused and that
   expect [commits, refusals, deadlocks, repeated].all(count => count >= 30)
 }
 
+test "the model's workloads reach releases that start contests, meet limits and allow upgrades" {
+  var reasons = List<Reason?>()
+  for seed in 0..300 {
+    finished = expect_same_as_model(model.random_jobs(:releasing, u64(seed)), :most_blocking)
+    for handover in finished.history.handovers.flat_map(of_row => copy of_row) {
+      is_end = end_ticks(finished).has((handover.by, handover.tick))
+      is_retried = finished.retries.any(retry => retry.transaction == handover.by)
+      if not is_end and not is_retried { reasons.push(handover.reason) }
+    }
+  }
+
+  contests = reasons.count(reason => reason is some(:blocks_most(2..=99)))
+  limits = reasons.count(reason => reason is some(:reached_limit))
+  upgrades = reasons.count(reason => reason is none)
+  expect [contests, limits, upgrades].all(count => count >= 30)
+}
+
 test "the model's workloads reach contests that two paths to one transaction decide" {
   var batches = 0, writers = 0
   for seed in 0..1_500 {
@@ -429,6 +457,11 @@ test "the model's workloads reach contests that two paths to one transaction dec
   expect batches >= 20 and writers >= 20
 }
 
+fn ticks_from_first_release(job: model.Job) -> Int {
+  first = job.steps.find_where(step => step.op is :release) else return 0
+  job.steps[first..].sum(step => step.ticks)
+}
+
 test "the rows are as if the committed transactions had run one at a time" (
   shape: model.Shape,
   seed: u64,
@@ -438,7 +471,12 @@ test "the rows are as if the committed transactions had run one at a time" (
   text = script_of(jobs)
   finished = run_script(text, policy)
   var rows = List<Int?>.filled(model.row_count, 1)
-  for outcome in finished.outcomes {
+
+  // These jobs never wait after a release, so this is the order in which they began to let go.
+  in_turn = finished.outcomes.sorted_by(
+    outcome => outcome.tick - ticks_from_first_release(jobs[outcome.transaction])
+  )
+  for outcome in in_turn {
     if outcome.ending is not :committed { continue }
     for step in jobs[outcome.transaction].steps {
       expect model.perform(step, outcome.transaction, edit rows)

@@ -2,8 +2,10 @@
 // none of the engine's code.
 import random
 
-pub type Op = look | check | hold | add | set | insert | delete | work
+pub type Op = look | check | hold | add | set | insert | delete | work | release
 pub data Step { op: Op, row: Int, ticks: Int }
+
+pub fn Step.is_change(self) -> Bool { @op is :add | :set | :insert | :delete }
 
 pub data Job {
   start: Int,
@@ -16,13 +18,14 @@ pub data Job {
 
 pub const row_count = 7
 
-pub type Shape = mixed | layered | retrying
+pub type Shape = mixed | layered | retrying | releasing
 
 pub fn random_jobs(shape: Shape, seed: u64) -> List<Job> {
   match shape {
     :mixed => mixed_jobs(seed)
     :layered => layered_jobs(seed)
     :retrying => retrying_jobs(seed)
+    :releasing => releasing_jobs(seed)
   }
 }
 
@@ -54,6 +57,39 @@ fn retrying_jobs(seed: u64) -> List<Job> {
     job.pause = 1 + rng.below(4)
     if rng.below(3) > 0 {
       job.steps.insert(0, Step { op: :look, row: rng.below(4), ticks: 1 + rng.below(4) })
+    }
+  }
+
+  jobs
+}
+
+// Jobs that let go of rows once they've used all that they need, and then work on. One that's going
+// to roll back keeps the rows that it has changed.
+fn releasing_jobs(seed: u64) -> List<Job> {
+  var rng = random.new(seed ^ 1), jobs = retrying_jobs(seed)
+  for edit job in jobs {
+    for _ in 0..rng.below(3) {
+      row = job.steps[rng.below(job.steps.size)].row
+      if job.commits or not job.steps.any(step => step.row == row and step.is_change()) {
+        job.steps.push(Step { op: :release, row, ticks: 1 + rng.below(3) })
+      }
+    }
+
+    job.steps.push(Step { op: :work, row: 0, ticks: 1 + rng.below(6) })
+  }
+
+  jobs
+}
+
+// Jobs that let go of rows at any point, whatever harm that does.
+pub fn reckless_jobs(seed: u64) -> List<Job> {
+  var rng = random.new(seed ^ 1), jobs = retrying_jobs(seed)
+  jobs.truncate(6)
+  for edit job in jobs {
+    for _ in 0..rng.below(4) {
+      at = rng.below(job.steps.size)
+      release = Step { op: :release, row: job.steps[at].row, ticks: 1 + rng.below(3) }
+      job.steps.insert(at + 1, release)
     }
   }
 
@@ -93,7 +129,7 @@ fn layered_jobs(seed: u64) -> List<Job> {
 pub fn perform(step: Step, id: Int, edit rows: List<Int?>) -> Bool {
   value = rows[step.row]
   match (step.op, value) {
-    (:look | :hold | :work, _) => {}
+    (:look | :hold | :work | :release, _) => {}
     (:check, some(n)) => return n < 20
     (:add, some(n)) => rows[step.row] = n + 7
     (:set, some(_)) | (:insert, none) => rows[step.row] = id
@@ -105,7 +141,12 @@ pub fn perform(step: Step, id: Int, edit rows: List<Int?>) -> Bool {
 }
 
 data Request { id: Int, row: Int, writes: Bool, since: Int }
-data Hold { id: Int, try_number: Int, row: Int, writes: Bool }
+
+// A job takes a new turn at a row each time that it locks it afresh.
+data Hold { id: Int, turn: Int, row: Int, writes: Bool }
+
+fn Hold.key(self) -> (Int, Int, Int) { (@id, @turn, @row) }
+
 data Snapshot { requests: List<Request>, holds: List<Hold>, steps: List<Int> }
 pub data End { id: Int, tick: Int, committed: Bool }
 
@@ -124,8 +165,11 @@ pub data Model {
   drafts: Map<(Int, Int), Int?> = Map(),  // What each job would commit to each row.
   holds: List<Hold> = [],
   requests: List<Request> = [],
-  upgrades: List<(Int, Int, Int)> = [],  // The tries that waited to write a row that they'd read.
-  releases: List<(Int, Int)> = [],       // Each job and try, in the order that they let go.
+  upgrades: List<(Int, Int, Int)> = [],  // The turns that waited to write a row that they'd read.
+  releases: List<(Int, Int, Int)> = [],  // Each job, turn and row, in the order that they let go.
+  lent: Map<(Int, Int), Int?> = Map(),  // How each job found a row that it changed and released.
+  seen: Set<Int> = Set(),  // The jobs whose lent rows another has used.
+  has_leaked: Bool = false,  // Whether such a job was then undone. If so, the rows mean nothing.
   ends: List<End> = [],
   undone: List<Undone> = [],
   snapshots: List<Snapshot> = [],
@@ -173,14 +217,14 @@ fn Model.begin(edit self, id: Int) {
   others = @holds.filter(hold => hold.row == step.row and hold.id != id)
   is_holder = @holds.any(hold => hold.row == step.row and hold.id == id)
   conflicts = others.any(hold => hold.writes or request.writes)
-  if step.op is :work {
+  if step.op is :work | :release {
     @finishes[id] = @now + step.ticks
   } else if not conflicts and (is_holder or not @requests.any(other => other.row == step.row)) {
     @grant(request)
   } else if others.any(hold => @waits_for(hold.id, id)) {
     if @tries[id] <= @jobs[id].retry { @try_again(id, others) } else { @end(id, false) }
   } else {
-    if is_holder { @upgrades.push((id, @tries[id], step.row)) }
+    if is_holder { @upgrades.push((id, @turn_at(id, step.row), step.row)) }
     @requests.push(request)
   }
 }
@@ -192,17 +236,21 @@ fn Model.try_again(edit self, id: Int, holds: [Hold]) {
   next_start = @now + @tries[id] * @jobs[id].pause
   @undone.push(Undone { loser: (id, @steps[id]), rival: (rival, @steps[rival]), start, next_start })
 
-  @let_go(id)
+  @let_go(id, false)
   @steps[id] = 0
   @begins[id] = next_start
   @tries[id] += 1
+}
+
+fn Model.turn_at(self, id: Int, row: Int) -> Int {
+  @releases.count(release => release.0 == id and release.2 == row)
 }
 
 fn Model.grant(edit self, request: Request) {
   @requests.retain(other => other.id != request.id)
   @holds.push(Hold {
     id: request.id,
-    try_number: @tries[request.id],
+    turn: @turn_at(request.id, request.row),
     row: request.row,
     writes: request.writes,
   })
@@ -212,13 +260,18 @@ fn Model.grant(edit self, request: Request) {
 
 fn Model.finish(edit self, id: Int) {
   step = @jobs[id].steps[@steps[id]]
+  if step.op is :release { @release(id, step.row) }
+  for (job, row), _ in @lent {
+    if job != id and row == step.row and step.op is not :work | :release { @seen.add(job) }
+  }
+
   var view = copy @rows
   for (job, row), value in @drafts {
     if job == id { view[row] = value }
   }
 
   if not perform(step, id, edit view) { return @end(id, false) }
-  if step.op is :add | :set | :insert | :delete { @drafts[(id, step.row)] = view[step.row] }
+  if step.is_change() { @drafts[(id, step.row)] = view[step.row] }
   @steps[id] += 1
   if @steps[id] == @jobs[id].steps.size { @end(id, @jobs[id].commits) } else { @begins[id] = @now }
 }
@@ -229,13 +282,34 @@ fn Model.end(edit self, id: Int, committed: Bool) {
   }
 
   @ends.push(End { id, tick: @now, committed })
-  @let_go(id)
+  @let_go(id, committed)
 }
 
-fn Model.let_go(edit self, id: Int) {
+fn Model.let_go(edit self, id: Int, committed: Bool) {
+  for (job, row), value in @lent {
+    if not committed and job == id { @rows[row] = value }
+  }
+
+  if not committed and @seen.has(id) { @has_leaked = true }
+  @seen.swap_remove(id)
+  @lent.retain((key, _) => key.0 != id)
   @drafts.retain((key, _) => key.0 != id)
-  @releases.push((id, @tries[id]))
-  @holds.retain(hold => hold.id != id)
+  @unlock(@holds.filter(hold => hold.id == id))
+}
+
+// Whoever gets the row next finds it as the job left it.
+fn Model.release(edit self, id: Int, row: Int) {
+  if @drafts.swap_remove((id, row)) is some(draft) {
+    if not @lent.has((id, row)) { @lent[(id, row)] = @rows[row] }
+    @rows[row] = draft
+  }
+
+  @unlock(@holds.filter(hold => hold.id == id and hold.row == row))
+}
+
+fn Model.unlock(edit self, holds: [Hold]) {
+  for hold in holds { @releases.push_unique(hold.key()) }
+  @holds.retain(hold => not holds.has(hold))
   for row in 0..row_count {
     for winner in @winners(row) { @grant(winner) }
   }
@@ -335,9 +409,9 @@ pub fn Model.blame(self) -> Map<(Int, Int, Int), Int> {
 
 // A reader who goes on to wait for the others, in order to write, isn't the one holding things up.
 fn Model.last_to_let_go(self, holds: [Hold]) -> Int {
-  others = holds.filter(hold => not @upgrades.has((hold.id, hold.try_number, hold.row)))
+  others = holds.filter(hold => not @upgrades.has(hold.key()))
   if others.is_empty() { return holds[0].id }
-  last = @releases.last_where(release => others.any(hold => (hold.id, hold.try_number) == release))
+  last = @releases.last_where(release => others.any(hold => hold.key() == release))
     else panic("they all let go")
   last.0
 }
