@@ -26,12 +26,13 @@ pub fn RollbackCause.message(self) -> Str {
 }
 
 // A transaction's outcome is that of its last try, and they're in the order of ending. The rows are
-// by RowId.
+// by RowId. The journal is only kept if the workload has a `release`.
 pub data Run {
   outcomes: List<Outcome> = [],
   retries: List<Retry> = [],
   rows: List<Row?>,
   history: History,
+  journal: List<(TransactionId, Deed)> = [],
   notes: List<Note> = [],
   queued: ProofOnly<QueueTime> = proof_only(QueueTime { ticks: 0 }),
 }
@@ -43,6 +44,12 @@ pub spec fn Run.retries_of(self, transaction: Int) -> Int {
 // The time really spent waiting: each tick of the clock, once for everyone who's in a queue then.
 // It's kept apart from the history, so that a proof can compare the two.
 pub spec data QueueTime { ticks: Int }
+
+// What a try did, when it took effect. A statement that's refused has used its row too.
+pub type Deed =
+  | used(statement: Size, RowId)
+  | released(line: Size, RowId)
+  | ended(is_committed: Bool)
 
 // A step of a traced run. `finished` has a row as a statement left it.
 pub data Note { tick: Tick, transaction: TransactionId, news: News }
@@ -81,6 +88,7 @@ type Engine {
   workload: read Workload,
   policy: Policy,
   is_traced: Bool,
+  has_journal: Bool,
   locks: LockTable,
   progress: List<Progress>,
   events: Heap<Event> = Heap(),
@@ -136,6 +144,7 @@ pub fn run(
     workload,
     policy,
     is_traced,
+    has_journal: workload.has_release(),
     locks: LockTable.new(rows.size, count),
     progress: workload.transactions.map(transaction => Progress { start: transaction.start }),
     run: Run { history: History.new(rows.size, count), rows },
@@ -189,6 +198,10 @@ fn Engine.note(edit self, transaction: TransactionId, take news: News) {
   if @is_traced { @run.notes.push(Note { tick: @now, transaction, news }) }
 }
 
+fn Engine.record(edit self, transaction: TransactionId, deed: Deed) {
+  if @has_journal { @run.journal.push((transaction, deed)) }
+}
+
 fn Engine.begin_statement(edit self, id: TransactionId) {
   claim if (old @locks).is_settled() { @locks.is_settled() }
 
@@ -239,6 +252,7 @@ fn Engine.finish_statement(edit self, id: TransactionId) {
   if statement.access is some(access) and row is some(row_id) {
     if access.action.mode() is some(mode) {
       if not @locks.locks[row_id].allows(id, mode) { panic("a statement ran without its lock") }
+      @record(id, :used(@progress[id].statement, row_id))
       if access.action.is_change() { @progress[id].undo.push((row_id, @run.rows[row_id])) }
       access.action.apply(edit @run.rows[row_id], @workload.transactions[id].copy_number) catch e {
         return @end(id, :rolled_back(statement.line, :refused(e)))
@@ -264,6 +278,7 @@ fn Engine.release(edit self, id: TransactionId, line: Size, row_id: RowId) {
   claim if (old @locks).is_settled() { @locks.is_settled() }
 
   if not @locks.release(row_id, id) { return @note(id, :not_held(line, row_id)) }
+  @record(id, :released(line, row_id))
   @note(id, :released(line, row_id))
   @pass_on(row_id, id)
 }
@@ -321,6 +336,7 @@ fn Engine.end_try(edit self, id: TransactionId, ending: Ending) {
     }
   }
 
+  @record(id, :ended(ending is :committed))
   @note(id, :ended(ending))
   freed = @locks.release_all(id)
   for at, row_id in freed {

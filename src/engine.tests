@@ -1,5 +1,6 @@
 import ./blame
 import ./helpers { run_script, workload_of }
+import ./isolation
 import ./model
 import ./report
 import ./tokens
@@ -484,4 +485,21 @@ test "the rows are as if the committed transactions had run one at a time" (
   }
 
   expect values_by_key(text, finished) == rows
+}
+
+fn harm_in(text: Str, finished: Run, policy: Policy) -> Text? {
+  work = workload_of(text)
+  isolation.check(work, finished, policy) catch e { return e.message }
+  none
+}
+
+test "a run is refused for an undone change just when the model's was seen" (
+  seed: u64,
+  policy: Policy,
+) {
+  jobs = model.reckless_jobs(seed)
+  text = script_of(jobs)
+  harm = harm_in(text, run_script(text, policy), policy) else ""
+  expect harm.ends_with("has seen its change")
+    == model.run_model(jobs, policy is :first_come).has_leaked
 }

@@ -3,6 +3,7 @@ import cli
 import io
 import system
 import ./engine
+import ./isolation { UnsafeRelease }
 import ./lock { Tick }
 import ./report
 import ./row { Entry, Row }
@@ -108,7 +109,9 @@ fn run(options: Run) -> Text {
   work = workload.expand(script.parse(text, database.columns()), options.limit)
   before = fetch_rows(database, work.row_names)
   ours = engine.run(work, before, :most_blocking, is_traced: options.is_traced)
+  isolation.check(work, ours, :most_blocking)
   first_come = engine.run(work, before, :first_come)
+  isolation.check(work, first_come, :first_come)
   var output = if options.is_traced { timeline.format(work, ours.notes) + "\n" } else { "" }
   output.add(report.compare(work, ours, first_come, options.top))
   if options.dry_run {
@@ -197,6 +200,8 @@ fn main() -> u8 {
     return match failure {
       BadCsv(e) => report_error(bad_input, e.message)
       BadScript(e) => report_error(bad_input, "line {e.line}: {e.message}")
+      UnsafeRelease(e) =>
+        report_error(bad_input, "a release comes too early in {e.policy.label}: {e.message}")
       TableExists(e) =>
         report_error(bad_input, "{e.name} exists: add --replace to discard its rows")
       StoreError(:no_table(name)) => report_error(bad_input, "there's no table {name}")

@@ -797,3 +797,42 @@ test "a release from a table that doesn't exist is a mistake" with scenarios {
     expect run_command("show db products").stdout == products
   })
 }
+
+test "a run in which an undone change was seen is refused, and saves nothing" with scenarios {
+  options = each("", "--trace", "--dry-run")
+  with_shop(() => {
+    write_file(
+      "leak",
+      """
+        transaction gift
+          update products mug stock -= 1
+          release products mug
+          work for 6
+        rollback
+        {restock}
+        """,
+    )
+
+    harm =
+      "gift releases products mug on line 3, and is rolled back after restock has seen its change"
+    expect run_command("run db leak {options}")
+      == refused(1, "a release comes too early in most-blocking order: {harm}")
+    expect run_command("show db products").stdout == products
+  })
+}
+
+test "so is one in which that only happens in first-come order" with scenarios {
+  with_shop(() => {
+    write_file(
+      "leak",
+      sale.replace(
+        "  insert orders 1 sku = mug\ncommit",
+        "release products mug\nwork for 6\nrollback",
+      ),
+    )
+    harm = "slow releases products mug on line 6, and is rolled back after busy has seen its change"
+    expect run_command("run db leak")
+      == refused(1, "a release comes too early in first-come order: {harm}")
+    expect run_command("show db products").stdout == products
+  })
+}

@@ -6,7 +6,10 @@ import ./blocking
 import ./lock { Grant, Tick, TransactionId, Waiter, is_granted, members }
 import ./lock_table { LockTable }
 
-pub type Policy = most_blocking | first_come
+pub table Policy | label: Str {
+  most_blocking  | "most-blocking order"
+  first_come     | "first-come order"
+}
 
 pub type Reason = came_first | reached_limit | blocks_most(blocked: Size)
 pub data Decision { grant: Grant, reason: Reason }

@@ -7,16 +7,10 @@ import ./workload { Workload }
 pub fn format(workload: Workload, notes: [Note]) -> Text {
   var rows = List<List<Text>>()
   for note in notes {
-    rows.push(["{note.tick}", name_of(workload, note.transaction), describe(workload, note.news)])
+    rows.push(["{note.tick}", workload.name_of(note.transaction), describe(workload, note.news)])
   }
 
   unicode.format_table(rows, [:right])
-}
-
-fn name_of(workload: Workload, transaction: Size) -> Text {
-  template = workload.template_of(transaction)
-  if template.copies == 1 { return template.name }
-  "{template.name}#{workload.transactions[transaction].copy_number}"
 }
 
 fn describe(workload: Workload, news: News) -> Text {

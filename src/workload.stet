@@ -1,4 +1,5 @@
 // A script's transactions, with every copy written out and every row given a number.
+import ./action { Action }
 import ./lock { Tick }
 import ./lock_table { RowId }
 import ./script { Statement, Template }
@@ -92,6 +93,20 @@ pub fn Workload.template_of(self, transaction: Size) -> read Template {
   @templates[@transactions[transaction].template]
 }
 
+pub fn Workload.name_of(self, transaction: Size) -> Text {
+  template = @template_of(transaction)
+  if template.copies == 1 { return template.name }
+  "{template.name}#{@transactions[transaction].copy_number}"
+}
+
+pub fn Workload.has_release(self) -> Bool {
+  @templates.any(
+    template => template.statements.any(
+      statement => statement.access is some(access) and access.action is :release
+    )
+  )
+}
+
 pub spec fn Workload.retries_allowed(self, transaction: Int) -> Int {
   found = @transactions.get(transaction) else return 0
   @templates.get(found.template)?.max_retries else 0
@@ -105,6 +120,11 @@ pub fn Workload.template_at(self, line: Size) -> read Template {
 // Returns one of a transaction's statements, and its row.
 pub fn Workload.step(self, transaction: Size, at: Size) -> (read Statement, RowId?) {
   (@template_of(transaction).statements[at], @transactions[transaction].rows[at])
+}
+
+pub fn Workload.action_at(self, transaction: Size, at: Size) -> read Action {
+  access = @template_of(transaction).statements[at].access else panic("the statement uses a row")
+  access.action
 }
 
 pub fn RowName.text(self) -> Text { "{@table_name} {@key}" }
