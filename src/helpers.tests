@@ -1,5 +1,6 @@
 // Runs scripts on a table `t`, whose columns are `key` and `n`.
 import ./engine { Run }
+import ./isolation { UnsafeRelease }
 import ./policy { Policy }
 import ./row { Row }
 import ./script
@@ -11,7 +12,19 @@ pub fn workload_of(text: Str) -> Workload {
 }
 
 // Every row starts with an `n` of 1.
+fn first_rows(work: Workload) -> List<Row?> { List<Row?>.filled(work.row_names.size, ["1"]) }
+
 pub fn run_script(text: Str, policy: Policy = :most_blocking) -> Run {
   work = workload_of(text)
-  engine.run(work, List<Row?>.filled(work.row_names.size, ["1"]), policy)
+  engine.run(work, first_rows(work), policy)
+}
+
+// Returns why the script's run would be refused, if it would.
+pub fn harm_in(text: Str, policy: Policy = :most_blocking) -> Text? {
+  work = workload_of(text)
+  isolation.check(work, first_rows(work), run_script(text, policy), policy) catch UnsafeRelease(e) {
+    return e.message
+  }
+
+  none
 }

@@ -1,12 +1,4 @@
-import ./helpers { run_script, workload_of }
-
-fn harm(text: Str) -> Text? {
-  check(workload_of(text), run_script(text), :most_blocking) catch UnsafeRelease(e) {
-    return e.message
-  }
-
-  none
-}
+import ./helpers { harm_in, run_script }
 
 const leak = "a releases t x on line 3, and is rolled back after b has seen its change"
 
@@ -15,11 +7,11 @@ test "a try can't be undone once another transaction has seen its change" {
   ending = each("rollback", "check t y n > 1; commit", "insert t y; commit")
   use = each("read t x", "lock t x", "check t x n = 1", "update t x n += 10", "insert t x")
   text = "transaction a; {change}; release t x; work for 5; {ending}; transaction b; {use}; commit"
-  expect harm(text) == leak
+  expect harm_in(text) == leak
 }
 
 test "nor can one that loses a deadlock, even if its retry commits" {
-  expect harm("""
+  expect harm_in("""
     transaction a retry 1; update t x n += 1; release t x; lock t y for 5; lock t z; commit
     transaction b; update t x n += 10; lock t z; lock t y; commit
     """)
@@ -33,7 +25,7 @@ test "a try may be undone if nobody has used what it released" {
     transaction b; update t x n += 10 for 6; commit
     """
 
-  expect harm(text) is none and run_script(text).rows == [["11"]]
+  expect harm_in(text) is none and run_script(text).rows == [["11"]]
 }
 
 test "a try may be undone if it didn't change what it released" {
@@ -43,5 +35,50 @@ test "a try may be undone if it didn't change what it released" {
     transaction b at 2; update t x n += 10; commit
     """
 
-  expect harm(text) is none and run_script(text).rows == [["1"], ["11"]]
+  expect harm_in(text) is none and run_script(text).rows == [["1"], ["11"]]
+}
+
+fn buyers(stock: Int) -> Text {
+  """
+    transaction restock; update t x n = {stock}; commit
+    transaction buy at 1 times 2; check t x n >= 1; release t x; update t x n -= 1; commit
+    """
+}
+
+test "two buyers who let go after checking are refused only if there isn't enough for both" {
+  expect harm_in(buyers(2)) is none and run_script(buyers(2)).rows == [["0"]]
+  expect harm_in(buyers(1))
+    == "buy#2 commits, but when the commits are replayed one at a time, "
+      + "it's rolled back on line 5: the check failed"
+}
+
+fn crossed(operator: Str) -> Text {
+  """
+    transaction a; update t x n {operator} 2; release t x; update t y n {operator} 2; commit
+    transaction b; update t y n {operator} 3; release t y; update t x n {operator} 3; commit
+    """
+}
+
+test "changes that cross are refused only if their order matters" {
+  expect harm_in(crossed("+=")) is none and run_script(crossed("+=")).rows == [["6"], ["6"]]
+  expect harm_in(crossed("="))
+    == "t y ends up different when the commits are replayed one at a time"
+}
+
+test "a transaction that commits last may come first in the replay" {
+  first = each("update t x n = 5", "check t x n = 1")
+  text = """
+    transaction a; {first}; release t x; work for 9; update t y n = 5; commit
+    transaction b; update t x n = 7; commit
+    """
+
+  expect harm_in(text) is none and run_script(text).rows == [["7"], ["5"]]
+}
+
+test "a reader may let go of each row as it goes, whatever changes meanwhile" {
+  expect harm_in("""
+    transaction count; read t x; release t x; work for 9; read t y; commit
+    transaction sale; update t x n = 0; update t y n = 0; commit
+    """)
+    is none
 }

@@ -109,9 +109,9 @@ fn run(options: Run) -> Text {
   work = workload.expand(script.parse(text, database.columns()), options.limit)
   before = fetch_rows(database, work.row_names)
   ours = engine.run(work, before, :most_blocking, is_traced: options.is_traced)
-  isolation.check(work, ours, :most_blocking)
+  isolation.check(work, before, ours, :most_blocking)
   first_come = engine.run(work, before, :first_come)
-  isolation.check(work, first_come, :first_come)
+  isolation.check(work, before, first_come, :first_come)
   var output = if options.is_traced { timeline.format(work, ours.notes) + "\n" } else { "" }
   output.add(report.compare(work, ours, first_come, options.top))
   if options.dry_run {

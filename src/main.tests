@@ -836,3 +836,23 @@ test "so is one in which that only happens in first-come order" with scenarios {
     expect run_command("show db products").stdout == products
   })
 }
+
+test "a run that would sell the last item twice is refused, and saves nothing" with scenarios {
+  with_shop(() => {
+    write_file(
+      "rush",
+      """
+        transaction buy times 2
+          check products mug stock >= 5
+          release products mug
+          update products mug stock -= 5
+        commit
+        """,
+    )
+
+    harm = "buy#2 commits, but when the commits are replayed one at a time, it's rolled back on line 2: the check failed"
+    expect run_command("run db rush")
+      == refused(1, "a release comes too early in most-blocking order: {harm}")
+    expect run_command("show db products").stdout == products
+  })
+}

@@ -84,6 +84,7 @@ fn releasing_jobs(seed: u64) -> List<Job> {
 // Jobs that let go of rows at any point, whatever harm that does.
 pub fn reckless_jobs(seed: u64) -> List<Job> {
   var rng = random.new(seed ^ 1), jobs = retrying_jobs(seed)
+  if rng.below(2) == 0 { return crossing_jobs(seed) }
   jobs.truncate(6)
   for edit job in jobs {
     for _ in 0..rng.below(4) {
@@ -91,6 +92,24 @@ pub fn reckless_jobs(seed: u64) -> List<Job> {
       release = Step { op: :release, row: job.steps[at].row, ticks: 1 + rng.below(3) }
       job.steps.insert(at + 1, release)
     }
+  }
+
+  jobs
+}
+
+// Jobs that seldom roll back, and let go of most rows at once, so that their changes cross.
+fn crossing_jobs(seed: u64) -> List<Job> {
+  var rng = random.new(seed), jobs = List<Job>()
+  ops: List<Op> = [:look, :check, :add, :add, :set]
+  for _ in 0..2 + rng.below(4) {
+    var steps = List<Step>()
+    for _ in 0..2 + rng.below(2) {
+      step = Step { op: ops[rng.below(ops.size)], row: rng.below(3), ticks: 1 + rng.below(3) }
+      steps.push(step)
+      if rng.below(4) > 0 { steps.push(Step { ..step, op: :release }) }
+    }
+
+    jobs.push(Job { start: rng.below(6), limit: 1_000, steps, commits: true })
   }
 
   jobs
@@ -148,6 +167,7 @@ data Hold { id: Int, turn: Int, row: Int, writes: Bool }
 fn Hold.key(self) -> (Int, Int, Int) { (@id, @turn, @row) }
 
 data Snapshot { requests: List<Request>, holds: List<Hold>, steps: List<Int> }
+data Use { id: Int, try_number: Int, step: Step }
 pub data End { id: Int, tick: Int, committed: Bool }
 
 // A try that was undone, with the job and step of the loser and of its rival.
@@ -170,6 +190,7 @@ pub data Model {
   lent: Map<(Int, Int), Int?> = Map(),  // How each job found a row that it changed and released.
   seen: Set<Int> = Set(),  // The jobs whose lent rows another has used.
   has_leaked: Bool = false,  // Whether such a job was then undone. If so, the rows mean nothing.
+  uses: List<Use> = [],  // Each check and change, in order.
   ends: List<End> = [],
   undone: List<Undone> = [],
   snapshots: List<Snapshot> = [],
@@ -265,6 +286,7 @@ fn Model.finish(edit self, id: Int) {
     if job != id and row == step.row and step.op is not :work | :release { @seen.add(job) }
   }
 
+  if step.op is :check or step.is_change() { @uses.push(Use { id, try_number: @tries[id], step }) }
   var view = copy @rows
   for (job, row), value in @drafts {
     if job == id { view[row] = value }
@@ -381,6 +403,33 @@ fn Model.winners(edit self, row: Int) -> List<Request> {
   by_paths = candidates.min_by(candidate => -candidate.sum(member => @paths_from(member.id)))
   if by_paths is some(loser) and loser != best { @overcounted.push(loser) }
   best
+}
+
+// Whether no order of the committed jobs agrees with the order that they checked and changed rows.
+pub fn Model.has_circle(self) -> Bool {
+  var left = @ends.filter(end => end.committed).map(end => end.id)
+  while not left.is_empty() {
+    kept = @uses.filter(use => left.has(use.id) and use.try_number == @tries[use.id])
+    first = left.find_where(id => not follows_another(kept, id)) else return true
+    left.remove(first)
+  }
+
+  false
+}
+
+fn follows_another(uses: [Use], id: Int) -> Bool {
+  for at, use in uses {
+    if use.id == id
+        and uses[..at].any(
+          earlier => earlier.id != id
+            and earlier.step.row == use.step.row
+            and (earlier.step.is_change() or use.step.is_change())
+        ) {
+      return true
+    }
+  }
+
+  false
 }
 
 pub fn Model.ticks_waited(self) -> Int { @snapshots.sum(snapshot => snapshot.requests.size) }
