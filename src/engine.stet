@@ -130,6 +130,7 @@ pub fn run(
 
   // A transaction keeps its locks until it releases them, ends, or is undone to be tried again.
   claim never uses LockTable.release except [Engine.release]
+  claim never uses Engine.release except [Engine.finish_statement]
   claim never uses LockTable.release_all except [Engine.end_try]
   claim never uses Engine.end_try except [Engine.end, Engine.retry]
 
@@ -240,6 +241,12 @@ fn Engine.start_running(edit self, id: TransactionId) {
 fn Engine.finish_statement(edit self, id: TransactionId) {
   claim if (old @locks).is_settled() { @locks.is_settled() }
 
+  // Only a `release` lets go of a row early, and only of its own.
+  spec step = (old @workload).step(id, (old @progress)[id].statement)
+  claim before Engine.release(_, by, _, row_id) {
+    by == id and step.1 == row_id and step.0.access is some(access) and access.action is :release
+  }
+
   // A try that goes on can still put every row back as it found it.
   claim if Engine.end never called {
     every row_id, before in old @run.rows {
@@ -276,6 +283,11 @@ fn Engine.finish_statement(edit self, id: TransactionId) {
 
 fn Engine.release(edit self, id: TransactionId, line: Size, row_id: RowId) {
   claim if (old @locks).is_settled() { @locks.is_settled() }
+
+  // The lock is passed on by the same rule as at a commit, and no other lock is touched.
+  claim (Engine.pass_on called) == (old @locks).locks[row_id].holders.has(id)
+  claim before Engine.pass_on(_, row, by) { row == row_id and by == id }
+  claim @locks.differs_only_at(row_id, old @locks)
 
   if not @locks.release(row_id, id) { return @note(id, :not_held(line, row_id)) }
   @record(id, :released(line, row_id))

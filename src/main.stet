@@ -103,6 +103,13 @@ fn run(options: Run) -> Text {
     }
   }
 
+  // Nor does a run whose releases haven't been checked, against the rows that it started from.
+  claim before save_changes(_, _, fetched, saved) {
+    any isolation.check(_, rows, finished, _) returned _ {
+      fetched == rows and saved == finished.rows
+    }
+  }
+
   text = io.read_text(options.file.path())
   var database =
     Store.open(options.database.path(), if options.dry_run { :reading } else { :writing })
