@@ -44,3 +44,15 @@ END
 grep -qx 'Committed  *1581  *1581' report
 grep -q '^1248990 (659883050)  1248990 (659883050)  a:3 ' report
 "$PROGRAM" show shop products | grep -qx tea,2081
+
+# Each copy asks for the row as the one before lets go of it. The whole run is then replayed.
+cat > most_releases <<'END'
+transaction a times 2500000 every 2
+  update products tea stock += 1
+  release products tea
+commit
+END
+"$PROGRAM" run shop most_releases > report
+grep -qx 'Committed  *2500000  *2500000' report
+grep -qx 'Ticks spent waiting  *0  *0' report
+"$PROGRAM" show shop products | grep -qx tea,2502081
