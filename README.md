@@ -52,8 +52,9 @@ there was no such handover.
 | `show DB [TABLE]` | Prints a table as CSV, or lists the tables. |
 | `run DB SCRIPT` | Runs the script in both orders from the same rows, and saves what most-blocking order commits. `--dry-run` saves nothing, `--trace` prints each step, `--limit` sets the default waiting limit (100 ticks), and `--top` the length of each list (10). |
 
-It exits with 1 for a mistake in a script, a CSV file or a table's name, with 2 for a wrong option or
-a file that's damaged or can't be used, and with 3 if the work was done but its output was lost.
+It exits with 1 for a mistake in a script, a CSV file or a table's name, or for a release that comes
+too early. It exits with 2 for a wrong option or a file that's damaged or can't be used, and with 3
+if the work was done but its output was lost.
 
 ## Scripts
 
@@ -69,7 +70,8 @@ many ticks a copy waits for a lock before it takes priority. A block ends with `
 `rollback`. In a key or a value, `$n` is the copy's number, the copies take `a|b|c` in turn, and
 quotes keep spaces and symbols as they are.
 
-A statement takes 1 tick once it has its lock, or N with `for N`. Locks are kept to the end.
+A statement takes 1 tick once it has its lock, or N with `for N`. Locks are kept to the end, unless
+they're released.
 
 | Statement | Lock | Rolls its transaction back if |
 |-|-|-|
@@ -79,6 +81,7 @@ A statement takes 1 tick once it has its lock, or N with `for N`. Locks are kept
 | `insert TABLE KEY COLUMN = VALUE, …` | exclusive | the row exists |
 | `update TABLE KEY COLUMN = VALUE, …`, or `+=` `-=` | exclusive | there's no row |
 | `delete TABLE KEY` | exclusive | there's no row |
+| `release TABLE KEY` | lets go of it | |
 | `work` | none | |
 
 A script may have at most 5,000,000 statements, counting each once for every copy of its
@@ -87,6 +90,44 @@ it retries. `commit` and `rollback` don't count. A larger one is refused before 
 the `transaction` line of the first block that takes it over.
 
 NOTES.md has the finer points, such as ties and deadlocks.
+
+## Letting go of a row early
+
+`release` never waits. When its ticks are up, the copy lets go of its lock on that row, shared or
+exclusive, and keeps its others. The row's waiters are served as they are when a holder ends. If the
+copy doesn't hold the row, the statement only takes its ticks. `--trace` shows it as
+`releases products tea` or `doesn't hold products tea`.
+
+examples/release.txt is the shop with `release products tea` before charging the card, and before
+building the spreadsheet. It inserts the same orders as checkout.txt, so give it fresh tables:
+
+    tmp/main load tmp/early products examples/products.csv
+    tmp/main load tmp/early orders examples/orders.csv
+    tmp/main run tmp/early examples/release.txt --top 2
+
+| Ticks spent waiting | most blocking | first come |
+|-|-|-|
+| checkout.txt | 3688 | 4597 |
+| release.txt | 425 | 425 |
+
+That saves 88% of the waiting in most-blocking order, and 91% in first-come order. All 402 copies
+still commit, and leave the same rows. Most of what's left is waiting for the gift's other item:
+
+    Statements to blame for the waiting
+    ticks   share  first come  mostly holding  statement
+      298   70.1%         298  products mug    gift_checkout:8 work for 6  # charge the card
+       46   10.8%          46  products tea    gift_checkout:7 release products tea
+       81   19.1%          81                  4 more
+      425  100.0%         425                  in all
+
+**A release can come too early.** The run is refused, and saves nothing, if in either order:
+- a copy releases a row that it changed, another sees the change, and the first is then rolled back
+  or retried; or
+- the commits don't pass, or leave other rows, when they're replayed one at a time. That happens if
+  two buyers each check the last item, release it, and then both take it.
+
+Neither happens if each block's releases come after its last statement that takes a lock, and it
+ends with `commit`, as in the shop.
 
 ## Trying again after a deadlock
 
@@ -136,7 +177,8 @@ in about 2 seconds, and a million uncontested transactions take about 8 seconds 
 
 A script at the limit of 5,000,000 statements can take about 4 GB of memory, or 6 GB with `--trace`,
 as it does if each is a transaction that inserts its own short row. If they share one row, it takes
-about 2 GB. Long keys and wide rows take more, and the limit doesn't bound those.
+about 2 GB. Long keys and wide rows take more, and the limit doesn't bound those. A script with
+`release` keeps a record of its run to check, and took up to 4.4 GB at the limit without `--trace`.
 
 A database may share its folder with other files, but **the names `manifest` and `<digits>.rows`
 there are the database's own.** A file of yours that has such a name may be written over or removed.
@@ -145,7 +187,8 @@ Time grows with the square of a queue's length. With no waiting limit in reach, 
 one row take about 2 seconds, and 10,000 who block 10,000 more take about 7. It grows with the cube
 if the waiters all block one crowd, and each also blocks a different set of shared rows: 1,000 of
 those take about 5 seconds. Each retry joins its queues afresh, so 2,000 transactions that queue for
-two rows and retry 600,000 times in all take about 20 seconds.
+two rows and retry 600,000 times in all take about 20 seconds. A `release` looks through the rows
+that its copy holds, so a copy that locks 100,000 rows and then releases each takes about 4 seconds.
 
 ## What's proved, and what's only tested
 
@@ -168,6 +211,10 @@ Proved, with where each proof stops:
   row, or if it's to read a row that's only being read and has no queue. One that isn't granted is a
   deadlock exactly when it would wait for a transaction that it's blocking. Which lock each
   statement asks for is only tested.
+- **Releases.** If a copy holds the row that it releases, the lock is passed on by the same rule as
+  at a commit. The row's other holders keep it, and no other lock is touched. Only a `release` lets
+  go of a lock before its try ends, and only of the row that it names. That every `release` does so
+  when its ticks are up, and its lines in the trace, are only tested.
 - **Retries.** A copy is tried again exactly when its request is a deadlock and it has had fewer
   retries than its block allows. With none left, it ends. Its kth retry is scheduled k pauses later,
   from its first statement. The rival is the first of the row's holders whom the loser is blocking.
@@ -190,18 +237,23 @@ Proved, with where each proof stops:
   copy and retry, and no more than that are written out to be run. That a smaller script is never
   refused for its size, and which line a refusal names, are only tested.
 
-Checked on every run: each statement holds its lock when it takes effect, a lock is only handed over
-when nobody else holds it, no wait ends before it began, there are as many endings as copies, no
-request is left in a queue, and each block and manifest that's read matches its checksum.
+Checked on every run: each statement that needs a lock holds it when it takes effect, a lock is only
+handed over when nobody else holds it, no wait ends before it began, there are as many endings as
+copies, no request is left in a queue, and each block and manifest that's read matches its checksum.
+With `release`, it's also checked that no undone change was seen, and that the commits replay one at
+a time. It's proved that no run is saved without passing that check, which is itself only tested.
 
 Only tested:
 - Endings, retries, rows, each transaction's waiting, and blame by statement and row match a
   separate tick-by-tick model, on generated workloads. Those are checked to reach limits, upgrades,
-  deadlocks, repeated retries and contests that two paths to one transaction decide.
+  deadlocks, repeated retries, contests that a release starts, and contests that two paths to one
+  transaction decide.
 - The report's list of retries, and its counts of handovers and of those with a waiter at its limit,
   match that model too.
 - The rows end up as if the committed transactions had run one at a time, and a rollback or an
   undone try leaves no trace.
+- A run with `release` that's accepted has rows that some one-at-a-time order gives. Only one order
+  is replayed, so where commits cross each other, a run may be refused that another order explains.
 - A command's changes are all or nothing across kills, power losses and disk failures, and commands
   that overlap act as if they took turns.
 - Reading scripts and CSV files, and the report's text.

@@ -13,6 +13,18 @@ grep -q '^ 3688  100.0%  *4597  *in all$' report
 "$PROGRAM" show shop products | grep -qx 'tea,Green tea,300,480'
 [ "$("$PROGRAM" show shop orders | wc -l)" -eq 103 ]
 
+# Letting go of the tea row early saves waiting, and leaves the same rows.
+"$PROGRAM" load early products "$examples/products.csv"
+"$PROGRAM" load early orders "$examples/orders.csv"
+"$PROGRAM" run early "$examples/release.txt" > report
+grep -q '^Committed  *402  *402$' report
+grep -q '^Ticks spent waiting  *425  *425$' report
+grep -q '^  425  100.0%  *425  *in all$' report
+for table in products orders; do
+  "$PROGRAM" show shop $table > rows
+  "$PROGRAM" show early $table | diff rows -
+done
+
 "$PROGRAM" run shop "$examples/retry.txt" --dry-run > report
 grep -q '^   589 (9567)  589 (9567)  checkout:6  checkout:6 update' report
 grep -q '^  115         115  deadlock  checkout:6 update' report
