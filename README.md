@@ -195,11 +195,12 @@ that its copy holds, so a copy that locks 100,000 rows and then releases each ta
 The proofs are about calls that return: they don't rule out a panic or a run that never ends.
 
 Proved, with where each proof stops:
-- **Who gets a lock.** When nobody has reached a waiting limit, the choice falls on the candidate
-  that blocks the most, and in a tie on the one that asked first. Otherwise a waiter at its limit is
-  chosen, and no later waiter is chosen over one. First-come order passes nobody. The engine hands
-  every freed lock that has waiters to the chosen candidate alone, before anyone else can ask for
-  it. Getting each transaction's limit from the script is only tested.
+- **Who gets a lock.** The candidates are each waiting writer, and the waiting readers as one batch.
+  When nobody has reached a waiting limit, the one that blocks the most is chosen, and in a tie the
+  one that asked first. Otherwise a waiter at its limit is chosen, and no later waiter is chosen
+  over one. First-come order passes nobody. The engine hands every freed lock that has waiters to
+  the chosen candidate alone, before anyone else can ask for it. Getting each transaction's limit
+  from the script is only tested.
 - **Counted once.** A candidate's count is the number of different transactions that wait, directly
   or indirectly, for any of its members. That goes for a batch of readers too.
 - **Blame adds up.** The ticks blamed on statements equal the ticks that passed while transactions
@@ -210,29 +211,31 @@ Proved, with where each proof stops:
   takes a shared lock doesn't change its row. A request is granted at once if nobody else holds the
   row, or if it's to read a row that's only being read and has no queue. One that isn't granted is a
   deadlock exactly when it would wait for a transaction that it's blocking. Which lock each
-  statement asks for is only tested.
-- **Releases.** If a copy holds the row that it releases, the lock is passed on by the same rule as
-  at a commit. The row's other holders keep it, and no other lock is touched. Only a `release` lets
-  go of a lock before its try ends, and only of the row that it names. That every `release` does so
-  when its ticks are up, and its lines in the trace, are only tested.
+  statement asks for is only tested, as is that a copy keeps it until it releases it or its try
+  ends, and no longer.
+- **Releases.** A lock that a `release` frees is passed on by the same rule as at a commit, and no
+  other row's lock is touched. Taking one holder off a row leaves its other holders in place. That a
+  `release` does let go when its ticks are up, and its lines in the trace, are only tested.
 - **Retries.** A copy is tried again exactly when its request is a deadlock and it has had fewer
   retries than its block allows. With none left, it ends. Its kth retry is scheduled k pauses later,
-  from its first statement. The rival is the first of the row's holders whom the loser is blocking.
-  Reading `retry` and `pause`, the rival's line and the ticks lost are only tested.
-- **Undoing a try.** As a try goes on, it keeps each row that it changes as it found it. A retry
-  puts all of those back, changes no other row and starts with nothing to undo. These are about
-  single steps: that a whole run saves a copy's changes once or not at all is only tested.
-- **The newest row.** Merging segments, finding keys in a table and listing it all give the newest
-  entry for each key. A commit's merging gives the changed keys their new rows, and loses, alters or
-  brings back no other. This supposes that each segment was written in key order, and that each
-  block is read as it was written. The entries from a load or a merge are proved to be in key order,
-  and each encoded block to decode to its entries. Their trip through the files and the manifest,
-  and matching the rows found to the script's keys, are only tested.
-- **What's saved.** A dry run commits nothing. Any other run that succeeds has handed the store
-  exactly the rows that the most-blocking run changed. A command switches to its new manifest at
-  most once, writes no segment after that, and removes no file before it. It only removes a file
-  that's named as one of the segments so far, and that no table lists. A command that fails to open
-  a segment, or to read a block, fails without saving its change.
+  from its first statement. The rival that's found is the first of the row's holders whom the loser
+  is blocking. Reading `retry` and `pause`, and reporting that rival and the ticks lost, are only
+  tested.
+- **Undoing a try for a retry.** A try remembers how each row was before it changed it. A retry puts
+  all of those back, changes no other row and starts with nothing to undo. Undoing a copy that's
+  rolled back for good is only tested, as is that a whole run saves a copy's changes once or not at
+  all.
+- **The newest row.** Looking up a key and listing a table both give the row that was saved last.
+  Merging a run's changes with a table's files gives the changed keys their new rows, and loses,
+  alters or brings back no other. This supposes that each file was written in key order, and is read
+  as it was written. The rows from a load or a merge are proved to be in key order, and to decode as
+  they were encoded. Their trip through the files and the manifest, and matching the rows found to
+  the script's keys, are only tested.
+- **What's saved.** A dry run saves nothing. Any other run that succeeds has handed over for saving
+  exactly the rows that the most-blocking run changed. A command's change takes effect in one step,
+  by replacing the manifest. It writes no rows after that, and removes no file before it. It only
+  removes a `.rows` file whose number the database has given out, and that no table uses. A command
+  that can't open or read a file of rows fails without saving its change.
 - **A script's size.** A script that's accepted has at most 5,000,000 statements, counting every
   copy and retry, and no more than that are written out to be run. That a smaller script is never
   refused for its size, and which line a refusal names, are only tested.
@@ -241,7 +244,8 @@ Checked on every run: each statement that needs a lock holds it when it takes ef
 handed over when nobody else holds it, no wait ends before it began, there are as many endings as
 copies, no request is left in a queue, and each block and manifest that's read matches its checksum.
 With `release`, it's also checked that no undone change was seen, and that the commits replay one at
-a time. It's proved that no run is saved without passing that check, which is itself only tested.
+a time. It's proved that the rows that are saved have passed that check. The check itself, and that
+the first-come run gets it too, are only tested.
 
 Only tested:
 - Endings, retries, rows, each transaction's waiting, and blame by statement and row match a
