@@ -72,3 +72,76 @@ Each of these was seen, and is documented or looks deliberate.
   folder and 3 is the next number.
 - **Private rows can become readable.** After `chmod 600` on a database's files, the next run put
   the rows in new files of mode 644. Only the manifest kept its mode.
+
+## 2027-01-08, at aba63db
+
+The code is as in the review above, so its findings stand. There are two more bugs, both about cost,
+and the second is minor. No wrong answer, lost data or panic was found.
+
+### What was tried
+- A kill, Ctrl-C, SIGTERM, I/O error or full disk at each file operation of a first `load`, a
+  `--replace` and a run on two tables: 1,580 cases. Each left all of the change or none, all of it
+  if it exited with 0, and a database that the next `load` could use. A flipped bit in each byte of
+  the shop's files was always refused. Power losses still haven't been tried.
+- 600 runs that insert, update and delete in two tables of many blocks. `show` always matched a
+  model.
+- 10,000 random scripts that follow README.md's advice on safe releases: none was refused. 10,000
+  without `release` gave the same trace and report as the program before the ticket (a8a2578), and a
+  million transactions ran about as fast.
+- 12,000 random scripts with up to 2,000 transactions, for panics and time. Also 80,000 readers of
+  one row, 10,000 choices for one key, more odd CSV files, odd paths and extreme options.
+
+### Bugs
+Both use this table:
+
+    tmp/main load tmp/log orders examples/orders.csv
+
+**1. A line of transactions, each waiting for the one before, takes minutes.** Here each order reads
+the previous one, as it might to keep invoice numbers in sequence.
+
+    N=50000
+    seq 3 $((N + 2)) | awk '{ print "transaction order" $1, "at", $1
+      print "insert orders", $1, "status = paid"; print "read orders", $1 - 1
+      print "work for 6"; print "commit" }' > tmp/chain.txt
+    tmp/main run tmp/log tmp/chain.txt --dry-run --top 2
+
+| N | Time |
+|-|-|
+| 5,000 | 2.6 s |
+| 10,000 | 10 s |
+| 20,000 | 47 s |
+| 50,000 | nearly 7 minutes, while other runs shared the machine |
+
+It should take seconds. No queue has more than one waiter, and there's no retry or `release`, so
+none of README.md's warnings applies. Unlike in the earlier bugs, no transaction holds more than two
+rows. With `lock orders 1` in place of the `read`, all 50,000 wait for the same number of ticks in
+one queue, and that takes 1.7 s.
+
+**2. A script at the size limit takes far more memory than README.md says, if each transaction has
+its own block,** as in one made from a shop's log.
+
+    seq 3 5000002 | awk '{ print "transaction t" $1, "at", $1
+      print "insert orders", $1, "sku = tea"; print "commit" }' > tmp/log.txt
+    tmp/main run tmp/log tmp/log.txt --dry-run
+
+README.md gives about 4 GB, or 6 GB with `--trace`, "if each is a transaction that inserts its own
+short row", which is this case. It took 7.0 GB, and 9.1 GB with `--trace`. One block with
+`times 5000000` takes 4.2 GB. Correcting README.md may be enough.
+
+### For the owner to decide
+Each of these was seen, and is documented or looks deliberate.
+- **A release can lose a sale with no refusal.** Tea's stock is 400. `recount` sets it to 0,
+  releases it, does `work for 5`, sets it to 500 and commits. `sale at 1` does
+  `check products tea stock > 0`, sees the 0 and is rolled back. One at a time, in either order,
+  the sale would commit. The run is saved with no warning, since only commits are replayed.
+- **A waiter at its limit is passed by a reader who goes on to write.** `buyer` checks tea `for 5`,
+  and then updates it `for 50`. `urgent at 1 limit 0` asked to update tea first, but waits 54 ticks.
+  NOTES.md allows it, but README.md says that a copy at its limit "takes priority".
+- **Easy slips are saved as data.** `update products tea stock = stock-1` saves the text `stock-1`
+  over 400, and `sku = $name` saves `1ame`.
+- **The slow cases that README.md warns of reach minutes well within the size limit.**
+  - 100,000 sales (`every 2`, updating tea `for 6`) among 100,000 readers of tea take 75 s. With
+    twice as many, the run was stopped after 150 s.
+  - 3,000 waiters who block one crowd, and each a shared row of their own, take 16 s, or 4.5 minutes
+    with `--limit 1000000`.
+  - Locking 600,000 rows and then releasing each takes 4 minutes.
