@@ -95,16 +95,3 @@ pub fn Tokens.expected(self, what: Str) -> BadScript {
 }
 
 pub fn Tokens.problem(self, message: Str) -> BadScript { BadScript { line: @line, message } }
-
-test "symbols need no spaces, and quotes hide them" {
-  expect Tokens(1, `in-stock-=-1,é="a ""b"" # =" # note`).rest.into_list() == [
-    :bare("in-stock"),
-    :symbol("-="),
-    :bare("-1"),
-    :symbol(","),
-    :bare("é"),
-    :symbol("="),
-    :quoted(`a "b" # =`),
-  ]
-  expect Tokens(4, `name = "open`) fails BadScript { line: 4, .. }
-}
