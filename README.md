@@ -70,6 +70,10 @@ many ticks a copy waits for a lock before it takes priority. A block ends with `
 `rollback`. In a key or a value, `$n` is the copy's number, the copies take `a|b|c` in turn, and
 quotes keep spaces and symbols as they are.
 
+Outside quotes, `#` starts a comment only at the start of a line, or after a space or tab. Any other
+`#` that's outside quotes and comments is a mistake, and the script is refused before anything runs.
+So write `"1#2"` for the key 1#2.
+
 A statement takes 1 tick once it has its lock, or N with `for N`. Locks are kept to the end, unless
 they're released.
 

@@ -14,9 +14,12 @@ pub type Tokens { pub readonly line: Size, rest: Deque<Token> }
 pub fn Tokens.new(line: Size, text: Str) -> Tokens {
   var scanner = scan.new(text), rest = Deque<Token>()
   loop {
-    scanner.skip_while(blank)
-    if scanner.is_at_end() or scanner.eat("#") { return Tokens { line, rest } }
-    if scanner.eat("\"") {
+    may_be_comment = not scanner.eat_while(blank).is_empty() or rest.is_empty()
+    if scanner.is_at_end() or (may_be_comment and scanner.eat("#")) { return Tokens { line, rest } }
+    if scanner.eat("#") {
+      message = "use quotes if the # is part of a word, or a space before it if it's a comment"
+      fail BadScript { line, message }
+    } else if scanner.eat("\"") {
       word = read_quoted(edit scanner) else fail BadScript { line, message: "a quote isn't closed" }
       rest.push_back(:quoted(word))
     } else if symbol_at(text[scanner.offset()..]) is some(symbol) {
