@@ -915,3 +915,56 @@ test "a # may be in quotes or in a comment" with scenarios {
 
   expect_run(text, "--trace", "1,100 1#2,5 tea,99", output, stock: "1,100 tea,100")
 }
+
+test "a stocktake's statements are each blamed for the sales behind them" with scenarios {
+  reads = List.filled_by(6, at => "read products {at + 1}").join("\n")
+  text = """
+    transaction stocktake
+    {reads}
+    commit
+    transaction sale at 1 times 6 every 1
+      update products $n stock -= 1
+    commit
+    transaction restock at 20 times 6 every 2
+      update products $n stock += 1 for 2
+    commit
+    transaction recount at 21
+    {reads}
+    commit
+    """
+
+  output = """
+                         most blocking  first come
+    Committed                       14          14
+    Rolled back                      0           0
+      in a deadlock                  0           0
+    Ticks spent waiting             21          21
+    Longest wait                     5           5
+    Last tick                       33          33
+
+    Both orders spent the same time waiting.
+
+    Mean ticks from start to end (and waiting)
+    transaction  copies  most blocking  first come
+    sale              6      3.5 (2.5)   3.5 (2.5)
+    recount           1     12.0 (6.0)  12.0 (6.0)
+    stocktake         1      6.0 (0.0)   6.0 (0.0)
+    restock           6      2.0 (0.0)   2.0 (0.0)
+
+    Statements to blame for the waiting
+    ticks   share  first come  mostly holding  statement
+        6   28.6%           6  products 1      restock:13 update products $n stock += 1 for 2
+        5   23.8%           5  products 1      stocktake:7 read products 6
+        4   19.0%           4  products 1      stocktake:6 read products 5
+        3   14.3%           3  products 1      stocktake:5 read products 4
+        2    9.5%           2  products 1      stocktake:4 read products 3
+        1    4.8%           1  products 1      stocktake:3 read products 2
+       21  100.0%          21                  in all
+
+    This was a dry run, so nothing was saved.
+
+    """
+
+  stock = "1,100 2,100 3,100 4,100 5,100 6,100"
+  expect_run(text, "--dry-run", stock, output, stock: stock)
+}
