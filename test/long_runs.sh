@@ -25,3 +25,10 @@ echo 'a sale waits for each row of a stocktake'
   printf '%s\n' 'transaction sale at 1 times 20000 every 1' 'update products $n stock -= 1' commit
 } | expect_run 20001 199990000
 grep -qx ' *19999  *0.0%  *19999  products 1  *stocktake:20001 read products 20000' report
+
+echo 'each order waits for the one before'
+seq 3 50002 | awk '{
+  print "transaction order" $1, "at", $1
+  print "insert orders", $1, "status = paid"; print "read orders", $1 - 1
+  print "work for 6"; print "commit"
+}' | expect_run 50000 7499850000
