@@ -32,3 +32,10 @@ seq 3 50002 | awk '{
   print "insert orders", $1, "status = paid"; print "read orders", $1 - 1
   print "work for 6"; print "commit"
 }' | expect_run 50000 7499850000
+
+echo 'a stocktake waits briefly at each row'
+{
+  printf '%s\n' 'transaction restock times 300000 every 2' 'update products $n stock += 1 for 2'
+  echo commit
+  stocktake 1 300000
+} | expect_run 300001 300000
