@@ -1,9 +1,8 @@
 // Trees of weighted nodes that can be joined and split. However deep they get, each change takes
 // logarithmic time on average.
 //
-// It's a link-cut tree (Sleator and Tarjan). Each tree is divided into downward paths, and each
-// path is kept as a splay tree, with its top on the left. Between calls, a root is alone on its
-// path.
+// It's Sleator and Tarjan's link-cut tree. A tree is divided into downward paths, each kept as a
+// splay tree with its top on the left. Between calls, a root is alone on its path.
 
 pub type NodeId = Size
 

@@ -1,5 +1,7 @@
 // Runs scripts on a table `t`, whose columns are `key` and `n`.
+import random
 import ./engine { Run }
+import ./history { History }
 import ./isolation { UnsafeRelease }
 import ./policy { Policy }
 import ./row { Row }
@@ -27,4 +29,52 @@ pub fn harm_in(text: Str, policy: Policy = :most_blocking) -> Text? {
   }
 
   none
+}
+
+// A script with longer transactions and chains than the model's, and with copies, which are blamed
+// on the same lines. A block starts at a row of its own and works down, but now and then it strays.
+pub fn tangled_script(seed: u64) -> Text {
+  var rng = random.new(seed), text = ""
+  (block_count, rarity) = (2 + rng.below(24), 3 + rng.below(30))
+  for block in 0..block_count {
+    copies = if rng.below(4) == 0 { 2 + rng.below(3) } else { 1 }
+    text.add("transaction b{block} at {rng.below(3)} times {copies} every {15 * rng.below(3)} ")
+    text.add("limit {rng.below(60)} retry {rng.below(3)};")
+    var row = block
+    for _ in 0..2 + rng.below(if rng.below(5) == 0 { 10 } else { 2 }) {
+      verb = if rng.below(rarity) < 2 { "read" } else { "lock" }
+      other = if rng.below(rarity) == 0 { "|{rng.below(block_count)}" } else { "" }
+      text.add("{verb} t {row}{other} for {2 + rng.below(4)};")
+      if verb == "read" and rng.below(2) == 0 { text.add("lock t {row};") }
+      if rng.below(rarity) == 0 { text.add("release t {row};") }
+      row = if rng.below(rarity) == 0 { rng.below(block_count) } else { max(row - 1, 0) }
+    }
+
+    text.add("commit;")
+  }
+
+  text
+}
+
+// One tick of one wait, with the transaction at the head of its chain, the line that it was running
+// and the row that it was holding.
+pub data Cause { tick: Int, head: Int, line: Int, row: Int, chain_length: Int }
+
+// Goes along every chain, at every tick.
+pub fn root_causes(history: History) -> List<Cause> {
+  var causes = List<Cause>()
+  for wait in history.waits {
+    for tick in wait.from..wait.to { causes.push(root_cause(history, wait.row, tick, 1)) }
+  }
+
+  causes
+}
+
+fn root_cause(history: History, row: Int, tick: Int, chain_length: Int) -> Cause {
+  handover = history.handovers[row].first_where(next => next.tick > tick) else panic("it ends")
+  span = history.spans[handover.by].first_where(next => next.to > tick) else panic("it's busy")
+  match span.activity {
+    :running(line) => Cause { tick, head: handover.by, line, row, chain_length }
+    :waiting(next) => root_cause(history, next, tick, chain_length + 1)
+  }
 }

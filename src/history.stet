@@ -26,3 +26,9 @@ pub fn History.new(row_count: Size, transaction_count: Size) -> History {
 }
 
 pub fn History.ticks_waited(self) -> Int { @waits.sum(wait => wait.to - wait.from) }
+
+// Returns the holder who's keeping a row's waiters waiting at this tick.
+pub fn History.next_to_pass_on(self, row: RowId, tick: Tick) -> TransactionId {
+  handovers = @handovers[row]
+  handovers[handovers.partition_point(handover => handover.tick <= tick)].by
+}

@@ -1,0 +1,181 @@
+// Finds who is at the head of each chain of waits, tick by tick, without going along the chains.
+//
+// A waiter is held up by the holder who next passes the lock on. If that holder is waiting too, the
+// chain goes on, until it reaches a transaction that's running. So the waits are replayed on a
+// forest, where a waiter hangs from its row, and a row from that holder. Each root is running.
+import ./forest { Forest, NodeId }
+import ./history { History, Wait }
+import ./lock { Tick, TransactionId }
+import ./lock_table { RowId }
+
+// A time during which a fixed number of transactions were held up by one that was running.
+pub data Stretch { head: TransactionId, from: Tick, to: Tick, waiters: Int }
+
+pub spec fn Stretch.is_real(self) -> Bool { @waiters > 0 and @from < @to }
+
+pub spec fn total_ticks(stretches: [Stretch]) -> Int {
+  stretches.sum(stretch => stretch.waiters * (stretch.to - stretch.from))
+}
+
+// A change in how many are behind a holder by way of one of its rows, directly or not. One that
+// comes while the holder is itself waiting may be dated later, up to the end of that wait.
+pub data Shift { holder: TransactionId, row: RowId, tick: Tick, change: Int }
+
+pub data Chains { stretches: List<Stretch>, shifts: List<Shift> }
+
+pub fn follow(history: History) -> Chains {
+  claim total_ticks(result.stretches) == history.waits.sum(wait => wait.to - wait.from)
+  claim every stretch in result.stretches { stretch.is_real() }
+
+  changes = queue_changes(history.waits)
+  var replay = Replay { history }
+  for at, next in changes {
+    invariant replay.waiters() == changes[..at].sum(done => done.change)
+    invariant replay.balance() == -changes[..at].sum(done => done.change * done.tick)
+
+    if next.tick != replay.now { replay.advance(next.tick) }
+    replay.apply(next)
+  }
+
+  Chains { stretches: take replay.stretches, shifts: take replay.shifts }
+}
+
+// Someone joining a row's queue, which is a change of 1, or leaving it, which is -1. A wait of no
+// ticks is a change of 0, and only matters because the row changed hands.
+data QueueChange { transaction: TransactionId, row: RowId, tick: Tick, change: Int }
+  where -1 <= change <= 1
+
+// Returns the changes in time order. Within a tick, those who leave come first, or the chains of
+// that tick and the one before could make a circle together.
+fn queue_changes(waits: [Wait]) -> List<QueueChange> {
+  claim result.sum(each_one => each_one.change) == 0
+  claim result.sum(each_one => each_one.change * each_one.tick)
+    == -waits.sum(wait => wait.to - wait.from)
+
+  var changes = List<QueueChange>()
+  for wait in waits {
+    Wait { transaction, row, from, to } = wait
+    if from < to {
+      changes.push(QueueChange { transaction, row, tick: from, change: 1 })
+    }
+
+    changes.push(QueueChange { transaction, row, tick: to, change: if from < to { -1 } else { 0 } })
+  }
+
+  changes.sort_by(each_one => (each_one.tick, each_one.change))
+  changes
+}
+
+type Party = transaction(TransactionId) | row(RowId)
+
+// How many are waiting in a root's tree, and since when. It's 0 for any other node.
+data Tally { waiters: Size = 0, since: Tick = 0 }
+
+// The holder that a row hangs from, and how many are behind the row according to the shifts so far.
+data Hold { holder: TransactionId, row: RowId, waiters: Size = 0 }
+
+// Each transaction in the forest weighs 1, and each row nothing. `parties`, `tallies` and `holds`
+// are by node, and a party only gets a node once it has a part in a wait.
+type Replay {
+  history: read History,
+  now: Tick = 0,
+  forest: Forest = Forest.new(),
+  parties: Set<Party> = Set(),
+  tallies: List<Tally> = [],
+  holds: List<Hold?> = [],
+  loose_rows: List<(RowId, NodeId)> = [],  // Those that may need a holder when this tick is over.
+  stretches: List<Stretch> = [],
+  shifts: List<Shift> = [],
+}
+  claim every stretch in @stretches { stretch.is_real() }
+
+spec fn Replay.waiters(self) -> Int { @tallies.sum(tally => tally.waiters) }
+
+// With `waiters() * now`, this comes to all the ticks of waiting so far. Moving waiters from one
+// tally to another doesn't change it, so no tick is lost whatever the forest says.
+spec fn Replay.balance(self) -> Int {
+  total_ticks(@stretches) - @tallies.sum(tally => tally.waiters * tally.since)
+}
+
+fn Replay.apply(edit self, next: QueueChange) {
+  (waiter, row) = (@node_of(:transaction(next.transaction)), @node_of(:row(next.row)))
+  if next.change > 0 {
+    @count(waiter, 1)
+    @link(waiter, row)
+  } else {
+    @let_go(row)
+    if next.change < 0 {
+      @cut(waiter)
+      @count(waiter, -1)
+    }
+  }
+
+  if @holds[row] is none { @loose_rows.push((next.row, row)) }
+}
+
+// Ends a tick, by hanging each row that has waiters from its holder.
+fn Replay.advance(edit self, to: Tick) {
+  while @loose_rows.pop() is some((row, node)) {
+    if @holds[node] is not none or @forest.weight_of_tree(node) == 0 { continue }
+    holder = @history.next_to_pass_on(row, @now)
+    @holds[node] = Hold { holder, row }
+    @link(node, @node_of(:transaction(holder)))
+  }
+
+  @now = to
+}
+
+fn Replay.let_go(edit self, row_node: NodeId) {
+  Hold { holder, row, waiters } = @holds[row_node].take() else return
+  @shifts.push(Shift { holder, row, tick: @now, change: -waiters })
+  @cut(row_node)
+}
+
+fn Replay.node_of(edit self, party: Party) -> NodeId {
+  if @parties.position(party) is some(node) { return node }
+  @parties.add(party)
+  @tallies.push(Tally {})
+  @holds.push(none)
+  @forest.add(if party is :transaction(_) { 1 } else { 0 })
+}
+
+fn Replay.link(edit self, child: NodeId, parent: NodeId) {
+  waiters = @forest.weight_of_tree(child)
+  root = @forest.link(child, parent)
+  @count(child, -waiters)
+  @count(root, waiters)
+  @record_shifts()
+}
+
+fn Replay.cut(edit self, child: NodeId) {
+  root = @forest.cut(child)
+  waiters = @forest.weight_of_tree(child)
+  @count(root, -waiters)
+  @count(child, waiters)
+  @record_shifts()
+}
+
+// Changes a root's tally, which ends its stretch.
+fn Replay.count(edit self, root: NodeId, change: Int) {
+  claim @waiters() == (old self).waiters() + change
+  claim @balance() == (old self).balance() - change * @now
+
+  Tally { waiters, since } = @tallies[root]
+  if waiters > 0 and since != @now {
+    :transaction(head) = @parties.key_at(root) else panic("a row with waiters has a holder")
+    if @now < since { panic("the changes are in time order") }
+    @stretches.push(Stretch { head, from: since, to: @now, waiters })
+  }
+
+  @tallies[root] = Tally { waiters: waiters + change, since: @now }
+}
+
+fn Replay.record_shifts(edit self) {
+  @forest.take_weighings(weighing => {
+    if edit @holds[weighing.node] is some(hold) and hold.waiters != weighing.weight {
+      change = weighing.weight - hold.waiters
+      @shifts.push(Shift { holder: hold.holder, row: hold.row, tick: @now, change })
+      hold.waiters = weighing.weight
+    }
+  })
+}
