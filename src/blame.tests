@@ -1,8 +1,13 @@
-import ./helpers { run_script }
+import ./helpers { blame_by_row, charges_for, root_causes, run_script, tangled_script, workload_of }
+import ./policy { Policy }
+
+fn ranking(text: Str, policy: Policy = :most_blocking) -> List<Charge> {
+  rank_statements(workload_of(text), run_script(text, policy).history)
+}
 
 // Returns each blamed line with its ticks.
 fn blame_for(text: Str) -> List<(Int, Int)> {
-  rank_statements(run_script(text).history).map(charge => (charge.line, charge.ticks))
+  ranking(text).map(charge => (charge.line, charge.ticks))
 }
 
 test "a wait behind a waiter is charged to the statement at the head of the chain" {
@@ -33,9 +38,29 @@ test "nobody is blamed when nobody waits" {
 }
 
 test "a statement's ticks are split by the row that was held" {
-  finished = run_script("transaction a times 5; lock t a|b for 10; commit")
-  expect rank_statements(finished.history)
-    == [Charge { line: 2, ticks: 40, by_row: Map.of_pairs([(0, 30), (1, 10)]) }]
+  text = "transaction a times 5; lock t a|b for 10; commit"
+  expect ranking(text) == [Charge { line: 2, ticks: 40, mostly_holding: 0 }]
+  expect blame_by_row(text, run_script(text).history) == Map.of_pairs([((2, 0), 30), ((2, 1), 10)])
+}
+
+test "a row that's second for every copy can be first for them all" {
+  // Each copy has three waiting for a row of its own, and two for the one that they both use.
+  charges = ranking("""
+    transaction a times 2 every 20; lock t own$n; lock t both; work for 10; commit
+    transaction first at 2 times 5; read t own1|own1|own1|both|both; commit
+    transaction second at 22 times 5; read t own2|own2|own2|both|both; commit
+    """)
+
+  expect charges == [Charge { line: 4, ticks: 100, mostly_holding: 1 }]
+}
+
+test "the blame is what going along every chain at every tick gives" (seed: u64, policy: Policy) {
+  text = tangled_script(seed)
+  history = run_script(text, policy).history
+  var expected = Map<(Int, Int), Int>()
+  for cause in root_causes(history) { expected.increment((cause.line, cause.row)) }
+  expect blame_by_row(text, history) == expected
+  expect ranking(text, policy) == charges_for(expected)
 }
 
 test "a wait behind a try that's undone is charged to its root cause, and a pause to nothing" {

@@ -174,7 +174,7 @@ pub fn run(
 // The ticks blamed on statements, and the total that's reported, are the ticks spent waiting.
 pub proof fn blame_adds_up(workload: Workload, rows: List<Row?>, policy: Policy, is_traced: Bool) {
   claim if run(workload, rows, policy, is_traced) returns finished
-      and blame.rank_statements(finished.history) returns charges {
+      and blame.rank_statements(workload, finished.history) returns charges {
     charges.sum(charge => charge.ticks) == finished.queued.ticks
       and finished.history.ticks_waited() == finished.queued.ticks
   }

@@ -1,5 +1,5 @@
 import ./blame
-import ./helpers { harm_in, run_script, workload_of }
+import ./helpers { blame_by_row, charges_for, harm_in, run_script, workload_of }
 import ./model
 import ./report
 import ./tokens
@@ -211,8 +211,9 @@ test "the longest pause that's allowed is sat out exactly" {
 
 test "waits near the last tick that's allowed are blamed exactly" {
   start = Int.max_value() / 2 - 20
-  finished = run_script("transaction a at {start} times 2; lock t x for 10; commit")
-  expect blame.rank_statements(finished.history).map(charge => charge.ticks) == [10]
+  text = "transaction a at {start} times 2; lock t x for 10; commit"
+  charges = blame.rank_statements(workload_of(text), run_script(text).history)
+  expect charges.map(charge => charge.ticks) == [10]
 }
 
 // Each job takes ten lines of the script, so a line number tells the job and the step.
@@ -257,13 +258,12 @@ fn values_by_key(text: Str, finished: Run) -> List<Int?> {
   values
 }
 
-fn blame_by_step(text: Str, finished: Run) -> Map<(Int, Int, Int), Int> {
+// Returns the ticks that the model blames, by the script's line and the engine's row.
+fn blame_by_model(text: Str, run: model.Model) -> Map<(Int, Int), Int> {
   keys = row_keys(text)
-  var blamed = Map<(Int, Int, Int), Int>()
-  for charge in blame.rank_statements(finished.history) {
-    for row, ticks in charge.by_row {
-      blamed[(charge.line / 10, charge.line % 10 - 2, keys[row])] = ticks
-    }
+  var blamed = Map<(Int, Int), Int>()
+  for (job, step, key), ticks in run.blame() {
+    blamed[(line_of((job, step)), keys.find(key) else panic("the script uses it"))] = ticks
   }
 
   blamed
@@ -293,7 +293,9 @@ fn expect_same_as_model(jobs: [model.Job], policy: Policy) -> Run {
     expect waits.sum(wait => wait.to - wait.from) == expected.ticks_waited_by(id)
   }
 
-  expect blame_by_step(text, finished) == expected.blame()
+  blamed = blame_by_model(text, expected)
+  expect blame_by_row(text, finished.history) == blamed
+  expect blame.rank_statements(workload_of(text), finished.history) == charges_for(blamed)
   finished
 }
 

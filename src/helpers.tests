@@ -1,7 +1,10 @@
 // Runs scripts on a table `t`, whose columns are `key` and `n`.
 import random
+import ./blame { Charge }
+import ./chains
 import ./engine { Run }
 import ./history { History }
+import ./holding
 import ./isolation { UnsafeRelease }
 import ./policy { Policy }
 import ./row { Row }
@@ -77,4 +80,31 @@ fn root_cause(history: History, row: Int, tick: Int, chain_length: Int) -> Cause
     :running(line) => Cause { tick, head: handover.by, line, row, chain_length }
     :waiting(next) => root_cause(history, next, tick, chain_length + 1)
   }
+}
+
+// Writes out the ticks blamed for each line and row, which the program never does.
+pub fn blame_by_row(text: Str, history: History) -> Map<(Int, Int), Int> {
+  work = workload_of(text)
+  var blamed = Map<(Int, Int), Int>()
+  for change in holding.changes_by_line(history, chains.follow(history).shifts) {
+    blamed.get_or_insert((change.line, change.row), 0) += change.ticks
+    for statement in work.template_at(change.line).statements {
+      if statement.line <= change.line { continue }
+      blamed.get_or_insert((statement.line, change.row), 0) += change.waiters * statement.ticks
+    }
+  }
+
+  blamed.retain((_, ticks) => ticks != 0)
+  blamed
+}
+
+// Returns the ranking that these ticks for each line and row should lead to.
+pub fn charges_for(blamed: Map<(Int, Int), Int>) -> List<Charge> {
+  var charges = Map<Int, Charge>()
+  for (line, row) in blamed.keys().sorted_by(key => (-blamed[key], key.1)) {
+    edit charge = charges.get_or_insert(line, Charge { line, mostly_holding: row })
+    charge.ticks += blamed[(line, row)]
+  }
+
+  charges.values().sorted_by(charge => (-charge.ticks, charge.line))
 }

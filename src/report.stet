@@ -116,8 +116,8 @@ fn Timing.mean(self, copies: Int) -> Text {
 }
 
 fn to_blame(workload: Workload, ours: Run, first_come: Run, top: Size) -> Text {
-  var ranked = blame.rank_statements(ours.history)
-  their_ranked = blame.rank_statements(first_come.history)
+  var ranked = blame.rank_statements(workload, ours.history)
+  their_ranked = blame.rank_statements(workload, first_come.history)
   theirs = Map.of(their_ranked, charge => (charge.line, charge.ticks))
 
   // A statement that only first-come order blames is listed last, so both columns add up.
@@ -153,9 +153,8 @@ fn blame_cells(charges: [Charge], total: Int, theirs: Map<Size, Int>) -> List<Te
 }
 
 fn mostly_holding(workload: Workload, charge: Charge) -> Text {
-  entries = charge.by_row.entry_list()
-  worst = entries.min_by(entry => (-entry.value, entry.key)) else return ""
-  workload.row_names[worst.key].text()
+  row = charge.mostly_holding else return ""
+  workload.row_names[row].text()
 }
 
 fn retries(workload: Workload, ours: Run, first_come: Run, top: Size) -> Text {
