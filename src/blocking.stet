@@ -146,12 +146,11 @@ fn find_reach(locks: LockTable, source: TransactionId) -> Reach {
 fn Reach.follow(edit self, locks: LockTable, holder: TransactionId) {
   claim @has_followed(locks, holder) and @grew_from(old self, locks, holder)
 
-  rows = locks.held[holder]
+  rows = locks.contested[holder]
   for at, row in rows {
     invariant every i in 0..at { @covers(locks, rows[i]) }
 
     lock = locks.locks[row]
-    if lock.queue.is_empty() { continue }
     if lock.holders.size > 1 { @shared_rows.add(row) } else { add_all(lock.queue, edit @blocked) }
   }
 }

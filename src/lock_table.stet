@@ -7,8 +7,13 @@ pub type RowId = Size
 // The rival is the first of the row's holders whom the asker is blocking.
 pub type Answer = granted | waiting | deadlock(rival: TransactionId)
 
-// `held` lists the rows that each transaction has locked.
-pub type LockTable { pub readonly locks: List<Lock>, pub readonly held: List<List<RowId>> }
+// `held` lists the rows that each transaction has locked, and `contested` those of them that have a
+// queue. Searches only go through the second, since a transaction may hold any number of rows.
+pub type LockTable {
+  pub readonly locks: List<Lock>,
+  held: List<List<RowId>>,
+  pub readonly contested: List<List<RowId>>,
+}
   claim every transaction, rows in @held {
     every row in rows { row < @locks.size and @locks[row].holders.has(transaction) }
   }
@@ -17,8 +22,20 @@ pub type LockTable { pub readonly locks: List<Lock>, pub readonly held: List<Lis
     every holder in lock.holders { holder < @held.size and @held[holder].has(row) }
   }
 
+  claim every transaction, rows in @contested {
+    every row in rows { row < @locks.size and @locks[row].holders.has(transaction) }
+  }
+
+  claim every row, lock in @locks, holder in lock.holders {
+    lock.queue.is_empty() or (holder < @contested.size and @contested[holder].has(row))
+  }
+
 pub fn LockTable.new(row_count: Size, transaction_count: Size) -> LockTable {
-  LockTable { locks: List.filled(row_count, Lock.new()), held: List.filled(transaction_count, []) }
+  LockTable {
+    locks: List.filled(row_count, Lock.new()),
+    held: List.filled(transaction_count, []),
+    contested: List.filled(transaction_count, []),
+  }
 }
 
 pub spec fn LockTable.is_settled(self) -> Bool {
@@ -84,12 +101,20 @@ pub fn LockTable.request(edit self, row: RowId, request: Waiter) -> Answer {
   transaction = request.transaction
   was_holder = @locks[row].holders.has(transaction)
   if @locks[row].try_acquire(transaction, request.mode) {
-    if not was_holder { @held[transaction].push(row) }
+    if not was_holder {
+      @held[transaction].push(row)
+      if not @locks[row].queue.is_empty() { @contested[transaction].push(row) }
+    }
+
     return :granted
   }
 
   rivals = @blocked_by([transaction]).intersection(@locks[row].holders)
   if rivals.keys().min() is some(rival) { return :deadlock(rival) }
+  if @locks[row].queue.is_empty() {
+    for holder in @locks[row].holders { @contested[holder].push(row) }
+  }
+
   @locks[row].enqueue(request)
   :waiting
 }
@@ -111,6 +136,7 @@ pub fn LockTable.release(edit self, row: RowId, transaction: TransactionId) -> B
   if not @locks[row].holders.has(transaction) { return false }
   @locks[row].release(transaction)
   @held[transaction].retain(other => other != row)
+  @contested[transaction].retain(other => other != row)
   true
 }
 
@@ -121,6 +147,7 @@ pub fn LockTable.release_all(edit self, transaction: TransactionId) -> List<RowI
   claim @locks.size == (old @locks).size
   claim every row, lock in @locks { result.has(row) or identical(lock, (old @locks)[row]) }
 
+  @contested[transaction] = []
   rows = replace(edit @held[transaction], [])
   for at, row in rows {
     invariant @locks.size == (old @locks).size
@@ -163,6 +190,15 @@ pub fn LockTable.hand_over(edit self, row: RowId, grant: Grant) -> List<Waiter> 
 
       @held[winner.transaction].push(row)
     }
+  }
+
+  has_queue = not @locks[row].queue.is_empty()
+  if has_queue and not is_upgrade {
+    for winner in winners { @contested[winner.transaction].push(row) }
+  } else if is_upgrade and not has_queue {
+    // The row was listed when the winner asked to write it, so it's near the end.
+    edit rows = @contested[winners[0].transaction]
+    rows.remove(rows.find_last_where(other => other == row) else panic("it had a queue"))
   }
 
   winners
@@ -264,7 +300,7 @@ fn LockTable.add_waiters(
 
   claim starts_with(blocked, old blocked)
 
-  rows = @held[holder]
+  rows = @contested[holder]
   for at, row in rows {
     invariant @has_waiters_of(seen_rows, blocked)
     invariant every other: TransactionId {
@@ -272,8 +308,7 @@ fn LockTable.add_waiters(
         == ((old blocked).has(other) or any i in 0..at { @locks[rows[i]].has_waiter(other) })
     }
 
-    queue = @locks[row].queue
-    if not queue.is_empty() and seen_rows.add(row) { add_all(queue, edit blocked) }
+    if seen_rows.add(row) { add_all(@locks[row].queue, edit blocked) }
   }
 }
 

@@ -1,3 +1,5 @@
+import random
+
 fn LockTable.ask(edit self, transaction: TransactionId, mode: Mode, row: RowId) -> Answer {
   @request(row, Waiter { transaction, mode, since: 0, limit: 9 })
 }
@@ -55,4 +57,34 @@ test "a release leaves the transaction's other locks, and the row's other reader
   expect not locks.release(0, 0) and not locks.release(0, 2)
   expect locks.blocked_by([0]).is_empty() and locks.blocked_by([1]) == Set.of([2])
   expect locks.release_all(0) == [1, 2]
+}
+
+// Serves whoever can have a row next, if anyone can.
+fn LockTable.pass_on(edit self, row: RowId) {
+  lock = @locks[row]
+  if lock.find_upgrade() is some(at) {
+    _ = @hand_over(row, :writer(at))
+  } else if lock.holders.is_empty() and lock.queue.first() is some(first) {
+    _ = @hand_over(row, if first.mode is :writing { :writer(0) } else { :readers(lock.queue.size) })
+  }
+}
+
+test "whatever is asked for and let go, a holder's contested rows are just those with a queue" (
+  seed: u64,
+) {
+  var rng = random.new(seed), locks = LockTable.new(8, 12)
+  for _ in 0..200 {
+    (id, row) = (rng.below(12), rng.below(8))
+    if locks.locks.any(lock => lock.queue.any(waiter => waiter.transaction == id)) { continue }
+    match rng.below(8) {
+      0 => for freed in locks.release_all(id) { locks.pass_on(freed) }
+      1 => if locks.release(row, id) { locks.pass_on(row) }
+      else => _ = locks.ask(id, if rng.below(2) == 0 { :reading } else { :writing }, row)
+    }
+
+    for holder, rows in locks.held {
+      expect locks.contested[holder].sorted()
+        == rows.filter(each_row => not locks.locks[each_row].queue.is_empty()).sorted()
+    }
+  }
 }
