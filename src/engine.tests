@@ -32,14 +32,15 @@ test "each copy has its own number, counted from the start of its block" {
 }
 
 test "a writer who's queued behind three readers counts once for their batch" {
-  finished = run_script("""
+  text = """
     transaction holder; lock t tea for 10; commit
     transaction reader times 3; read t mug; read t tea; commit
     transaction writer at 1; lock t pot; lock t tea; commit
     transaction behind_mug at 3; lock t mug; commit
     transaction behind_pot at 3 times 2; lock t pot; commit
-    """)
+    """
 
+  finished = run_script(text, is_traced: true)
   expect finished.history.handovers[0].map(handover => handover.reason)
     == [:blocks_most(2), :blocks_most(1)]
   expect end_ticks(finished)
@@ -317,6 +318,15 @@ test "they match it wherever a release is, unless an undone change was seen" (
   }
 }
 
+test "a trace changes nothing else in the report, and no row" (shape: model.Shape, seed: u64) {
+  text = script_of(model.random_jobs(shape, seed))
+  (plain, traced) = (run_script(text), run_script(text, is_traced: true))
+  first_come = run_script(text, :first_come)
+  expect traced.outcomes == plain.outcomes and traced.rows == plain.rows
+  expect report.compare(workload_of(text), traced, first_come, 99)
+    == report.compare(workload_of(text), plain, first_come, 99)
+}
+
 test "the printed blame adds up to the model's waiting, however short the ranking" (
   shape: model.Shape,
   seed: u64,
@@ -431,7 +441,7 @@ test "the model's workloads reach retries that commit, that are refused and that
 
 test "the model's workloads reach releases that start contests, meet limits and allow upgrades" {
   var reasons = List<Reason?>()
-  for seed in 0..300 {
+  for seed in 0..600 {
     finished = expect_same_as_model(model.random_jobs(:releasing, u64(seed)), :most_blocking)
     for handover in finished.history.handovers.flat_map(of_row => copy of_row) {
       is_end = end_ticks(finished).has((handover.by, handover.tick))
@@ -443,7 +453,7 @@ test "the model's workloads reach releases that start contests, meet limits and 
   contests = reasons.count(reason => reason is some(:blocks_most(2..=99)))
   limits = reasons.count(reason => reason is some(:reached_limit))
   upgrades = reasons.count(reason => reason is none)
-  expect [contests, limits, upgrades].all(count => count >= 30)
+  expect contests >= 30 and limits >= 30 and upgrades >= 30
 }
 
 test "the model's workloads reach contests that two paths to one transaction decide" {

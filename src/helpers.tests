@@ -19,9 +19,9 @@ pub fn workload_of(text: Str) -> Workload {
 // Every row starts with an `n` of 1.
 fn first_rows(work: Workload) -> List<Row?> { List<Row?>.filled(work.row_names.size, ["1"]) }
 
-pub fn run_script(text: Str, policy: Policy = :most_blocking) -> Run {
+pub fn run_script(text: Str, policy: Policy = :most_blocking, is_traced: Bool = false) -> Run {
   work = workload_of(text)
-  engine.run(work, first_rows(work), policy)
+  engine.run(work, first_rows(work), policy, is_traced)
 }
 
 // Returns why the script's run would be refused, if it would.

@@ -11,10 +11,17 @@ pub table Policy | label: Str {
   first_come     | "first-come order"
 }
 
-pub type Reason = came_first | reached_limit | blocks_most(blocked: Size)
+pub type Reason = came_first | reached_limit | blocks_most(blocked: Size) | unopposed
 pub data Decision { grant: Grant, reason: Reason }
 
-pub fn decide(policy: Policy, locks: LockTable, queue: [Waiter], now: Tick) -> Decision {
+// Counting takes as long as the crowd is large, so an only candidate's is just counted for a trace.
+pub fn decide(
+  policy: Policy,
+  locks: LockTable,
+  queue: [Waiter],
+  now: Tick,
+  is_traced: Bool,
+) -> Decision {
   require not queue.is_empty()
 
   // Somebody gets the lock, and only a waiter who asked to write gets it as a writer.
@@ -38,7 +45,8 @@ pub fn decide(policy: Policy, locks: LockTable, queue: [Waiter], now: Tick) -> D
 
   // Otherwise it goes to the candidate that's blocking the most, and in a tie to the earliest.
   claim if policy is :most_blocking and queue.all(waiter => now < waiter.since + waiter.limit) {
-    result.reason is :blocks_most(blocked) and is_best(locks, queue, result.grant, blocked)
+    (result.reason is :blocks_most(blocked) and is_best(locks, queue, result.grant, blocked))
+      or (result.reason is :unopposed and not is_traced and is_only_candidate(queue, result.grant))
   }
 
   // In first-come order, nobody is passed at all.
@@ -63,6 +71,8 @@ pub fn decide(policy: Policy, locks: LockTable, queue: [Waiter], now: Tick) -> D
     :first_come => Decision { grant: first_in_line(queue), reason: :came_first }
     :most_blocking => if first_at_limit(queue, now) is some(grant) {
       Decision { grant, reason: :reached_limit }
+    } else if not is_traced and (queue.size == 1 or queue.all(waiter => waiter.mode is :reading)) {
+      Decision { grant: first_in_line(queue), reason: :unopposed }
     } else {
       most_blocking(locks, queue)
     }
@@ -101,6 +111,10 @@ pub spec fn is_candidate(queue: [Waiter], grant: Grant) -> Bool {
     :writer(at) => at < queue.size and queue[at].mode is :writing
     :readers(end) => end == queue.size and queue.any(waiter => waiter.mode is :reading)
   }
+}
+
+pub spec fn is_only_candidate(queue: [Waiter], grant: Grant) -> Bool {
+  every rival: Grant { is_candidate(queue, rival) == (rival == grant) }
 }
 
 fn first_in_line(queue: [Waiter]) -> Grant {

@@ -12,7 +12,7 @@ fn reader(blocks: Size, limit: Tick = 100) -> Contender {
 }
 
 // Decides at tick 10, among contenders who have all waited since tick 0.
-fn decide_among(policy: Policy, contenders: [Contender]) -> Decision {
+fn decide_among(policy: Policy, contenders: [Contender], is_traced: Bool = false) -> Decision {
   var locks = LockTable.new(contenders.size, 100), queue = List<Waiter>(), next = contenders.size
   for id, contender in contenders {
     request = Waiter { transaction: id, mode: :writing, since: 0, limit: contender.limit }
@@ -25,7 +25,7 @@ fn decide_among(policy: Policy, contenders: [Contender]) -> Decision {
     queue.push(Waiter { ..request, mode: contender.mode })
   }
 
-  decide(policy, locks, queue, 10)
+  decide(policy, locks, queue, 10, is_traced)
 }
 
 test "readers together can outweigh a writer that outweighs each of them" {
@@ -56,4 +56,14 @@ test "first-come order takes the readers up to the first writer" {
   expect decide_among(:first_come, [reader(0), reader(0), writer(9), reader(9)]).grant
     == :readers(2)
   expect decide_among(:first_come, [writer(0), reader(9, limit: 1)]).grant == :writer(0)
+}
+
+test "an only candidate's crowd is just counted for a trace" {
+  expect decide_among(:most_blocking, [writer(3)])
+    == Decision { grant: :writer(0), reason: :unopposed }
+  expect decide_among(:most_blocking, [reader(3), reader(1)])
+    == Decision { grant: :readers(2), reason: :unopposed }
+  expect decide_among(:most_blocking, [reader(3), reader(1)], is_traced: true)
+    == Decision { grant: :readers(2), reason: :blocks_most(4) }
+  expect decide_among(:most_blocking, [writer(3, limit: 10)]).reason == :reached_limit
 }

@@ -34,6 +34,7 @@ fn explain(reason: Reason?) -> Text {
     some(:blocks_most(blocked)) => "blocking {blocked}"
     some(:reached_limit) => "a waiting limit was reached"
     some(:came_first) => "first in line"
+    some(:unopposed) => panic("a traced run counts the blocked for every candidate")
     none => "the other readers have gone"
   }
 }
