@@ -9,10 +9,12 @@ pub type Answer = granted | waiting | deadlock(rival: TransactionId)
 
 // `held` lists the rows that each transaction has locked, and `contested` those of them that have a
 // queue. Searches only go through the second, since a transaction may hold any number of rows.
+// `awaited` has the row that it's queued for.
 pub type LockTable {
   pub readonly locks: List<Lock>,
   held: List<List<RowId>>,
   pub readonly contested: List<List<RowId>>,
+  awaited: List<RowId?>,
 }
   claim every transaction, rows in @held {
     every row in rows { row < @locks.size and @locks[row].holders.has(transaction) }
@@ -30,11 +32,18 @@ pub type LockTable {
     lock.queue.is_empty() or (holder < @contested.size and @contested[holder].has(row))
   }
 
+  // A transaction waits in one place at a time.
+  claim every lock in @locks { lock.queue.all_distinct(waiter => waiter.transaction) }
+  claim every row, lock in @locks, waiter in lock.queue {
+    waiter.transaction < @awaited.size and @awaited[waiter.transaction] == row
+  }
+
 pub fn LockTable.new(row_count: Size, transaction_count: Size) -> LockTable {
   LockTable {
     locks: List.filled(row_count, Lock.new()),
     held: List.filled(transaction_count, []),
     contested: List.filled(transaction_count, []),
+    awaited: List<RowId?>.filled(transaction_count, none),
   }
 }
 
@@ -99,6 +108,7 @@ pub fn LockTable.request(edit self, row: RowId, request: Waiter) -> Answer {
   }
 
   transaction = request.transaction
+  if @awaited[transaction] is not none { panic("a waiter asked for another lock") }
   was_holder = @locks[row].holders.has(transaction)
   if @locks[row].try_acquire(transaction, request.mode) {
     if not was_holder {
@@ -109,14 +119,60 @@ pub fn LockTable.request(edit self, row: RowId, request: Waiter) -> Answer {
     return :granted
   }
 
-  rivals = @blocked_by([transaction]).intersection(@locks[row].holders)
-  if rivals.keys().min() is some(rival) { return :deadlock(rival) }
+  if @find_rivals(row, transaction).keys().min() is some(rival) { return :deadlock(rival) }
   if @locks[row].queue.is_empty() {
     for holder in @locks[row].holders { @contested[holder].push(row) }
   }
 
   @locks[row].enqueue(request)
+  @awaited[transaction] = row
   :waiting
+}
+
+// Returns the row's holders whom the asker is blocking. There may be a long line of waits behind
+// the asker, or ahead of it. So this searches behind, and whenever that work has doubled, looks as
+// far ahead. Unless there's a deadlock, it stops with the shorter side.
+fn LockTable.find_rivals(self, row: RowId, asker: TransactionId) -> Set<TransactionId> {
+  claim every id: TransactionId {
+    result.has(id) == (@locks[row].holders.has(id) and @blocked_by([asker]).has(id))
+  }
+
+  var blocked = Set<TransactionId>(), seen_rows = Set<RowId>(), done = 0
+  var holder = asker, work = 0, looked_ahead = 0
+  loop {
+    work += @contested[holder].size
+    if work > 2 * looked_ahead {
+      if @is_clear_ahead(row, asker, work) { return Set() }
+      looked_ahead = work
+    }
+
+    @add_waiters(holder, edit blocked, edit seen_rows)
+    if done == blocked.size { return blocked.intersection(@locks[row].holders) }
+    holder = blocked.key_at(done)
+    done += 1
+  }
+}
+
+// Follows the waits of the row's holders, and of whomever they wait for. Returns true if none leads
+// to the asker, and false if one does or if there are more holders to look at than the budget.
+fn LockTable.is_clear_ahead(self, row: RowId, asker: TransactionId, budget: Int) -> Bool {
+  claim if result { not @blocked_by([asker]).has_any(@locks[row].holders) }
+
+  var rows = Set.of([row]), done = 0, spent = 0
+  while done < rows.size {
+    holders = @locks[rows.key_at(done)].holders
+    spent += holders.size
+    if spent > budget { return false }
+    for holder in holders {
+      next = @awaited[holder] else continue
+      if @locks[next].holders.has(asker) { return false }
+      rows.add(next)
+    }
+
+    done += 1
+  }
+
+  true
 }
 
 // Releases a transaction's lock on one row, or returns false if it has none.
@@ -191,6 +247,8 @@ pub fn LockTable.hand_over(edit self, row: RowId, grant: Grant) -> List<Waiter> 
       @held[winner.transaction].push(row)
     }
   }
+
+  for winner in winners { @awaited[winner.transaction] = none }
 
   has_queue = not @locks[row].queue.is_empty()
   if has_queue and not is_upgrade {

@@ -69,9 +69,7 @@ fn LockTable.pass_on(edit self, row: RowId) {
   }
 }
 
-test "whatever is asked for and let go, a holder's contested rows are just those with a queue" (
-  seed: u64,
-) {
+test "whatever is asked for and let go, the shortcuts agree with the locks" (seed: u64) {
   var rng = random.new(seed), locks = LockTable.new(8, 12)
   for _ in 0..200 {
     (id, row) = (rng.below(12), rng.below(8))
@@ -83,6 +81,10 @@ test "whatever is asked for and let go, a holder's contested rows are just those
     }
 
     for holder, rows in locks.held {
+      expect locks.awaited[holder]
+        == locks.locks.find_where(lock => lock.queue.any(waiter => waiter.transaction == holder))
+      expect locks.find_rivals(row, holder)
+        == locks.blocked_by([holder]).intersection(locks.locks[row].holders)
       expect locks.contested[holder].sorted()
         == rows.filter(each_row => not locks.locks[each_row].queue.is_empty()).sorted()
     }
