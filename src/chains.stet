@@ -28,7 +28,7 @@ pub fn follow(history: History) -> Chains {
   claim every stretch in result.stretches { stretch.is_real() }
 
   changes = queue_changes(history.waits)
-  var replay = Replay { history }
+  var replay = Replay { history, nodes: Nodes.new(history) }
   for at, next in changes {
     invariant replay.waiters() == changes[..at].sum(done => done.change)
     invariant replay.balance() == -changes[..at].sum(done => done.change * done.tick)
@@ -53,37 +53,65 @@ fn queue_changes(waits: [Wait]) -> List<QueueChange> {
     == -waits.sum(wait => wait.to - wait.from)
 
   var changes = List<QueueChange>()
-  for wait in waits {
-    Wait { transaction, row, from, to } = wait
-    if from < to {
-      changes.push(QueueChange { transaction, row, tick: from, change: 1 })
-    }
-
+  for Wait { transaction, row, from, to } in waits {
     changes.push(QueueChange { transaction, row, tick: to, change: if from < to { -1 } else { 0 } })
   }
 
-  changes.sort_by(each_one => (each_one.tick, each_one.change))
+  for Wait { transaction, row, from, to } in waits {
+    if from < to {
+      changes.push(QueueChange { transaction, row, tick: from, change: 1 })
+    }
+  }
+
+  changes.sort_by(each_one => each_one.tick)
   changes
 }
 
 type Party = transaction(TransactionId) | row(RowId)
 
+// Each party's node, if it has one.
+type Nodes { by_transaction: List<NodeId?>, by_row: List<NodeId?> }
+
+fn Nodes.new(history: History) -> Nodes {
+  Nodes {
+    by_transaction: List<NodeId?>.filled(history.spans.size, none),
+    by_row: List<NodeId?>.filled(history.handovers.size, none),
+  }
+}
+
+fn Nodes.of(self, party: Party) -> NodeId? {
+  match party {
+    :transaction(id) => @by_transaction[id]
+    :row(id) => @by_row[id]
+  }
+}
+
+fn Nodes.set(edit self, party: Party, node: NodeId?) {
+  match party {
+    :transaction(id) => @by_transaction[id] = node
+    :row(id) => @by_row[id] = node
+  }
+}
+
 // How many are waiting in a root's tree, and since when. It's 0 for any other node.
 data Tally { waiters: Size = 0, since: Tick = 0 }
 
-// The holder that a row hangs from, and how many are behind the row according to the shifts so far.
+// What a node stands for. A row may have the holder that it hangs from.
+data Member { party: Party, hold: Hold? = none }
+
+// `waiters` is how many are behind the row, according to the shifts so far.
 data Hold { holder: TransactionId, row: RowId, waiters: Size = 0 }
 
-// Each transaction in the forest weighs 1, and each row nothing. `parties`, `tallies` and `holds`
-// are by node, and a party only gets a node once it has a part in a wait.
+// Each transaction in the forest weighs 1, and each row nothing. `members` and `tallies` are by
+// node. A party only has a node while it has a part in a wait, which keeps them small and quick.
 type Replay {
   history: read History,
   now: Tick = 0,
   forest: Forest = Forest.new(),
-  parties: Set<Party> = Set(),
+  nodes: Nodes,
+  members: List<Member> = [],
   tallies: List<Tally> = [],
-  holds: List<Hold?> = [],
-  loose_rows: List<(RowId, NodeId)> = [],  // Those that may need a holder when this tick is over.
+  loose_rows: List<RowId> = [],  // Those that may need a holder when this tick is over.
   stretches: List<Stretch> = [],
   shifts: List<Shift> = [],
 }
@@ -98,27 +126,30 @@ spec fn Replay.balance(self) -> Int {
 }
 
 fn Replay.apply(edit self, next: QueueChange) {
-  (waiter, row) = (@node_of(:transaction(next.transaction)), @node_of(:row(next.row)))
+  if next.change == 0 and @nodes.of(:row(next.row)) is none { return }
+  row = @node_of(:row(next.row))
+  if next.change <= 0 { @let_go(row) }
+  if @members[row].hold is none and @loose_rows.last() != next.row { @loose_rows.push(next.row) }
+  if next.change == 0 { return }
+
+  waiter = @node_of(:transaction(next.transaction))
   if next.change > 0 {
     @count(waiter, 1)
     @link(waiter, row)
   } else {
-    @let_go(row)
-    if next.change < 0 {
-      @cut(waiter)
-      @count(waiter, -1)
-    }
+    @cut(waiter)
+    @count(waiter, -1)
+    @forget_if_idle(waiter)
   }
-
-  if @holds[row] is none { @loose_rows.push((next.row, row)) }
 }
 
 // Ends a tick, by hanging each row that has waiters from its holder.
 fn Replay.advance(edit self, to: Tick) {
-  while @loose_rows.pop() is some((row, node)) {
-    if @holds[node] is not none or @forest.weight_of_tree(node) == 0 { continue }
+  while @loose_rows.pop() is some(row) {
+    node = @nodes.of(:row(row)) else continue
+    if @members[node].hold is not none { continue }
     holder = @history.next_to_pass_on(row, @now)
-    @holds[node] = Hold { holder, row }
+    @members[node].hold = Hold { holder, row }
     @link(node, @node_of(:transaction(holder)))
   }
 
@@ -126,17 +157,29 @@ fn Replay.advance(edit self, to: Tick) {
 }
 
 fn Replay.let_go(edit self, row_node: NodeId) {
-  Hold { holder, row, waiters } = @holds[row_node].take() else return
+  Hold { holder, row, waiters } = @members[row_node].hold.take() else return
   @shifts.push(Shift { holder, row, tick: @now, change: -waiters })
   @cut(row_node)
 }
 
 fn Replay.node_of(edit self, party: Party) -> NodeId {
-  if @parties.position(party) is some(node) { return node }
-  @parties.add(party)
-  @tallies.push(Tally {})
-  @holds.push(none)
-  @forest.add(if party is :transaction(_) { 1 } else { 0 })
+  if @nodes.of(party) is some(node) { return node }
+  node = @forest.add(if party is :transaction(_) { 1 } else { 0 })
+  @nodes.set(party, node)
+  if node < @members.size {
+    @members[node] = Member { party }
+  } else {
+    @members.push(Member { party })
+    @tallies.push(Tally {})
+  }
+
+  node
+}
+
+fn Replay.forget_if_idle(edit self, root: NodeId) {
+  if @tallies[root].waiters > 0 { return }
+  @nodes.set(@members[root].party, none)
+  @forest.remove(root)
 }
 
 fn Replay.link(edit self, child: NodeId, parent: NodeId) {
@@ -153,6 +196,7 @@ fn Replay.cut(edit self, child: NodeId) {
   @count(root, -waiters)
   @count(child, waiters)
   @record_shifts()
+  @forget_if_idle(root)
 }
 
 // Changes a root's tally, which ends its stretch.
@@ -162,7 +206,7 @@ fn Replay.count(edit self, root: NodeId, change: Int) {
 
   Tally { waiters, since } = @tallies[root]
   if waiters > 0 and since != @now {
-    :transaction(head) = @parties.key_at(root) else panic("a row with waiters has a holder")
+    :transaction(head) = @members[root].party else panic("a row with waiters has a holder")
     if @now < since { panic("the changes are in time order") }
     @stretches.push(Stretch { head, from: since, to: @now, waiters })
   }
@@ -172,7 +216,7 @@ fn Replay.count(edit self, root: NodeId, change: Int) {
 
 fn Replay.record_shifts(edit self) {
   @forest.take_weighings(weighing => {
-    if edit @holds[weighing.node] is some(hold) and hold.waiters != weighing.weight {
+    if edit @members[weighing.node].hold is some(hold) and hold.waiters != weighing.weight {
       change = weighing.weight - hold.waiters
       @shifts.push(Shift { holder: hold.holder, row: hold.row, tick: @now, change })
       hold.waiters = weighing.weight

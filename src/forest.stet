@@ -19,16 +19,20 @@ data Node {
   top: NodeId,  // The leftmost node of its splay subtree.
 }
 
-pub type Forest { nodes: List<Node> = [], weighings: List<Weighing> = [] }
+pub type Forest { nodes: List<Node> = [], spare: List<NodeId> = [], weighings: List<Weighing> = [] }
 
 pub fn Forest.new() -> Forest { Forest {} }
 
-// Adds a tree of one node. Nodes are numbered from 0.
+// Adds a tree of one node. It gets the number of one that was removed, or else the next from 0.
 pub fn Forest.add(edit self, weight: Size) -> NodeId {
-  id = @nodes.size
-  @nodes.push(Node { own: weight, total: weight, top: id })
+  id = @spare.pop() else @nodes.size
+  node = Node { own: weight, total: weight, top: id }
+  if id < @nodes.size { @nodes[id] = node } else { @nodes.push(node) }
   id
 }
+
+// The node has to be a tree of its own, with no children.
+pub fn Forest.remove(edit self, node: NodeId) { @spare.push(node) }
 
 pub fn Forest.weight_of_tree(self, root: NodeId) -> Size { @nodes[root].total }
 

@@ -11,6 +11,15 @@ fn root_of(parents: [NodeId?], node: NodeId) -> NodeId {
   path_to_root(parents, node).last() else panic("it has the node")
 }
 
+test "a node that's removed gives its number to the next, and nothing else" {
+  var forest = Forest.new()
+  (first, second) = (forest.add(1), forest.add(2))
+  expect forest.link(second, first) == first and forest.cut(second) == first
+  forest.remove(first)
+  expect forest.add(5) == first and forest.add(7) == 2
+  expect forest.link(first, second) == second and forest.weight_of_tree(second) == 7
+}
+
 test "roots, their weights and their children's match those found by following parents" (
   seed: u64,
 ) {
