@@ -151,12 +151,20 @@ pub fn run(
     run: Run { history: History.new(rows.size, count), rows },
   }
 
-  for id, transaction in workload.transactions { engine.schedule(transaction.start, :begin, id) }
+  // Of those who are yet to start, only the next is among the events. A small heap is much quicker.
+  by_start = List.filled_by(count, id => id).sorted_by(id => workload.transactions[id].start)
+  var started = 0
+  if by_start.first() is some(first) { engine.schedule_start(first) }
   while engine.events.pop(is_earlier) is some(event) {
     invariant engine.policy == policy and engine.locks.is_settled()
     invariant identical(engine.workload, workload)
 
     engine.advance(event.tick)
+    if by_start.get(started) == event.transaction {
+      started += 1
+      if by_start.get(started) is some(next) { engine.schedule_start(next) }
+    }
+
     match event.phase {
       :begin => engine.begin_statement(event.transaction)
       :finish => engine.finish_statement(event.transaction)
@@ -193,6 +201,12 @@ fn Engine.schedule(edit self, tick: Tick, phase: Phase, transaction: Transaction
   proved require @now <= tick
 
   @events.push(Event { tick, phase, transaction }, is_earlier)
+}
+
+fn Engine.schedule_start(edit self, id: TransactionId) {
+  start = @workload.transactions[id].start
+  if start < @now { panic("a transaction's start was missed") }
+  @schedule(start, :begin, id)
 }
 
 fn Engine.note(edit self, transaction: TransactionId, take news: News) {
