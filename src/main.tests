@@ -799,7 +799,7 @@ test "a release from a table that doesn't exist is a mistake" with scenarios {
 }
 
 test "a run in which an undone change was seen is refused, and saves nothing" with scenarios {
-  options = each("", "--trace", "--dry-run")
+  options = each("", "--trace")
   with_shop(() => {
     write_file(
       "leak",
@@ -1008,4 +1008,129 @@ test "a line of orders is blamed on whichever is at its head" with scenarios {
     """
 
   expect_run(text, "--dry-run --top 3", "tea,100", output, stock: "tea,100")
+}
+
+// Expects a dry run on a mug and some tea to print its output, and then to be refused.
+fn expect_refused_dry_run(text: Str, options: Str, output: Str, harm: Str) {
+  stock = stock_csv("mug,100 tea,99")
+  with_shop(() => {
+    write_file("stock.csv", stock)
+    expect run_command("load db products stock.csv --replace").exit_code == 0
+    write_file("script", text)
+    expect run_command("run db script --dry-run {options}")
+      == CommandResult { ..refused(1, "a release comes too early in {harm}"), stdout: output }
+    expect run_command("show db products").stdout == stock
+  })
+}
+
+test "a dry run that's refused shows its trace and its report first" with scenarios {
+  text = """
+    transaction declined
+      update products tea stock -= 1
+      release products tea
+      work for 6
+    rollback
+    transaction browse at 1
+      read products tea
+    commit
+    """
+
+  output = """
+    1  declined  line 2: products tea is [98]
+    1  browse    line 7: waits for products tea
+    2  declined  line 3: releases products tea
+    2  browse    gets products tea after 1 tick: blocking 0
+    3  browse    line 7: products tea is [98]
+    3  browse    commits
+    8  declined  line 5: rolls back: the script asked
+
+                         most blocking  first come
+    Committed                        1           1
+    Rolled back                      1           1
+      in a deadlock                  0           0
+    Ticks spent waiting              1           1
+    Longest wait                     1           1
+    Last tick                        8           8
+
+    Both orders spent the same time waiting.
+
+    Mean ticks from start to end (and waiting)
+    transaction  copies  most blocking  first come
+    browse            1      2.0 (1.0)   2.0 (1.0)
+    declined          1      8.0 (0.0)   8.0 (0.0)
+
+    Statements to blame for the waiting
+    ticks   share  first come  mostly holding  statement
+        1  100.0%           1  products tea    declined:3 release products tea
+        1  100.0%           1                  in all
+
+    Rollbacks
+    count  first come  cause             statement
+        1           1  the script asked  declined:5 rollback
+
+    This was a dry run, so nothing was saved.
+
+    """
+
+  harm = "most-blocking order: declined releases products tea on line 3, "
+    + "and is rolled back after browse has seen its change"
+  expect_refused_dry_run(text, "--trace", output, harm)
+}
+
+test "a dry run that's only refused in first-come order shows both orders" with scenarios {
+  text = """
+    transaction holder
+      lock products tea for 5
+    commit
+    transaction declined at 1
+      update products tea stock -= 1
+      release products tea
+      work for 3
+    rollback
+    transaction gift at 1
+      update products mug stock -= 1
+      update products tea stock -= 1
+    commit
+    transaction browse at 3
+      read products mug
+    commit
+    """
+
+  output = """
+                         most blocking  first come
+    Committed                        3           3
+    Rolled back                      1           1
+      in a deadlock                  0           0
+    Ticks spent waiting             11          14
+    Longest wait                     5           5
+    Last tick                       11          10
+
+    Most-blocking order waited 3 ticks (21.4%) less than first-come order.
+
+    Mean ticks from start to end (and waiting)
+    transaction  copies  most blocking  first come
+    declined          1     10.0 (5.0)   9.0 (4.0)
+    gift              1      5.0 (3.0)   7.0 (5.0)
+    browse            1      4.0 (3.0)   6.0 (5.0)
+    holder            1      5.0 (0.0)   5.0 (0.0)
+
+    Statements to blame for the waiting
+    ticks   share  first come  mostly holding  statement
+        9   81.8%           9  products tea    holder:2 lock products tea for 5
+        2   18.2%           1  products tea    gift:11 update products tea stock -= 1
+        0    0.0%           2                  declined:5 update products tea stock -= 1
+        0    0.0%           2                  declined:6 release products tea
+       11  100.0%          14                  in all
+
+    Rollbacks
+    count  first come  cause             statement
+        1           1  the script asked  declined:8 rollback
+
+    This was a dry run, so nothing was saved.
+
+    """
+
+  harm = "first-come order: declined releases products tea on line 6, "
+    + "and is rolled back after gift has seen its change"
+  expect_refused_dry_run(text, "", output, harm)
 }
