@@ -1,5 +1,5 @@
 import ./blame
-import ./helpers { blame_by_row, charges_for, harm_in, run_script, workload_of }
+import ./helpers { blame_by_row, charges_for, harm_in, run_script, script_of, workload_of }
 import ./model
 import ./report
 import ./tokens
@@ -215,35 +215,6 @@ test "waits near the last tick that's allowed are blamed exactly" {
   text = "transaction a at {start} times 2; lock t x for 10; commit"
   charges = blame.rank_statements(workload_of(text), run_script(text).history)
   expect charges.map(charge => charge.ticks) == [10]
-}
-
-// Each job takes ten lines of the script, so a line number tells the job and the step.
-fn script_of(jobs: [model.Job]) -> Text {
-  var text = ""
-  for id, job in jobs {
-    retry = if job.retry > 0 { " retry {job.retry} pause {job.pause}" } else { "" }
-    text.add("transaction job{id} at {job.start} limit {job.limit}{retry}\n")
-    for step in job.steps {
-      statement = match step.op {
-        :look => "read t {step.row}"
-        :check => "check t {step.row} n < 20"
-        :hold => "lock t {step.row}"
-        :add => "update t {step.row} n += 7"
-        :set => "update t {step.row} n = {id}"
-        :insert => "insert t {step.row} n = {id}"
-        :delete => "delete t {step.row}"
-        :work => "work"
-        :release => "release t {step.row}"
-      }
-
-      text.add("{statement} for {step.ticks}\n")
-    }
-
-    text.add(if job.commits { "commit" } else { "rollback" })
-    text.add("\n".repeat(9 - job.steps.size))
-  }
-
-  text
 }
 
 fn line_of(job_and_step: (Int, Int)) -> Int { job_and_step.0 * 10 + job_and_step.1 + 2 }

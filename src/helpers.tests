@@ -6,6 +6,7 @@ import ./engine { Run }
 import ./history { History }
 import ./holding
 import ./isolation { UnsafeRelease }
+import ./model
 import ./policy { Policy }
 import ./row { Row }
 import ./script
@@ -107,4 +108,33 @@ pub fn charges_for(blamed: Map<(Int, Int), Int>) -> List<Charge> {
   }
 
   charges.values().sorted_by(charge => (-charge.ticks, charge.line))
+}
+
+// Each job takes ten lines of the script, so a line number tells the job and the step.
+pub fn script_of(jobs: [model.Job]) -> Text {
+  var text = ""
+  for id, job in jobs {
+    retry = if job.retry > 0 { " retry {job.retry} pause {job.pause}" } else { "" }
+    text.add("transaction job{id} at {job.start} limit {job.limit}{retry}\n")
+    for step in job.steps {
+      statement = match step.op {
+        :look => "read t {step.row}"
+        :check => "check t {step.row} n < 20"
+        :hold => "lock t {step.row}"
+        :add => "update t {step.row} n += 7"
+        :set => "update t {step.row} n = {id}"
+        :insert => "insert t {step.row} n = {id}"
+        :delete => "delete t {step.row}"
+        :work => "work"
+        :release => "release t {step.row}"
+      }
+
+      text.add("{statement} for {step.ticks}\n")
+    }
+
+    text.add(if job.commits { "commit" } else { "rollback" })
+    text.add("\n".repeat(9 - job.steps.size))
+  }
+
+  text
 }

@@ -3,6 +3,8 @@ import server/scenarios {
   CommandResult, check_all_or_nothing, check_concurrent, read_file, read_file_bytes, remove_file,
   run_command, write_file,
 }
+import ./helpers { harm_in, run_script, script_of, workload_of }
+import ./model
 
 const products = "sku,name,stock\nmug,\"Mug, blue\",5\npen,Pen,9\n"
 
@@ -1133,4 +1135,34 @@ test "a dry run that's only refused in first-come order shows both orders" with 
   harm = "first-come order: declined releases products tea on line 6, "
     + "and is rolled back after gift has seen its change"
   expect_refused_dry_run(text, "", output, harm)
+}
+
+test "wherever the releases are, a dry run prints everything, and is refused as a real run is" (
+  seed: u64,
+  is_traced: Bool,
+) with scenarios {
+  text = script_of(model.reckless_jobs(seed))
+  (work, ours) = (workload_of(text), run_script(text, is_traced: true))
+  steps = if is_traced { timeline.format(work, ours.notes) + "\n" } else { "" }
+  printed = steps + report.compare(work, ours, run_script(text, :first_come), 10)
+  verdict = match (harm_in(text), harm_in(text, :first_come)) {
+    (some(harm), _) => refused(1, "a release comes too early in most-blocking order: {harm}")
+    (_, some(harm)) => refused(1, "a release comes too early in first-come order: {harm}")
+    else => CommandResult {}
+  }
+
+  rows = "key,n\n" + List.filled_by(model.row_count, key => "{key},1\n").join("")
+  command = if is_traced { "run db script --trace" } else { "run db script" }
+  with_shop(() => {
+    write_file("t.csv", rows)
+    write_file("script", text)
+    expect run_command("load db t t.csv").exit_code == 0
+    expect run_command("{command} --dry-run") == CommandResult {
+      ..verdict,
+      stdout: "{printed}\nThis was a dry run, so nothing was saved.\n",
+    }
+
+    if verdict.exit_code != 0 { expect run_command(command) == verdict }
+    expect run_command("show db t").stdout == rows
+  })
 }
