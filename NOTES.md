@@ -1,12 +1,7 @@
 # Notes
 
 ## Open questions about the spec
-- **Should a run in which `release` breaks rule 4 or 11 be refused?** The ticket that added it
-  doesn't name those rules, but letting go early can break them. A change may be rolled back after
-  another transaction has seen it or built on it. Or two buyers may each check the last item, let go
-  of it, and then both take it. For now the rules win: `release` always does as the ticket says, but
-  a run in which that happens, in either order, is refused and saves nothing. The other choices are
-  to keep such a lock to the end, or to weaken the rules and report the harm.
+None.
 
 ## Rules that must always hold
 1. The candidate blocking the most transactions gets the lock, unless a waiter has reached its
@@ -30,6 +25,8 @@
 12. A copy is tried again exactly when it loses a deadlock and has a retry left. "Committed" and
     "Rolled back" add up to the number of copies.
 13. A lock that's released goes to the same choice of waiters as one that's freed by a commit.
+14. A run in which a `release` breaks rule 4 or 11, in either order, is refused and saves nothing.
+15. A `#` inside a word never cuts a statement short.
 
 ## Other rules
 - The waiting readers compete as one batch, since no smaller batch could block more transactions.
@@ -65,7 +62,8 @@
 - A run with `release` is also refused unless its commits, replayed one at a time, all pass and
   leave the same rows. One order is tried: that in which they checked and changed each row, and
   where that makes a circle, the order of committing. What `read` and `lock` saw doesn't count.
-- Those two refusals exit with 1 and print no trace or report, even in a dry run.
+- If both orders are harmed, the message is about most-blocking order. A refused dry run exits with
+  1 even if its output is lost, and then says that too.
 - A key can be locked whether or not its row exists.
 - Cells are text, and `=` and `!=` compare it exactly. The other comparisons, `+=` and `-=` need
   64-bit whole numbers, and roll the transaction back for anything else or on overflow.

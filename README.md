@@ -133,6 +133,9 @@ still commit, and leave the same rows. Most of what's left is waiting for the gi
 Neither happens if each block's releases come after its last statement that takes a lock, and it
 ends with `commit`, as in the shop.
 
+A refused run prints no trace or report. To see what happened, add `--dry-run`. That prints all that
+any dry run does, for both orders as they ran, and then gives the refusal and exits with 1.
+
 ## Trying again after a deadlock
 
 The loser of a deadlock is rolled back for good, unless its block asks for retries. This is from

@@ -49,6 +49,7 @@ Run is cli.Cli {
 }
 
 data TableExists { name: Text }
+data RefusedDryRun { output: Text, reason: UnsafeRelease }
 
 // Only `load` and `run` save anything, and a command's change takes effect in one step.
 claim never uses io.Folder.save except [load, save_changes]
@@ -116,13 +117,24 @@ fn run(options: Run) -> Text {
   work = workload.expand(script.parse(text, database.columns()), options.limit)
   before = fetch_rows(database, work.row_names)
   ours = engine.run(work, before, :most_blocking, is_traced: options.is_traced)
-  isolation.check(work, before, ours, :most_blocking)
+
+  // A dry run that's refused goes on, so that it can show what happened.
+  var refusal: UnsafeRelease? = none
+  isolation.check(work, before, ours, :most_blocking) catch UnsafeRelease(e) {
+    if options.dry_run { refusal = e } else { fail e }
+  }
+
   first_come = engine.run(work, before, :first_come)
-  isolation.check(work, before, first_come, :first_come)
+  isolation.check(work, before, first_come, :first_come) catch UnsafeRelease(e) {
+    if options.dry_run { refusal = refusal else e } else { fail e }
+  }
+
   var output = if options.is_traced { timeline.format(work, ours.notes) + "\n" } else { "" }
   output.add(report.compare(work, ours, first_come, options.top))
   if options.dry_run {
-    return "{output}\nThis was a dry run, so nothing was saved.\n"
+    output.add("\nThis was a dry run, so nothing was saved.\n")
+    if refusal is some(reason) { fail RefusedDryRun { output, reason } }
+    return output
   }
 
   count = save_changes(edit database, work.row_names, before, ours.rows)
@@ -201,14 +213,30 @@ fn report_error(exit_code: u8, message: Str) -> u8 {
   io.report(exit_code, "locknext: {system.unquoted_line(message)}")
 }
 
+fn report_refusal(reason: UnsafeRelease) -> u8 {
+  report_error(bad_input, "a release comes too early in {reason.policy.label}: {reason.message}")
+}
+
+// Returns the exit code.
+fn print_output(output: Str) -> u8 {
+  io.write_stdout(output) catch e {
+    return report_error(lost_output, "the command is done, but its output was lost: {e}")
+  }
+
+  0
+}
+
 fn main() -> u8 {
   options = cli.read<Options>("locknext") catch e { return cli.report(e) }
   output = perform(options.command) catch failure {
     return match failure {
       BadCsv(e) => report_error(bad_input, e.message)
       BadScript(e) => report_error(bad_input, "line {e.line}: {e.message}")
-      UnsafeRelease(e) =>
-        report_error(bad_input, "a release comes too early in {e.policy.label}: {e.message}")
+      UnsafeRelease(e) => report_refusal(e)
+      RefusedDryRun(e) => {
+        _ = print_output(e.output)  // The refusal decides the exit code, even if this is lost.
+        report_refusal(e.reason)
+      }
       TableExists(e) =>
         report_error(bad_input, "{e.name} exists: add --replace to discard its rows")
       StoreError(:no_table(name)) => report_error(bad_input, "there's no table {name}")
@@ -222,9 +250,5 @@ fn main() -> u8 {
     }
   }
 
-  io.write_stdout(output) catch e {
-    return report_error(lost_output, "the command is done, but its output was lost: {e}")
-  }
-
-  0
+  print_output(output)
 }

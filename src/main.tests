@@ -1137,6 +1137,19 @@ test "a dry run that's only refused in first-come order shows both orders" with 
   expect_refused_dry_run(text, "", output, harm)
 }
 
+test "a refused dry run whose output is lost still gives its refusal" with scenarios {
+  with_shop(() => {
+    gift = "transaction gift\ndelete products mug\nrelease products mug\nwork for 6\nrollback"
+    write_file("leak", "{gift}\n{restock}")
+    process = scenarios.start_command("run db leak --dry-run")
+    process.close_output()
+    expect process.wait_for_exit(10s) == 1
+    [lost, refusal] = process.stderr().lines() else panic("there are two messages")
+    expect lost.starts_with("locknext: the command is done, but its output was lost")
+    expect refusal.starts_with("locknext: a release comes too early in most-blocking order: gift")
+  })
+}
+
 test "wherever the releases are, a dry run prints everything, and is refused as a real run is" (
   seed: u64,
   is_traced: Bool,
