@@ -53,11 +53,20 @@ fn queue_changes(waits: [Wait]) -> List<QueueChange> {
     == -waits.sum(wait => wait.to - wait.from)
 
   var changes = List<QueueChange>()
-  for Wait { transaction, row, from, to } in waits {
+  for at, Wait { transaction, row, from, to } in waits {
+    invariant changes.sum(done => done.change) == -waits[..at].count(wait => wait.from < wait.to)
+    invariant changes.sum(done => done.change * done.tick)
+      == -waits[..at].sum(wait => if wait.from < wait.to { wait.to } else { 0 })
+
     changes.push(QueueChange { transaction, row, tick: to, change: if from < to { -1 } else { 0 } })
   }
 
-  for Wait { transaction, row, from, to } in waits {
+  for at, Wait { transaction, row, from, to } in waits {
+    invariant changes.sum(done => done.change) == -waits[at..].count(wait => wait.from < wait.to)
+    invariant changes.sum(done => done.change * done.tick)
+      == -waits[at..].sum(wait => if wait.from < wait.to { wait.to } else { 0 })
+        - waits[..at].sum(wait => wait.to - wait.from)
+
     if from < to {
       changes.push(QueueChange { transaction, row, tick: from, change: 1 })
     }
@@ -125,7 +134,13 @@ spec fn Replay.balance(self) -> Int {
   total_ticks(@stretches) - @tallies.sum(tally => tally.waiters * tally.since)
 }
 
+spec fn Replay.has_gained(self, change: Int, before: Replay) -> Bool {
+  @waiters() == before.waiters() + change and @balance() == before.balance() - change * before.now
+}
+
 fn Replay.apply(edit self, next: QueueChange) {
+  claim @has_gained(next.change, old self)
+
   if next.change == 0 and @nodes.of(:row(next.row)) is none { return }
   row = @node_of(:row(next.row))
   if next.change <= 0 { @let_go(row) }
@@ -145,7 +160,11 @@ fn Replay.apply(edit self, next: QueueChange) {
 
 // Ends a tick, by hanging each row that has waiters from its holder.
 fn Replay.advance(edit self, to: Tick) {
+  claim @has_gained(0, old self) and @now == to
+
   while @loose_rows.pop() is some(row) {
+    invariant @has_gained(0, old self)
+
     node = @nodes.of(:row(row)) else continue
     if @members[node].hold is not none { continue }
     holder = @history.next_to_pass_on(row, @now)
@@ -163,6 +182,8 @@ fn Replay.let_go(edit self, row_node: NodeId) {
 }
 
 fn Replay.node_of(edit self, party: Party) -> NodeId {
+  claim @has_gained(0, old self)
+
   if @nodes.of(party) is some(node) { return node }
   node = @forest.add(if party is :transaction(_) { 1 } else { 0 })
   @nodes.set(party, node)
@@ -183,6 +204,8 @@ fn Replay.forget_if_idle(edit self, root: NodeId) {
 }
 
 fn Replay.link(edit self, child: NodeId, parent: NodeId) {
+  claim @has_gained(0, old self)
+
   waiters = @forest.weight_of_tree(child)
   root = @forest.link(child, parent)
   @count(child, -waiters)
@@ -191,6 +214,8 @@ fn Replay.link(edit self, child: NodeId, parent: NodeId) {
 }
 
 fn Replay.cut(edit self, child: NodeId) {
+  claim @has_gained(0, old self)
+
   root = @forest.cut(child)
   waiters = @forest.weight_of_tree(child)
   @count(root, -waiters)
@@ -201,8 +226,7 @@ fn Replay.cut(edit self, child: NodeId) {
 
 // Changes a root's tally, which ends its stretch.
 fn Replay.count(edit self, root: NodeId, change: Int) {
-  claim @waiters() == (old self).waiters() + change
-  claim @balance() == (old self).balance() - change * @now
+  claim @has_gained(change, old self)
 
   Tally { waiters, since } = @tallies[root]
   if waiters > 0 and since != @now {

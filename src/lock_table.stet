@@ -94,18 +94,8 @@ pub fn LockTable.request(edit self, row: RowId, request: Waiter) -> Answer {
   claim @ticks_pending(request.since) == (old self).ticks_pending(request.since)
 
   // Nobody waits for a transaction that it's blocking, and nobody is refused for any other reason.
-  claim if result is not :granted {
-    (result is :deadlock(_))
-      == (old self).blocked_by([request.transaction]).has_any((old @locks)[row].holders)
-  }
-
-  claim if result is :deadlock(rival) {
-    blocked = (old self).blocked_by([request.transaction])
-    holders = (old @locks)[row].holders
-    holders.has(rival) and blocked.has(rival) and every other in holders {
-      if blocked.has(other) { rival <= other }
-    }
-  }
+  claim if result is :waiting { (old self).is_rival(row, request.transaction, none) }
+  claim if result is :deadlock(rival) { (old self).is_rival(row, request.transaction, rival) }
 
   transaction = request.transaction
   if @awaited[transaction] is not none { panic("a waiter asked for another lock") }
@@ -119,7 +109,8 @@ pub fn LockTable.request(edit self, row: RowId, request: Waiter) -> Answer {
     return :granted
   }
 
-  if @find_rivals(row, transaction).keys().min() is some(rival) { return :deadlock(rival) }
+  prove identical(self, old self)
+  if @find_rival(row, transaction) is some(rival) { return :deadlock(rival) }
   if @locks[row].queue.is_empty() {
     for holder in @locks[row].holders { @contested[holder].push(row) }
   }
@@ -129,25 +120,72 @@ pub fn LockTable.request(edit self, row: RowId, request: Waiter) -> Answer {
   :waiting
 }
 
-// Returns the row's holders whom the asker is blocking. There may be a long line of waits behind
-// the asker, or ahead of it. So this searches behind, and whenever that work has doubled, looks as
-// far ahead. Unless there's a deadlock, it stops with the shorter side.
-fn LockTable.find_rivals(self, row: RowId, asker: TransactionId) -> Set<TransactionId> {
-  claim every id: TransactionId {
-    result.has(id) == (@locks[row].holders.has(id) and @blocked_by([asker]).has(id))
+// Whether this is the first of the row's holders whom the asker is blocking, or none if none is.
+pub spec fn LockTable.is_rival(
+  self,
+  row: RowId,
+  asker: TransactionId,
+  found: TransactionId?,
+) -> Bool {
+  row < @locks.size and every blocked: Set<TransactionId> {
+    if @blocks_exactly([asker], blocked) {
+      holders = @locks[row].holders
+      match found {
+        none => not blocked.has_any(holders)
+        some(rival) => holders.has(rival) and blocked.has(rival) and every other in holders {
+          if blocked.has(other) { rival <= other }
+        }
+      }
+    }
   }
+}
+
+// There may be a long line of waits behind the asker, or ahead of it. So this searches behind, and
+// whenever that work has doubled, looks as far ahead. Unless there's a deadlock, it stops with the
+// shorter side.
+fn LockTable.find_rival(self, row: RowId, asker: TransactionId) -> TransactionId? {
+  proved require row < @locks.size
+  claim @is_rival(row, asker, result)
 
   var blocked = Set<TransactionId>(), seen_rows = Set<RowId>(), done = 0
   var holder = asker, work = 0, looked_ahead = 0
   loop {
+    invariant @has_waiters_of(seen_rows, blocked) and 0 <= done <= blocked.size
+    invariant holder == if done == 0 { asker } else { blocked.key_at(done - 1) }
+    invariant every group: Set<TransactionId> {
+      if @is_complete([asker], group) {
+        every member in blocked { group.has(member) }
+      }
+    }
+
+    invariant every other: TransactionId {
+      if done > 0 and @blocks(asker, other) { blocked.has(other) }
+    }
+
+    invariant every i in 0..done - 1, other: TransactionId {
+      if @blocks(blocked.key_at(i), other) { blocked.has(other) }
+    }
+
     work += @contested[holder].size
     if work > 2 * looked_ahead {
-      if @is_clear_ahead(row, asker, work) { return Set() }
+      if @is_clear_ahead(row, asker, work) { return none }
       looked_ahead = work
     }
 
     @add_waiters(holder, edit blocked, edit seen_rows)
-    if done == blocked.size { return blocked.intersection(@locks[row].holders) }
+    if done == blocked.size {
+      prove @blocks_exactly([asker], blocked)
+      prove every behind: Set<TransactionId> {
+        if @blocks_exactly([asker], behind) {
+          every id: TransactionId { behind.has(id) == blocked.has(id) }
+        }
+      }
+
+      rivals = blocked.intersection(@locks[row].holders).keys()
+      prove every id in @locks[row].holders { rivals.has(id) == blocked.has(id) }
+      return rivals.min()
+    }
+
     holder = blocked.key_at(done)
     done += 1
   }
@@ -156,14 +194,22 @@ fn LockTable.find_rivals(self, row: RowId, asker: TransactionId) -> Set<Transact
 // Follows the waits of the row's holders, and of whomever they wait for. Returns true if none leads
 // to the asker, and false if one does or if there are more holders to look at than the budget.
 fn LockTable.is_clear_ahead(self, row: RowId, asker: TransactionId, budget: Int) -> Bool {
-  claim if result { not @blocked_by([asker]).has_any(@locks[row].holders) }
+  proved require row < @locks.size
+  claim if result { @is_rival(row, asker, none) }
 
   var rows = Set.of([row]), done = 0, spent = 0
   while done < rows.size {
+    invariant rows.has(row)
+    invariant every i in 0..done { @leads_within(rows.key_at(i), rows, asker) }
+
     holders = @locks[rows.key_at(done)].holders
     spent += holders.size
     if spent > budget { return false }
+    spec before = rows
     for holder in holders {
+      invariant starts_with(rows, before) and every each_row in before { rows.has(each_row) }
+      invariant every other in holders { _rest.has(other) or @waits_within(other, rows, asker) }
+
       next = @awaited[holder] else continue
       if @locks[next].holders.has(asker) { return false }
       rows.add(next)
@@ -172,7 +218,59 @@ fn LockTable.is_clear_ahead(self, row: RowId, asker: TransactionId, budget: Int)
     done += 1
   }
 
+  prove every behind: Set<TransactionId> {
+    if @blocks_exactly([asker], behind) { not behind.has_any(@locks[row].holders) }
+  } by {
+    none_is_behind(self, rows, asker, behind)
+  }
+
   true
+}
+
+// Whether a transaction isn't waiting, or waits for one of these rows that the asker doesn't hold.
+spec fn LockTable.waits_within(self, id: Int, rows: Set<RowId>, asker: TransactionId) -> Bool {
+  every row, lock in @locks {
+    if lock.has_waiter(id) { rows.has(row) and not lock.holders.has(asker) }
+  }
+}
+
+spec fn LockTable.leads_within(self, row: RowId, rows: Set<RowId>, asker: TransactionId) -> Bool {
+  row < @locks.size and every holder in @locks[row].holders { @waits_within(holder, rows, asker) }
+}
+
+spec fn LockTable.holds_any(self, id: Int, rows: Set<RowId>) -> Bool {
+  any row, lock in @locks { rows.has(row) and lock.holders.has(id) }
+}
+
+spec fn LockTable.without_holders(
+  self,
+  group: Set<TransactionId>,
+  rows: Set<RowId>,
+) -> Set<TransactionId> {
+  claim every id: TransactionId {
+    result.has(id) == (group.has(id) and not @holds_any(id, rows))
+  }
+
+  var others = copy group
+  others.retain(id => not @holds_any(id, rows))
+  others
+}
+
+// If the holders of some rows only wait for each other, then the asker blocks none of them.
+proof fn none_is_behind(
+  locks: LockTable,
+  rows: Set<RowId>,
+  asker: TransactionId,
+  behind: Set<TransactionId>,
+) {
+  require every row in rows { locks.leads_within(row, rows, asker) }
+  claim if locks.blocks_exactly([asker], behind) {
+    every id in behind { not locks.holds_any(id, rows) }
+  }
+
+  if locks.blocks_exactly([asker], behind) {
+    prove locks.is_complete([asker], locks.without_holders(behind, rows))
+  }
 }
 
 // Releases a transaction's lock on one row, or returns false if it has none.
@@ -252,7 +350,17 @@ pub fn LockTable.hand_over(edit self, row: RowId, grant: Grant) -> List<Waiter> 
 
   has_queue = not @locks[row].queue.is_empty()
   if has_queue and not is_upgrade {
-    for winner in winners { @contested[winner.transaction].push(row) }
+    for at, winner in winners {
+      invariant @contested.size == (old @contested).size
+      invariant every i in 0..at { winners[i].transaction < @contested.size }
+      invariant every holder in 0..@contested.size, each_row: RowId {
+        @contested[holder].has(each_row)
+          == ((old @contested)[holder].has(each_row)
+            or (each_row == row and any i in 0..at { winners[i].transaction == holder }))
+      }
+
+      @contested[winner.transaction].push(row)
+    }
   } else if is_upgrade and not has_queue {
     // The row was listed when the winner asked to write it, so it's near the end.
     edit rows = @contested[winners[0].transaction]

@@ -83,8 +83,8 @@ test "whatever is asked for and let go, the shortcuts agree with the locks" (see
     for holder, rows in locks.held {
       expect locks.awaited[holder]
         == locks.locks.find_where(lock => lock.queue.any(waiter => waiter.transaction == holder))
-      expect locks.find_rivals(row, holder)
-        == locks.blocked_by([holder]).intersection(locks.locks[row].holders)
+      expect locks.find_rival(row, holder)
+        == locks.blocked_by([holder]).intersection(locks.locks[row].holders).keys().min()
       expect locks.contested[holder].sorted()
         == rows.filter(each_row => not locks.locks[each_row].queue.is_empty()).sorted()
     }
