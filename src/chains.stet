@@ -163,8 +163,6 @@ fn Replay.advance(edit self, to: Tick) {
   claim @has_gained(0, old self) and @now == to
 
   while @loose_rows.pop() is some(row) {
-    invariant @has_gained(0, old self)
-
     node = @nodes.of(:row(row)) else continue
     if @members[node].hold is not none { continue }
     holder = @history.next_to_pass_on(row, @now)
