@@ -37,6 +37,8 @@ None.
 - A wait's root cause is the statement that's running at the head of the chain of waits, tick by
   tick. Where readers share a lock, the chain goes through the last one to let go, since hurrying
   the others wouldn't have shortened the wait.
+- "Mostly holding" is the row that accounts for the most of a statement's blame, over all of its
+  copies and tries. A tie goes to the row that the script uses first.
 - In a deadlock, the transaction whose request would close the circle is rolled back, however many
   retries anyone has used or has left. If it has none left, that's its end. So the two orders may
   commit different work, and the report says when they do.

@@ -183,12 +183,18 @@ just the blocks that it needs, and takes effect by replacing one manifest file. 
 in about 2 seconds, and a million uncontested transactions take about 8 seconds and 1.5 GB.
 
 A script at the limit of 5,000,000 statements can take about 4 GB of memory, or 6 GB with `--trace`,
-as it does if each is a transaction that inserts its own short row. If they share one row, it takes
-about 2 GB. Long keys and wide rows take more, and the limit doesn't bound those. A script with
-`release` keeps a record of its run to check, and took up to 4.4 GB at the limit without `--trace`.
+as it does if each is a copy that inserts its own short row. If they share one row, it takes about 2
+GB, and if each has a block of its own, about 7 GB, or 9 GB with `--trace`. Long keys and wide rows
+take more, and the limit doesn't bound those. A script with `release` keeps a record of its run to
+check, and took up to 4.4 GB at the limit without `--trace`.
 
 A database may share its folder with other files, but **the names `manifest` and `<digits>.rows`
 there are the database's own.** A file of yours that has such a name may be written over or removed.
+
+Where a queue has one waiter at most, time and memory grow about in proportion to the script,
+however many rows a transaction holds and however long a line of waits gets. A line of 50,000 orders
+that each wait for the one before takes about a second, and a stocktake that waits at each of
+300,000 rows takes about two.
 
 Time grows with the square of a queue's length. With no waiting limit in reach, 20,000 waiters for
 one row take about 2 seconds, and 10,000 who block 10,000 more take about 7. It grows with the cube
@@ -196,6 +202,11 @@ if the waiters all block one crowd, and each also blocks a different set of shar
 those take about 5 seconds. Each retry joins its queues afresh, so 2,000 transactions that queue for
 two rows and retry 600,000 times in all take about 20 seconds. A `release` looks through the rows
 that its copy holds, so a copy that locks 100,000 rows and then releases each takes about 4 seconds.
+
+Until a waiting limit is reached, each choice between candidates counts everyone whom they block,
+and with `--trace` so does a handover to an only candidate. So a stocktake that beats a rival to
+each of 20,000 rows, and keeps them all waiting, takes about 9 seconds. A traced line of 20,000
+orders with no limit in reach takes about 7.
 
 ## What's proved, and what's only tested
 
@@ -211,9 +222,9 @@ Proved, with where each proof stops:
 - **Counted once.** A candidate's count is the number of different transactions that wait, directly
   or indirectly, for any of its members. That goes for a batch of readers too.
 - **Blame adds up.** The ticks blamed on statements equal the ticks that passed while transactions
-  were in lock queues. Every charge is positive, as is each part of its split by row, and those
-  parts add up to it. No statement is ranked twice, and the worst is first. Which statement and row
-  are blamed, whose wait it was, and printing the numbers are only tested.
+  were in lock queues. No statement is ranked twice, and the worst is first. That every charge is
+  positive rests on a check, on every run, that no count of waiters goes below zero. Which statement
+  and row are blamed, whose wait it was, and printing the numbers are only tested.
 - **Locks.** A lock only lets a transaction write if that's its only holder, and a statement that
   takes a shared lock doesn't change its row. A request is granted at once if nobody else holds the
   row, or if it's to read a row that's only being read and has no queue. One that isn't granted is a
@@ -249,16 +260,23 @@ Proved, with where each proof stops:
 
 Checked on every run: each statement that needs a lock holds it when it takes effect, a lock is only
 handed over when nobody else holds it, no wait ends before it began, there are as many endings as
-copies, no request is left in a queue, and each block and manifest that's read matches its checksum.
-With `release`, it's also checked that no undone change was seen, and that the commits replay one at
-a time. It's proved that the rows that are saved have passed that check. The check itself, and that
-the first-come run gets it too, are only tested.
+copies, no request is left in a queue, a statement's ticks by row add up to its charge, and each
+block and manifest that's read matches its checksum. With `release`, it's also checked that no
+undone change was seen, and that the commits replay one at a time. It's proved that the rows that
+are saved have passed that check. The check itself, and that the first-come run gets it too, are
+only tested.
 
 Only tested:
 - Endings, retries, rows, each transaction's waiting, and blame by statement and row match a
   separate tick-by-tick model, on generated workloads. Those are checked to reach limits, upgrades,
   deadlocks, repeated retries, contests that a release starts, and contests that two paths to one
   transaction decide.
+- On longer chains and transactions, and on blocks with copies, the blame and the row mostly held
+  match going along every chain at every tick.
+- Time stays in proportion to size, on lines of waits and stocktakes of 20 shapes. Memory was only
+  measured by hand.
+- A dry run prints its trace and report whether or not it's refused, and is refused just when a real
+  run is.
 - The report's list of retries, and its counts of handovers and of those with a waiter at its limit,
   match that model too.
 - The rows end up as if the committed transactions had run one at a time, and a rollback or an
@@ -267,4 +285,4 @@ Only tested:
   is replayed, so where commits cross each other, a run may be refused that another order explains.
 - A command's changes are all or nothing across kills, power losses and disk failures, and commands
   that overlap act as if they took turns.
-- Reading scripts and CSV files, and the report's text.
+- Reading scripts and CSV files, including where a comment starts, and the report's text.
