@@ -183,18 +183,17 @@ just the blocks that it needs, and takes effect by replacing one manifest file. 
 in about 2 seconds, and a million uncontested transactions take about 8 seconds and 1.5 GB.
 
 A script at the limit of 5,000,000 statements can take about 4 GB of memory, or 6 GB with `--trace`,
-as it does if each is a copy that inserts its own short row. If they share one row, it takes about 2
-GB, and if each has a block of its own, about 7 GB, or 9 GB with `--trace`. Long keys and wide rows
-take more, and the limit doesn't bound those. A script with `release` keeps a record of its run to
-check, and took up to 4.4 GB at the limit without `--trace`.
+as it does if each is a copy that inserts its own short row. If they share one row, it takes about
+2 GB, and if each has a block of its own, about 7 GB, or 9 GB with `--trace`. Long keys and wide
+rows take more, and the limit doesn't bound those. A script with `release` keeps a record of its run
+to check, and took up to 4.4 GB at the limit without `--trace`.
 
 A database may share its folder with other files, but **the names `manifest` and `<digits>.rows`
 there are the database's own.** A file of yours that has such a name may be written over or removed.
 
-Where a queue has one waiter at most, time and memory grow about in proportion to the script,
-however many rows a transaction holds and however long a line of waits gets. A line of 50,000 orders
-that each wait for the one before takes about a second, and a stocktake that waits at each of
-300,000 rows takes about two.
+Apart from the slow cases below, a long transaction or a long line of waits takes time and memory
+about in proportion to its length. A line of 50,000 orders that each wait for the one before takes
+about a second, and a stocktake that waits at each of 300,000 rows takes about two.
 
 Time grows with the square of a queue's length. With no waiting limit in reach, 20,000 waiters for
 one row take about 2 seconds, and 10,000 who block 10,000 more take about 7. It grows with the cube
@@ -273,7 +272,7 @@ Only tested:
   transaction decide.
 - On longer chains and transactions, and on blocks with copies, the blame and the row mostly held
   match going along every chain at every tick.
-- Time stays in proportion to size, on lines of waits and stocktakes of 20 shapes. Memory was only
+- Large lines of waits and stocktakes, of 20 shapes, finish in seconds. Their memory was only
   measured by hand.
 - A dry run prints its trace and report whether or not it's refused, and is refused just when a real
   run is.

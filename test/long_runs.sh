@@ -17,7 +17,12 @@ expect_run() {
   grep -qx " *$2  100.0%  *$2  *in all" report
 }
 
-stocktake() { echo "transaction stocktake at $1"; seq "$2" | sed 's/^/read products /'; echo commit; }
+# Takes when it starts, and how many rows it reads.
+stocktake() {
+  echo "transaction stocktake at $1"
+  seq "$2" | sed 's/^/read products /'
+  echo commit
+}
 
 echo 'a sale waits for each row of a stocktake'
 {

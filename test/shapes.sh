@@ -7,11 +7,12 @@ size=60000
 echo key > t.csv
 "$PROGRAM" load shop t t.csv
 
-# Runs the script on standard input with a full ranking, and with no waiting limit in reach, since
-# reaching one saves work. Everything has to commit, and all of the waiting has to be blamed.
+# Runs the file named script with a full ranking, and with no waiting limit in reach, since reaching
+# one saves work. Everything has to commit, and all of the waiting has to be blamed.
 failures=0
 expect_quick() {
-  if (ulimit -t 10; "$PROGRAM" run shop script --dry-run --top 1000000 --limit 1000000000 > report) &&
+  options='--dry-run --top 1000000 --limit 1000000000'
+  if (ulimit -t 10; "$PROGRAM" run shop script $options > report) &&
     grep -qx 'Rolled back  *0  *0' report &&
     ticks=$(awk '/^Ticks spent waiting/ && $4 > 0 { print $4 "  100.0%  *" $5 }' report) &&
     grep -qx " *$ticks  *in all" report
@@ -26,8 +27,10 @@ for delay in 'i' 'size - i' '(i % 2 ? 1 : i)' '(i % 2 ? 1 : size - i)' 'int(rand
   for verb in read lock; do
     awk -v size=$size -v verb=$verb 'BEGIN {
       print "transaction head\nlock t 0 for " 2 * size "\ncommit"
-      for (i = 1; i <= size; i++)
-        print "transaction t" i "\nlock t " i " for " 1 + '"$delay"' "\n" verb " t " i - 1 "\ncommit"
+      for (i = 1; i <= size; i++) {
+        print "transaction t" i "\nlock t " i " for " 1 + '"$delay"'
+        print verb " t " i - 1 "\ncommit"
+      }
     }' > script
     expect_quick "a line that asks to $verb after $delay"
   done
@@ -44,7 +47,9 @@ ahead() {
     nobody) ;;
     restock) block "restock $each" 'lock t $n for 2' ;;
     reader) block "reader $each" 'read t $n for 4' ;;
-    line) block "supplier $each" 'lock t s$n for 2'; block "restock $each" 'lock t $n' 'lock t s$n' ;;
+    line)
+      block "supplier $each" 'lock t s$n for 2'
+      block "restock $each" 'lock t $n' 'lock t s$n' ;;
     rival) block "restock $each" 'lock t $n for 2'; block "rival $each" 'lock t $n' ;;
   esac
 }
