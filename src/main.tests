@@ -51,6 +51,8 @@ fn refused(exit_code: Int, message: Str) -> CommandResult {
   CommandResult { exit_code, stderr: "locknext: {message}\n" }
 }
 
+fn too_early(harm: Str) -> CommandResult { refused(1, "a release comes too early in {harm}") }
+
 test "a loaded table is shown in key order" with scenarios {
   with_shop(() => {
     expect run_command("show db").stdout == "products: sku, name, stock\norders: id, sku\n"
@@ -267,70 +269,40 @@ test "two commands at once act as if one ran after the other" (
   with_shop(() => check_concurrent(first.arguments, second.arguments, reads: both_tables))
 }
 
-const pair_script = """
-  transaction buy times 2 every 1 retry 1 pause 2
-    check products tea stock >= 1
-    work for 3
-    update products tea stock -= $n
-  commit
-  """
-
-const last_script = """
-  transaction buy times 2 every 1 retry 5
-    insert products hold-$n stock = 1
-    check products pot stock >= 1
-    work for 3
-    update products pot stock -= 1
-  commit
-  """
-
-const rush_script = """
-  transaction buy times 6 every 2 retry 2 pause 3
-    insert products sale-$n stock = $n
-    check products mug stock >= 1
-    work for 3
-    update products mug stock -= 1
-  commit
-  """
-
-const crossed_script = """
-  transaction gift times 4 every 5 retry 3 pause 2
-    update products mug stock -= 1
-    work for 2
-    update products tea stock -= 1
-  commit
-  transaction set at 1 times 4 every 4 retry 3
-    update products tea stock -= 1
-    work for 2
-    update products mug stock -= 1
-  commit
-  transaction browse times 8 every 2
-    read products tea|mug for 2
-  commit
-  """
-
 fn stock_csv(rows: Str) -> Text { "sku,stock\n{rows.replace(" ", "\n")}\n" }
 
+const usual_stock = "mug,500 pot,1 tea,500"
+
 // Runs a script on products that only have a stock, and expects its output and the rows it leaves.
+// With `too_early_in`, it expects the run to be refused for a release, too.
 fn expect_run(
   text: Str,
   options: Str,
   rows: Str,
   output: Str,
-  stock: Str = "mug,500 pot,1 tea,500",
+  stock: Str = usual_stock,
+  too_early_in: Str? = none,
 ) {
+  ending = if too_early_in is some(harm) { too_early(harm) } else { CommandResult {} }
   with_shop(() => {
     write_file("stock.csv", stock_csv(stock))
     expect run_command("load db products stock.csv --replace").exit_code == 0
     write_file("script", text)
-    expect run_command("run db script {options}") == CommandResult { stdout: output }
+    expect run_command("run db script {options}") == CommandResult { ..ending, stdout: output }
     expect run_command("show db products").stdout == stock_csv(rows)
   })
 }
 
 test "the loser of a deadlock tries again, and its change is saved once" with scenarios {
-  rows = "mug,500 pot,1 tea,497"
-  expect_run(pair_script, "--trace", rows, """
+  text = """
+    transaction buy times 2 every 1 retry 1 pause 2
+      check products tea stock >= 1
+      work for 3
+      update products tea stock -= $n
+    commit
+    """
+
+  output = """
      1  buy#1  line 2: products tea is [500]
      2  buy#2  line 2: products tea is [500]
      4  buy#1  line 4: waits for products tea
@@ -368,12 +340,22 @@ test "the loser of a deadlock tries again, and its change is saved once" with sc
 
     Saved changes to 1 row.
 
-    """)
+    """
+
+  expect_run(text, "--trace", "mug,500 pot,1 tea,497", output)
 }
 
 test "a retry that finds the last item gone saves nothing" with scenarios {
-  rows = "hold-1,1 mug,500 pot,0 tea,500"
-  expect_run(last_script, "", rows, """
+  text = """
+    transaction buy times 2 every 1 retry 5
+      insert products hold-$n stock = 1
+      check products pot stock >= 1
+      work for 3
+      update products pot stock -= 1
+    commit
+    """
+
+  output = """
                          most blocking  first come
     Committed                        1           1
     Rolled back                      1           1
@@ -403,12 +385,22 @@ test "a retry that finds the last item gone saves nothing" with scenarios {
 
     Saved changes to 2 rows.
 
-    """)
+    """
+
+  expect_run(text, "", "hold-1,1 mug,500 pot,0 tea,500", output)
 }
 
 test "a copy that runs out of retries is rolled back" with scenarios {
-  rows = "mug,495 pot,1 sale-1,1 sale-2,2 sale-3,3 sale-4,4 sale-5,5 tea,500"
-  expect_run(rush_script, "", rows, """
+  text = """
+    transaction buy times 6 every 2 retry 2 pause 3
+      insert products sale-$n stock = $n
+      check products mug stock >= 1
+      work for 3
+      update products mug stock -= 1
+    commit
+    """
+
+  output = """
                          most blocking  first come
     Committed                        5           5
     Rolled back                      1           1
@@ -439,12 +431,29 @@ test "a copy that runs out of retries is rolled back" with scenarios {
 
     Saved changes to 6 rows.
 
-    """)
+    """
+
+  expect_run(text, "", "mug,495 pot,1 sale-1,1 sale-2,2 sale-3,3 sale-4,4 sale-5,5 tea,500", output)
 }
 
 test "the two orders may retry differently, and --top shortens the list" with scenarios {
-  rows = "mug,500 pot,1 tea,500"
-  expect_run(crossed_script, "--top 1 --dry-run", rows, """
+  text = """
+    transaction gift times 4 every 5 retry 3 pause 2
+      update products mug stock -= 1
+      work for 2
+      update products tea stock -= 1
+    commit
+    transaction set at 1 times 4 every 4 retry 3
+      update products tea stock -= 1
+      work for 2
+      update products mug stock -= 1
+    commit
+    transaction browse times 8 every 2
+      read products tea|mug for 2
+    commit
+    """
+
+  output = """
                          most blocking  first come
     Committed                       16          15
     Rolled back                      0           1
@@ -478,7 +487,9 @@ test "the two orders may retry differently, and --top shortens the list" with sc
 
     This was a dry run, so nothing was saved.
 
-    """)
+    """
+
+  expect_run(text, "--top 1 --dry-run", usual_stock, output)
 }
 
 test "too many retries, or a pause without any, is refused" with scenarios {
@@ -537,7 +548,7 @@ test "a released row goes to its waiter at once" with scenarios {
 
     """
 
-  expect_run(text, "--trace", "mug,500 pot,500 tea,499", output, stock: "mug,500 pot,500 tea,500")
+  expect_run(text, "--trace", "mug,500 pot,1 tea,499", output)
 }
 
 test "a release keeps the copy's other locks, and is blamed while it runs" with scenarios {
@@ -558,12 +569,12 @@ test "a release keeps the copy's other locks, and is blamed while it runs" with 
 
   output = """
      1  gift    line 2: products mug is [499]
-     2  gift    line 3: products tea is [498]
+     2  gift    line 3: products tea is [499]
      2  buy     line 8: waits for products tea
      3  browse  line 11: waits for products mug
      4  gift    line 4: releases products tea
      4  buy     gets products tea after 2 ticks: blocking 0
-     5  buy     line 8: products tea is [488]
+     5  buy     line 8: products tea is [489]
      5  buy     commits
     10  gift    commits
     10  browse  gets products mug after 7 ticks: blocking 0
@@ -596,7 +607,7 @@ test "a release keeps the copy's other locks, and is blamed while it runs" with 
 
     """
 
-  expect_run(text, "--trace", "mug,499 pot,500 tea,488", output, stock: "mug,500 pot,500 tea,499")
+  expect_run(text, "--trace", "mug,499 pot,1 tea,489", output)
 }
 
 test "a reader's release leaves the other readers their locks" with scenarios {
@@ -619,18 +630,18 @@ test "a reader's release leaves the other readers their locks" with scenarios {
     """
 
   output = """
-     1  stocktake#1  line 2: products tea is [488]
-     1  stocktake#2  line 2: products tea is [488]
-     2  buy          line 13: products tea is [488]
+     1  stocktake#1  line 2: products tea is [500]
+     1  stocktake#2  line 2: products tea is [500]
+     2  buy          line 13: products tea is [500]
      2  buy          line 14: waits for products tea
      4  stocktake#1  line 4: releases products tea
      4  stocktake#2  line 4: doesn't hold products mug
      9  stocktake#1  commits
      9  stocktake#2  commits
-    11  audit        line 8: products tea is [488]
+    11  audit        line 8: products tea is [500]
     12  audit        line 9: releases products tea
     12  buy          gets products tea after 10 ticks: the other readers have gone
-    13  buy          line 14: products tea is [388]
+    13  buy          line 14: products tea is [400]
     13  buy          commits
     32  audit        commits
 
@@ -660,7 +671,7 @@ test "a reader's release leaves the other readers their locks" with scenarios {
 
     """
 
-  expect_run(text, "--trace", "mug,499 pot,500 tea,388", output, stock: "mug,499 pot,500 tea,488")
+  expect_run(text, "--trace", "mug,500 pot,1 tea,400", output)
 }
 
 test "each order chooses who gets a released row" with scenarios {
@@ -684,27 +695,27 @@ test "each order chooses who gets a released row" with scenarios {
 
   output = """
      1  buy       line 7: waits for products tea
-     2  gift      line 10: products mug is [498]
+     2  gift      line 10: products mug is [499]
      2  gift      line 11: waits for products tea
      2  browse#1  line 14: waits for products mug
      2  browse#2  line 14: waits for products mug
      2  browse#3  line 14: waits for products mug
-     5  restock   line 2: products tea is [388]
+     5  restock   line 2: products tea is [500]
      6  restock   line 3: releases products tea
      6  gift      gets products tea after 4 ticks: blocking 3
-     7  gift      line 11: products tea is [387]
+     7  gift      line 11: products tea is [499]
      7  gift      commits
      7  browse#1  gets products mug after 5 ticks: blocking 0
      7  browse#2  gets products mug after 5 ticks: blocking 0
      7  browse#3  gets products mug after 5 ticks: blocking 0
      7  buy       gets products tea after 6 ticks: blocking 0
-     8  browse#1  line 14: products mug is [498]
+     8  browse#1  line 14: products mug is [499]
      8  browse#1  commits
-     8  browse#2  line 14: products mug is [498]
+     8  browse#2  line 14: products mug is [499]
      8  browse#2  commits
-     8  browse#3  line 14: products mug is [498]
+     8  browse#3  line 14: products mug is [499]
      8  browse#3  commits
-    11  buy       line 7: products tea is [386]
+    11  buy       line 7: products tea is [498]
     11  buy       commits
     36  restock   commits
 
@@ -737,13 +748,7 @@ test "each order chooses who gets a released row" with scenarios {
 
     """
 
-  expect_run(
-    text,
-    "--trace --dry-run",
-    "mug,499 pot,500 tea,388",
-    output,
-    stock: "mug,499 pot,500 tea,388",
-  )
+  expect_run(text, "--trace --dry-run", usual_stock, output)
 }
 
 test "releasing a row that isn't held only takes its ticks" with scenarios {
@@ -757,9 +762,9 @@ test "releasing a row that isn't held only takes its ticks" with scenarios {
     """
 
   output = """
-    1  look#1  line 2: products tea is [388]
+    1  look#1  line 2: products tea is [500]
     2  look#1  line 3: releases products tea
-    2  look#2  line 2: products pot is [500]
+    2  look#2  line 2: products pot is [1]
     3  look#2  line 3: releases products pot
     5  look#1  line 4: doesn't hold products tea
     6  look#1  commits
@@ -786,7 +791,7 @@ test "releasing a row that isn't held only takes its ticks" with scenarios {
 
     """
 
-  expect_run(text, "--trace", "mug,499 pot,500 tea,388", output, stock: "mug,499 pot,500 tea,388")
+  expect_run(text, "--trace", usual_stock, output)
 }
 
 test "a release from a table that doesn't exist is a mistake" with scenarios {
@@ -817,8 +822,7 @@ test "a run in which an undone change was seen is refused, and saves nothing" wi
 
     harm =
       "gift releases products mug on line 3, and is rolled back after restock has seen its change"
-    expect run_command("run db leak {options}")
-      == refused(1, "a release comes too early in most-blocking order: {harm}")
+    expect run_command("run db leak {options}") == too_early("most-blocking order: {harm}")
     expect run_command("show db products").stdout == products
   })
 }
@@ -833,8 +837,7 @@ test "so is one in which that only happens in first-come order" with scenarios {
       ),
     )
     harm = "slow releases products mug on line 6, and is rolled back after busy has seen its change"
-    expect run_command("run db leak")
-      == refused(1, "a release comes too early in first-come order: {harm}")
+    expect run_command("run db leak") == too_early("first-come order: {harm}")
     expect run_command("show db products").stdout == products
   })
 }
@@ -853,8 +856,7 @@ test "a run that would sell the last item twice is refused, and saves nothing" w
     )
 
     harm = "buy#2 commits, but when the commits are replayed one at a time, it's rolled back on line 2: the check failed"
-    expect run_command("run db rush")
-      == refused(1, "a release comes too early in most-blocking order: {harm}")
+    expect run_command("run db rush") == too_early("most-blocking order: {harm}")
     expect run_command("show db products").stdout == products
   })
 }
@@ -1009,20 +1011,7 @@ test "a line of orders is blamed on whichever is at its head" with scenarios {
 
     """
 
-  expect_run(text, "--dry-run --top 3", "tea,100", output, stock: "tea,100")
-}
-
-// Expects a dry run on a mug and some tea to print its output, and then to be refused.
-fn expect_refused_dry_run(text: Str, options: Str, output: Str, harm: Str) {
-  stock = stock_csv("mug,100 tea,99")
-  with_shop(() => {
-    write_file("stock.csv", stock)
-    expect run_command("load db products stock.csv --replace").exit_code == 0
-    write_file("script", text)
-    expect run_command("run db script --dry-run {options}")
-      == CommandResult { ..refused(1, "a release comes too early in {harm}"), stdout: output }
-    expect run_command("show db products").stdout == stock
-  })
+  expect_run(text, "--dry-run --top 3", usual_stock, output)
 }
 
 test "a dry run that's refused shows its trace and its report first" with scenarios {
@@ -1038,11 +1027,11 @@ test "a dry run that's refused shows its trace and its report first" with scenar
     """
 
   output = """
-    1  declined  line 2: products tea is [98]
+    1  declined  line 2: products tea is [499]
     1  browse    line 7: waits for products tea
     2  declined  line 3: releases products tea
     2  browse    gets products tea after 1 tick: blocking 0
-    3  browse    line 7: products tea is [98]
+    3  browse    line 7: products tea is [499]
     3  browse    commits
     8  declined  line 5: rolls back: the script asked
 
@@ -1076,7 +1065,7 @@ test "a dry run that's refused shows its trace and its report first" with scenar
 
   harm = "most-blocking order: declined releases products tea on line 3, "
     + "and is rolled back after browse has seen its change"
-  expect_refused_dry_run(text, "--trace", output, harm)
+  expect_run(text, "--dry-run --trace", usual_stock, output, too_early_in: harm)
 }
 
 test "a dry run that's only refused in first-come order shows both orders" with scenarios {
@@ -1134,7 +1123,7 @@ test "a dry run that's only refused in first-come order shows both orders" with 
 
   harm = "first-come order: declined releases products tea on line 6, "
     + "and is rolled back after gift has seen its change"
-  expect_refused_dry_run(text, "", output, harm)
+  expect_run(text, "--dry-run", usual_stock, output, too_early_in: harm)
 }
 
 test "a refused dry run whose output is lost still gives its refusal" with scenarios {
@@ -1159,8 +1148,8 @@ test "wherever the releases are, a dry run prints everything, and is refused as 
   steps = if is_traced { timeline.format(work, ours.notes) + "\n" } else { "" }
   printed = steps + report.compare(work, ours, run_script(text, :first_come), 10)
   verdict = match (harm_in(text), harm_in(text, :first_come)) {
-    (some(harm), _) => refused(1, "a release comes too early in most-blocking order: {harm}")
-    (_, some(harm)) => refused(1, "a release comes too early in first-come order: {harm}")
+    (some(harm), _) => too_early("most-blocking order: {harm}")
+    (_, some(harm)) => too_early("first-come order: {harm}")
     else => CommandResult {}
   }
 
