@@ -1,6 +1,6 @@
 // What a run saves and prints, and its options.
 import server/scenarios { run_command, write_file }
-import ../main { products, refused, restock, with_shop }
+import ../main { expect_run, products, refused, restock, with_shop }
 
 test "a run saves what most-blocking order commits, and the next run starts from there"
     with scenarios {
@@ -68,4 +68,68 @@ test "a run whose output is lost says that its work is done" with scenarios {
     expect process.stderr().starts_with("locknext: the command is done, but its output was lost")
     expect run_command("show db products").stdout == products.replace(",5", ",15")
   })
+}
+
+test "each cause of a rollback is listed, and only the commit is saved" with scenarios {
+  text = """
+    transaction again
+      delete products mug
+      insert products tea
+    commit
+    transaction missing times 2
+      delete products jug
+    commit
+    transaction vague
+      update products 9 stock -= 1
+    commit
+    transaction full
+      update products 10 stock += 1
+    commit
+    transaction undecided
+      work
+    rollback
+    transaction drop
+      delete products cup
+    commit
+    """
+
+  output = """
+                         most blocking  first come
+    Committed                        1           1
+    Rolled back                      6           6
+      in a deadlock                  0           0
+    Ticks spent waiting              1           1
+    Longest wait                     1           1
+    Last tick                        2           2
+
+    Both orders spent the same time waiting.
+
+    Mean ticks from start to end (and waiting)
+    transaction  copies  most blocking  first come
+    missing           2      1.5 (0.5)   1.5 (0.5)
+    again             1      2.0 (0.0)   2.0 (0.0)
+    vague             1      1.0 (0.0)   1.0 (0.0)
+    full              1      1.0 (0.0)   1.0 (0.0)
+    2 more
+
+    Statements to blame for the waiting
+    ticks   share  first come  mostly holding  statement
+        1  100.0%           1  products jug    missing:6 delete products jug
+        1  100.0%           1                  in all
+
+    Rollbacks
+    count  first come  cause                    statement
+        2           2  no such row              missing:6 delete products jug
+        1           1  the row exists           again:3 insert products tea
+        1           1  not a whole number       vague:9 update products 9 stock -= 1
+        1           1  the number is too large  full:12 update products 10 stock += 1
+                                                1 more
+
+    Saved changes to 1 row.
+
+    """
+
+  stock = "tea,100 10,9223372036854775807 mug,100 pot,1 9,few cup,5"
+  rows = "9,few 10,9223372036854775807 mug,100 pot,1 tea,100"
+  expect_run(text, "--top 4", rows, output, stock: stock)
 }

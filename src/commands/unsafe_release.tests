@@ -116,6 +116,56 @@ test "a dry run that's refused shows its trace and its report first" with scenar
   expect_run(text, "--dry-run --trace", usual_stock, output, too_early_in: harm)
 }
 
+test "a run whose replay fails only shows its trace if it's a dry run" with scenarios {
+  text = """
+    transaction buy times 2
+      check products pot stock >= 1
+      release products pot
+      update products pot stock -= 1
+    commit
+    """
+
+  output = """
+    1  buy#1  line 2: products pot is [1]
+    1  buy#2  line 2: products pot is [1]
+    2  buy#1  line 3: releases products pot
+    2  buy#2  line 3: releases products pot
+    2  buy#2  line 4: waits for products pot
+    3  buy#1  line 4: products pot is [0]
+    3  buy#1  commits
+    3  buy#2  gets products pot after 1 tick: blocking 0
+    4  buy#2  line 4: products pot is [-1]
+    4  buy#2  commits
+
+                         most blocking  first come
+    Committed                        2           2
+    Rolled back                      0           0
+      in a deadlock                  0           0
+    Ticks spent waiting              1           1
+    Longest wait                     1           1
+    Last tick                        4           4
+
+    Both orders spent the same time waiting.
+
+    Mean ticks from start to end (and waiting)
+    transaction  copies  most blocking  first come
+    buy               2      3.5 (0.5)   3.5 (0.5)
+
+    Statements to blame for the waiting
+    ticks   share  first come  mostly holding  statement
+        1  100.0%           1  products pot    buy:4 update products pot stock -= 1
+        1  100.0%           1                  in all
+
+    This was a dry run, so nothing was saved.
+
+    """
+
+  harm = "most-blocking order: buy#2 commits, but when the commits are replayed one at a time, "
+    + "it's rolled back on line 2: the check failed"
+  (options, printed) = each(("--dry-run --trace", output), ("--trace", ""))
+  expect_run(text, options, usual_stock, printed, too_early_in: harm)
+}
+
 test "a dry run that's only refused in first-come order shows both orders" with scenarios {
   text = """
     transaction holder
