@@ -1,5 +1,23 @@
-import ./helpers { blame_by_row, charges_for, root_causes, run_script, tangled_script, workload_of }
+import ./blame_model { charges_for, root_causes }
+import ./helpers { run_script, workload_of }
 import ./policy { Policy }
+import ./tangled { tangled_script }
+
+// Writes out the ticks blamed for each line and row, which the program never does.
+pub fn blame_by_row(text: Str, history: History) -> Map<(Int, Int), Int> {
+  work = workload_of(text)
+  var blamed = Map<(Int, Int), Int>()
+  for change in holding.changes_by_line(history, chains.follow(history).shifts) {
+    blamed.get_or_insert((change.line, change.row), 0) += change.ticks
+    for statement in work.template_at(change.line).statements {
+      if statement.line <= change.line { continue }
+      blamed.get_or_insert((statement.line, change.row), 0) += change.waiters * statement.ticks
+    }
+  }
+
+  blamed.retain((_, ticks) => ticks != 0)
+  blamed
+}
 
 fn ranking(text: Str, policy: Policy = :most_blocking) -> List<Charge> {
   rank_statements(workload_of(text), run_script(text, policy).history)
@@ -70,4 +88,9 @@ test "a wait behind a try that's undone is charged to its root cause, and a paus
     transaction second retry 1 pause 50; lock t b; work for 5; lock t a; commit
     """)
     == [(7, 5)]
+}
+
+test "waits near the last tick that's allowed are blamed exactly" {
+  start = Int.max_value() / 2 - 20
+  expect blame_for("transaction a at {start} times 2; lock t x for 10; commit") == [(2, 10)]
 }

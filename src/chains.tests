@@ -1,5 +1,7 @@
-import ./helpers { root_causes, run_script, tangled_script }
+import ./blame_model { root_causes }
+import ./helpers { run_script }
 import ./policy { Policy }
+import ./tangled { tangled_script }
 
 test "the stretches have the waiters behind each head, at each tick" (seed: u64, policy: Policy) {
   history = run_script(tangled_script(seed), policy).history

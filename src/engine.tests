@@ -1,11 +1,11 @@
-import ./blame
-import ./helpers { blame_by_row, charges_for, harm_in, run_script, script_of, workload_of }
+import ./blame { blame_by_row }
+import ./blame_model { charges_for }
+import ./helpers { run_script, workload_of }
 import ./model
-import ./report
-import ./tokens
+import ./model_scripts { line_of, row_keys, script_of, values_by_key }
 
 // Returns each transaction with the tick that it ended at, in the order of ending.
-fn end_ticks(finished: Run) -> List<(Int, Int)> {
+pub fn end_ticks(finished: Run) -> List<(Int, Int)> {
   finished.outcomes.map(outcome => (outcome.transaction, outcome.tick))
 }
 
@@ -23,12 +23,6 @@ test "the waiter who's blocking others goes first, unless a limit has been reach
   expect end_ticks(run_script(contest(10))) == [(0, 10), (2, 15), (3, 16), (4, 16), (1, 20)]
   expect end_ticks(run_script(contest(9))) == in_turn
   expect end_ticks(run_script(contest(10), :first_come)) == in_turn
-}
-
-test "each copy has its own number, counted from the start of its block" {
-  text = "transaction a; work; commit; transaction b times 3; update t k$n n += $n|10; commit"
-  expect workload_of(text).row_names.map(name => copy name.key) == ["k1", "k2", "k3"]
-  expect run_script(text).rows == [["2"], ["11"], ["4"]]
 }
 
 test "a writer who's queued behind three readers counts once for their batch" {
@@ -161,75 +155,6 @@ test "a rollback doesn't put back a row that it only locked" {
   expect finished.rows == [["11"]]
 }
 
-test "a script whose ticks can't be added up is refused" {
-  most = Int.max_value()
-  expect end_ticks(run_script("transaction a at {most - 1}; work; commit")) == [(0, most)]
-  header = each("at {most}", "times 3 every {most}", "times 2 at {most / 2}")
-  expect workload_of("transaction a {header}; work; commit") fails tokens.BadScript {
-    line: 1,
-    message: "the ticks are too many to add up",
-  }
-}
-
-test "a script whose work can't be added up is refused" {
-  most = Int.max_value()
-  text = each(
-    "transaction a; work for {most}; work; commit",
-    "transaction a times 2; work for {most / 2 + 1}; commit",
-  )
-
-  expect workload_of(text) fails tokens.BadScript {
-    message: "the ticks are too many to add up",
-    ..,
-  }
-}
-
-test "the ticks have to add up with every retry and pause that's allowed" {
-  // Four tries of 5 ticks, and pauses of 10, 20 and 30, come to 80.
-  most = Int.max_value()
-  expect end_ticks(run_script("transaction a at {most - 80} retry 3 pause 10; work for 5; commit"))
-    == [(0, most - 75)]
-  expect end_ticks(run_script("transaction a retry 0 pause {most}; work; commit")) == [(0, 1)]
-  text = each(
-    "transaction a at {most - 79} retry 3 pause 10; work for 5; commit",
-    "transaction a retry 1; work for {most / 2 + 1}; commit",
-    "transaction a retry 1 pause {most}; work; commit",
-    "transaction a retry 4999999 pause 1000000; work; commit",
-    "transaction a times 3 retry 1 pause {most / 3}; work; commit",
-  )
-
-  expect workload_of(text) fails tokens.BadScript {
-    line: 1,
-    message: "the ticks are too many to add up",
-  }
-}
-
-test "the longest pause that's allowed is sat out exactly" {
-  pause = Int.max_value() / 4 - 4
-  text = "transaction a times 2 retry 1 pause {pause}; read t x; lock t x; commit"
-  expect end_ticks(run_script(text)) == [(0, 2), (1, pause + 3)]
-}
-
-test "waits near the last tick that's allowed are blamed exactly" {
-  start = Int.max_value() / 2 - 20
-  text = "transaction a at {start} times 2; lock t x for 10; commit"
-  charges = blame.rank_statements(workload_of(text), run_script(text).history)
-  expect charges.map(charge => charge.ticks) == [10]
-}
-
-fn line_of(job_and_step: (Int, Int)) -> Int { job_and_step.0 * 10 + job_and_step.1 + 2 }
-
-// Returns the model's number for each of the engine's rows.
-fn row_keys(text: Str) -> List<Int> {
-  workload_of(text).row_names.map(name => name.key.to_int() else panic("keys are numbers"))
-}
-
-fn values_by_key(text: Str, finished: Run) -> List<Int?> {
-  var values = List<Int?>.filled(model.row_count, 1)
-  for id, key in row_keys(text) { values[key] = finished.rows[id]?.first()?.to_int() }
-  values
-}
-
 // Returns the ticks that the model blames, by the script's line and the engine's row.
 fn blame_by_model(text: Str, run: model.Model) -> Map<(Int, Int), Int> {
   keys = row_keys(text)
@@ -286,96 +211,6 @@ test "they match it wherever a release is, unless an undone change was seen" (
   jobs = model.reckless_jobs(seed)
   if not model.run_model(jobs, policy is :first_come).has_leaked {
     _ = expect_same_as_model(jobs, policy)
-  }
-}
-
-test "a trace changes nothing else in the report, and no row" (shape: model.Shape, seed: u64) {
-  text = script_of(model.random_jobs(shape, seed))
-  (plain, traced) = (run_script(text), run_script(text, is_traced: true))
-  first_come = run_script(text, :first_come)
-  expect traced.outcomes == plain.outcomes and traced.rows == plain.rows
-  expect report.compare(workload_of(text), traced, first_come, 99)
-    == report.compare(workload_of(text), plain, first_come, 99)
-}
-
-test "the printed blame adds up to the model's waiting, however short the ranking" (
-  shape: model.Shape,
-  seed: u64,
-  top: u8,
-) {
-  jobs = model.random_jobs(shape, seed)
-  text = script_of(jobs)
-  (ours, theirs) =
-    (model.run_model(jobs, false).ticks_waited(), model.run_model(jobs, true).ticks_waited())
-  printed = report.compare(workload_of(text), run_script(text), run_script(text, :first_come), top)
-  totals = printed.lines().filter(line => line.starts_with("Ticks spent waiting"))
-  expect totals.map(two_numbers) == [(ours, theirs)]
-
-  (_, some(rest)) = printed.cut_text("Statements to blame for the waiting\n") else {
-    expect ours == 0 and theirs == 0
-    return
-  }
-
-  var rows = rest.cut_text("\n\n").0.lines()[1..].map(two_numbers)
-  expect rows.pop() == (ours, theirs)
-  expect (rows.sum(row => row.0), rows.sum(row => row.1)) == (ours, theirs)
-}
-
-// Returns a line's first two whole numbers, which are the ticks in each order.
-fn two_numbers(line: Str) -> (Int, Int) {
-  numbers = line.words().filter_map(word => word.to_int())
-  (numbers[0], numbers[1])
-}
-
-fn undone_at(run: model.Model, lines: (Int, Int)) -> List<model.Undone> {
-  run.undone.filter(undone => (line_of(undone.loser), line_of(undone.rival)) == lines)
-}
-
-fn ticks_lost(tries: [model.Undone]) -> Int {
-  tries.sum(undone => undone.next_start - undone.start)
-}
-
-test "the printed retries are the model's, in order, however short the list" (seed: u64, top: Few) {
-  jobs = model.random_jobs(:retrying, seed)
-  text = script_of(jobs)
-  (ours, theirs) = (model.run_model(jobs, false), model.run_model(jobs, true))
-  var pairs = (ours.undone + theirs.undone)
-    .map(undone => (line_of(undone.loser), line_of(undone.rival)))
-    .sorted_by(lines => (-ticks_lost(undone_at(ours, lines)), lines.0, lines.1))
-  pairs.dedup()
-
-  var expected = List<Text>()
-  for (line, rival) in pairs.first_items(top) {
-    (our_tries, their_tries) = (undone_at(ours, (line, rival)), undone_at(theirs, (line, rival)))
-    expected.push(
-      "{our_tries.size} ({ticks_lost(our_tries)}) {their_tries.size} ({ticks_lost(their_tries)}) "
-        + "job{rival / 10}:{rival} job{line / 10}:{line} {text.lines()[line - 1]}"
-    )
-  }
-
-  if pairs.size > top { expected.push("{pairs.size - top} more") }
-  printed = report.compare(workload_of(text), run_script(text), run_script(text, :first_come), top)
-  (_, section) = printed.cut_text("Retries after a deadlock (and ticks lost)\n")
-  expect (section is none) == pairs.is_empty()
-  if section is some(rest) {
-    expect rest.cut_text("\n\n").0.lines()[1..].map(row => row.words().list().join(" ")) == expected
-  }
-}
-
-test "all that the report says of limits is how often the model had a waiter at one" (
-  shape: model.Shape,
-  seed: u64,
-) {
-  jobs = model.random_jobs(shape, seed)
-  text = script_of(jobs)
-  expected = model.run_model(jobs, false)
-  (at_limit, total) = (expected.handovers_at_limit, expected.handovers)
-  printed = report.compare(workload_of(text), run_script(text), run_script(text, :first_come), 10)
-  about_limits = printed.lines().filter(line => line.contains("limit"))
-  if at_limit == 0 {
-    expect about_limits.is_empty()
-  } else {
-    expect about_limits == ["A waiter had reached its limit at {at_limit} of {total} handovers."]
   }
 }
 
@@ -467,53 +302,4 @@ test "the rows are as if the committed transactions had run one at a time" (
   }
 
   expect values_by_key(text, finished) == rows
-}
-
-test "a run is refused for an undone change just when the model's was seen" (
-  seed: u64,
-  policy: Policy,
-) {
-  jobs = model.reckless_jobs(seed)
-  text = script_of(jobs)
-  harm = harm_in(text, policy) else ""
-  expect harm.ends_with("has seen its change")
-    == model.run_model(jobs, policy is :first_come).has_leaked
-}
-
-test "a run is never refused if its changes are only released once nothing can go wrong" (
-  seed: u64,
-  policy: Policy,
-) {
-  expect harm_in(script_of(model.random_jobs(:releasing, seed)), policy) is none
-}
-
-// Whether the jobs, one at a time in any order, can all pass and turn these rows into those wanted.
-fn has_serial_order(jobs: [model.Job], ids: [Int], rows: [Int?], wanted: [Int?]) -> Bool {
-  if ids.is_empty() { return rows == wanted }
-  ids.any(first => {
-    var after = copy rows
-    jobs[first].steps.all(step => model.perform(step, first, edit after))
-      and has_serial_order(jobs, ids.filter(id => id != first), after, wanted)
-  })
-}
-
-test "wherever the releases are, a run's rows are serial, or it's refused for a leak or a circle" {
-  policy = each(Policy.all)
-  var accepted_circles = 0, leaks = 0, mismatches = 0
-  for seed in 0..1_500 {
-    jobs = model.reckless_jobs(u64(seed))
-    text = script_of(jobs)
-    expected = model.run_model(jobs, policy is :first_come)
-    if harm_in(text, policy) is not none {
-      expect expected.has_leaked or expected.has_circle()
-      if expected.has_leaked { leaks += 1 } else { mismatches += 1 }
-    } else {
-      ids = expected.ends.filter(end => end.committed).map(end => end.id)
-      rows = values_by_key(text, run_script(text, policy))
-      expect has_serial_order(jobs, ids, List<Int?>.filled(model.row_count, 1), rows)
-      if expected.has_circle() { accepted_circles += 1 }
-    }
-  }
-
-  expect [accepted_circles, leaks, mismatches].all(count => count >= 30)
 }

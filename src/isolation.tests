@@ -1,4 +1,6 @@
 import ./helpers { harm_in, run_script }
+import ./model
+import ./model_scripts { script_of, values_by_key }
 
 const leak = "a releases t x on line 3, and is rolled back after b has seen its change"
 
@@ -81,4 +83,53 @@ test "a reader may let go of each row as it goes, whatever changes meanwhile" {
     transaction sale; update t x n = 0; update t y n = 0; commit
     """)
     is none
+}
+
+test "a run is refused for an undone change just when the model's was seen" (
+  seed: u64,
+  policy: Policy,
+) {
+  jobs = model.reckless_jobs(seed)
+  text = script_of(jobs)
+  harm = harm_in(text, policy) else ""
+  expect harm.ends_with("has seen its change")
+    == model.run_model(jobs, policy is :first_come).has_leaked
+}
+
+test "a run is never refused if its changes are only released once nothing can go wrong" (
+  seed: u64,
+  policy: Policy,
+) {
+  expect harm_in(script_of(model.random_jobs(:releasing, seed)), policy) is none
+}
+
+// Whether the jobs, one at a time in any order, can all pass and turn these rows into those wanted.
+fn has_serial_order(jobs: [model.Job], ids: [Int], rows: [Int?], wanted: [Int?]) -> Bool {
+  if ids.is_empty() { return rows == wanted }
+  ids.any(first => {
+    var after = copy rows
+    jobs[first].steps.all(step => model.perform(step, first, edit after))
+      and has_serial_order(jobs, ids.filter(id => id != first), after, wanted)
+  })
+}
+
+test "wherever the releases are, a run's rows are serial, or it's refused for a leak or a circle" {
+  policy = each(Policy.all)
+  var accepted_circles = 0, leaks = 0, mismatches = 0
+  for seed in 0..1_500 {
+    jobs = model.reckless_jobs(u64(seed))
+    text = script_of(jobs)
+    expected = model.run_model(jobs, policy is :first_come)
+    if harm_in(text, policy) is not none {
+      expect expected.has_leaked or expected.has_circle()
+      if expected.has_leaked { leaks += 1 } else { mismatches += 1 }
+    } else {
+      ids = expected.ends.filter(end => end.committed).map(end => end.id)
+      rows = values_by_key(text, run_script(text, policy))
+      expect has_serial_order(jobs, ids, List<Int?>.filled(model.row_count, 1), rows)
+      if expected.has_circle() { accepted_circles += 1 }
+    }
+  }
+
+  expect [accepted_circles, leaks, mismatches].all(count => count >= 30)
 }

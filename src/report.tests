@@ -1,4 +1,6 @@
 import ./helpers { run_script, workload_of }
+import ./model
+import ./model_scripts { line_of, script_of }
 
 fn report_on(text: Str, top: Size = 10) -> Text {
   compare(workload_of(text), run_script(text), run_script(text, :first_come), top).trim_end()
@@ -130,4 +132,96 @@ test "of several rivals, the first by block and then by copy is named, with the 
     """
 
   expect report_on(text).ends_with("1 (11)      1 (11)  first:9  loser:4 lock t x")
+}
+
+test "a trace changes nothing else in the report, and no row" (shape: model.Shape, seed: u64) {
+  text = script_of(model.random_jobs(shape, seed))
+  (plain, traced) = (run_script(text), run_script(text, is_traced: true))
+  first_come = run_script(text, :first_come)
+  expect traced.outcomes == plain.outcomes and traced.rows == plain.rows
+  expect compare(workload_of(text), traced, first_come, 99)
+    == compare(workload_of(text), plain, first_come, 99)
+}
+
+test "the printed blame adds up to the model's waiting, however short the ranking" (
+  shape: model.Shape,
+  seed: u64,
+  top: u8,
+) {
+  jobs = model.random_jobs(shape, seed)
+  text = script_of(jobs)
+  (ours, theirs) =
+    (model.run_model(jobs, false).ticks_waited(), model.run_model(jobs, true).ticks_waited())
+  printed = compare(workload_of(text), run_script(text), run_script(text, :first_come), top)
+  totals = printed.lines().filter(line => line.starts_with("Ticks spent waiting"))
+  expect totals.map(two_numbers) == [(ours, theirs)]
+
+  (_, some(rest)) = printed.cut_text("Statements to blame for the waiting\n") else {
+    expect ours == 0 and theirs == 0
+    return
+  }
+
+  var rows = rest.cut_text("\n\n").0.lines()[1..].map(two_numbers)
+  expect rows.pop() == (ours, theirs)
+  expect (rows.sum(row => row.0), rows.sum(row => row.1)) == (ours, theirs)
+}
+
+// Returns a line's first two whole numbers, which are the ticks in each order.
+fn two_numbers(line: Str) -> (Int, Int) {
+  numbers = line.words().filter_map(word => word.to_int())
+  (numbers[0], numbers[1])
+}
+
+fn undone_at(run: model.Model, lines: (Int, Int)) -> List<model.Undone> {
+  run.undone.filter(undone => (line_of(undone.loser), line_of(undone.rival)) == lines)
+}
+
+fn ticks_lost(tries: [model.Undone]) -> Int {
+  tries.sum(undone => undone.next_start - undone.start)
+}
+
+type Few = Int where 0 <= it <= 6
+
+test "the printed retries are the model's, in order, however short the list" (seed: u64, top: Few) {
+  jobs = model.random_jobs(:retrying, seed)
+  text = script_of(jobs)
+  (ours, theirs) = (model.run_model(jobs, false), model.run_model(jobs, true))
+  var pairs = (ours.undone + theirs.undone)
+    .map(undone => (line_of(undone.loser), line_of(undone.rival)))
+    .sorted_by(lines => (-ticks_lost(undone_at(ours, lines)), lines.0, lines.1))
+  pairs.dedup()
+
+  var expected = List<Text>()
+  for (line, rival) in pairs.first_items(top) {
+    (our_tries, their_tries) = (undone_at(ours, (line, rival)), undone_at(theirs, (line, rival)))
+    expected.push(
+      "{our_tries.size} ({ticks_lost(our_tries)}) {their_tries.size} ({ticks_lost(their_tries)}) "
+        + "job{rival / 10}:{rival} job{line / 10}:{line} {text.lines()[line - 1]}"
+    )
+  }
+
+  if pairs.size > top { expected.push("{pairs.size - top} more") }
+  printed = compare(workload_of(text), run_script(text), run_script(text, :first_come), top)
+  (_, section) = printed.cut_text("Retries after a deadlock (and ticks lost)\n")
+  expect (section is none) == pairs.is_empty()
+  if section is some(rest) {
+    expect rest.cut_text("\n\n").0.lines()[1..].map(row => row.words().list().join(" ")) == expected
+  }
+}
+
+test "all that the report says of limits is how often the model had a waiter at one" (
+  shape: model.Shape,
+  seed: u64,
+) {
+  jobs = model.random_jobs(shape, seed)
+  text = script_of(jobs)
+  expected = model.run_model(jobs, false)
+  (at_limit, total) = (expected.handovers_at_limit, expected.handovers)
+  printed = compare(workload_of(text), run_script(text), run_script(text, :first_come), 10)
+  about_limits = printed.lines().filter(line => line.contains("limit"))
+  if at_limit == 0 {
+    expect about_limits.is_empty()
+  } else {
+    expect about_limits == ["A waiter had reached its limit at {at_limit} of {total} handovers."]
+  }
 }

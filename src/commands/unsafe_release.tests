@@ -1,8 +1,9 @@
 // Runs that are refused because a release comes too early.
 import server/scenarios { CommandResult, run_command, write_file }
-import ../helpers { harm_in, run_script, script_of, workload_of }
+import ../helpers { harm_in, run_script, workload_of }
 import ../main { expect_run, products, restock, sale, too_early, usual_stock, with_shop }
 import ../model
+import ../model_scripts { script_of }
 import ../report
 import ../timeline
 
