@@ -2,15 +2,13 @@
 # A crowd that many candidates block isn't gone through again for each of them, whatever else they
 # hold and however the crowd is arranged. Each run takes a few seconds, and would take minutes.
 set -eu
+. "$(dirname "$0")/helpers.sh"
 buyers=1000
 crowd=15000
 ulimit -t 30
 
 echo key > t.csv
 "$PROGRAM" load shop t t.csv
-
-# Takes a transaction's heading, and then its statements.
-block() { printf 'transaction '; printf '%s\n' "$@" commit; }
 
 for also_shared in prices 'north|south|east'; do
   for has_own_waiter in 0 1; do
@@ -33,3 +31,21 @@ for also_shared in prices 'north|south|east'; do
     done
   done
 done
+
+# 3,000 buyers with no limit in reach share a row, and 3,001 others are queued behind it.
+printf 'sku,stock\n1,100000\n2,100000\n' > products.csv
+"$PROGRAM" load shop products products.csv
+cat > crowd <<'END'
+transaction buy times 3000 limit 1000000
+  read products 1
+  update products 2 stock -= 1
+commit
+transaction reprice at 1
+  lock products 1
+commit
+transaction browse at 1 times 3000
+  read products 1
+commit
+END
+"$PROGRAM" run shop crowd > report
+grep -q '^13504500  100.0%  *13504500  *in all$' report
