@@ -1,6 +1,6 @@
 // Runs scripts on a table `t`, whose columns are `key` and `n`.
 import ./engine { Run }
-import ./isolation { UnsafeRelease }
+import ./isolation
 import ./policy { Policy }
 import ./row { Row }
 import ./script
@@ -22,9 +22,5 @@ pub fn run_script(text: Str, policy: Policy = :most_blocking, is_traced: Bool = 
 // Returns why the script's run would be refused, if it would.
 pub fn harm_in(text: Str, policy: Policy = :most_blocking) -> Text? {
   work = workload_of(text)
-  isolation.check(work, first_rows(work), run_script(text, policy), policy) catch UnsafeRelease(e) {
-    return e.message
-  }
-
-  none
+  isolation.find_unsafe_release(work, first_rows(work), run_script(text, policy), policy)?.message
 }

@@ -11,10 +11,15 @@ import ./workload { Workload }
 pub data UnsafeRelease { policy: Policy, message: Text }
 
 // `before` has the rows that the run started from.
-pub fn check(workload: Workload, before: [Row?], run: Run, policy: Policy) {
-  if not workload.has_release() { return }
+pub fn find_unsafe_release(
+  workload: Workload,
+  before: [Row?],
+  run: Run,
+  policy: Policy,
+) -> UnsafeRelease? {
+  if not workload.has_release() { return none }
   harm = find_leak(workload, run.journal) else find_mismatch(workload, before, run)
-  if harm is some(message) { fail UnsafeRelease { policy, message } }
+  UnsafeRelease { policy, message: try harm }
 }
 
 // A change whose try hasn't ended. The line is where it was last released.

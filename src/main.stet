@@ -5,6 +5,7 @@ import system
 import ./engine
 import ./isolation { UnsafeRelease }
 import ./lock { Tick }
+import ./policy { Policy }
 import ./report
 import ./row { Entry, Row }
 import ./script
@@ -12,7 +13,7 @@ import ./store { Store, StoreError }
 import ./table_csv { BadCsv }
 import ./timeline
 import ./tokens { BadScript }
-import ./workload { RowName }
+import ./workload { RowName, Workload }
 
 // Runs timed transactions on stored tables, and reports who waited for locks, and why.
 data Options { command: Command }
@@ -49,11 +50,13 @@ Run is cli.Cli {
 }
 
 data TableExists { name: Text }
-data RefusedDryRun { output: Text, reason: UnsafeRelease }
+
+// What a command has to print. A dry run may also have found a release that comes too early.
+data Output { text: Text, unsafe_release: UnsafeRelease? = none }
 
 // Only `load` and `run` save anything, and a command's change takes effect in one step.
 claim never uses io.Folder.save except [load, save_changes]
-claim never uses save_changes except [run]
+claim never uses save_changes except [run_and_save]
 claim never uses store.save_manifest except [Store.open_or_create, Store.switch_to]
 claim before Store.switch_to(_, _) { Store.switch_to never called }
 claim before Store.write_segment(_, _, _) { Store.switch_to never called }
@@ -91,7 +94,7 @@ fn show(options: Show) -> Text {
   table_csv.format(tables[name], rows)
 }
 
-fn run(options: Run) -> Text {
+fn run(options: Run) -> Output {
   // A dry run saves nothing, and nor does the first-come run.
   claim if options.dry_run { Store.commit never called and save_changes never called }
   claim if succeeds and not options.dry_run { Store.commit returned _ }
@@ -106,39 +109,59 @@ fn run(options: Run) -> Text {
 
   // Nor does a run whose releases haven't been checked, against the rows that it started from.
   claim before save_changes(_, _, fetched, saved) {
-    any isolation.check(_, rows, finished, _) returned _ {
+    any isolation.find_unsafe_release(_, rows, finished, _) returned none {
       fetched == rows and saved == finished.rows
     }
   }
 
   text = io.read_text(options.file.path())
-  var database =
-    Store.open(options.database.path(), if options.dry_run { :reading } else { :writing })
-  work = workload.expand(script.parse(text, database.columns()), options.limit)
-  before = fetch_rows(database, work.row_names)
-  ours = engine.run(work, before, :most_blocking, is_traced: options.is_traced)
-
-  // A dry run that's refused goes on, so that it can show what happened.
-  var refusal: UnsafeRelease? = none
-  isolation.check(work, before, ours, :most_blocking) catch UnsafeRelease(e) {
-    if options.dry_run { refusal = e } else { fail e }
-  }
-
-  first_come = engine.run(work, before, :first_come)
-  isolation.check(work, before, first_come, :first_come) catch UnsafeRelease(e) {
-    if options.dry_run { refusal = refusal else e } else { fail e }
-  }
-
-  var output = if options.is_traced { timeline.format(work, ours.notes) + "\n" } else { "" }
-  output.add(report.compare(work, ours, first_come, options.top))
   if options.dry_run {
-    output.add("\nThis was a dry run, so nothing was saved.\n")
-    if refusal is some(reason) { fail RefusedDryRun { output, reason } }
-    return output
+    dry_run(options, text)
+  } else {
+    Output { text: run_and_save(options, text) }
   }
+}
 
+// This goes on after an unsafe release, so that it can show what happened.
+fn dry_run(options: Run, text: Str) -> Output {
+  database = Store.open(options.database.path(), :reading)
+  (work, before) = prepare(database, text, options.limit)
+  ours = engine.run(work, before, :most_blocking, options.is_traced)
+  in_ours = isolation.find_unsafe_release(work, before, ours, :most_blocking)
+  first_come = engine.run(work, before, :first_come)
+  unsafe_release = in_ours else isolation.find_unsafe_release(work, before, first_come, :first_come)
+  findings = describe(options, work, ours, first_come)
+  Output { text: findings + "\nThis was a dry run, so nothing was saved.\n", unsafe_release }
+}
+
+fn run_and_save(options: Run, text: Str) -> Text {
+  var database = Store.open(options.database.path(), :writing)
+  (work, before) = prepare(database, text, options.limit)
+  ours = run_safely(work, before, :most_blocking, options.is_traced)
+  first_come = run_safely(work, before, :first_come, is_traced: false)
+  findings = describe(options, work, ours, first_come)
   count = save_changes(edit database, work.row_names, before, ours.rows)
-  "{output}\nSaved changes to {count.with_noun("row", "rows")}.\n"
+  findings + "\nSaved changes to {count.with_noun("row", "rows")}.\n"
+}
+
+// Returns a script's workload, and the rows that it starts from.
+fn prepare(database: Store, text: Str, default_limit: Tick) -> (Workload, List<Row?>) {
+  work = workload.expand(script.parse(text, database.columns()), default_limit)
+  before = fetch_rows(database, work.row_names)
+  (work, before)
+}
+
+// Fails if a release comes too early.
+fn run_safely(work: Workload, before: [Row?], policy: Policy, is_traced: Bool) -> engine.Run {
+  finished = engine.run(work, before, policy, is_traced)
+  if isolation.find_unsafe_release(work, before, finished, policy) is some(found) { fail found }
+  finished
+}
+
+// Returns the trace, if it was asked for, and the report.
+fn describe(options: Run, work: Workload, ours: engine.Run, first_come: engine.Run) -> Text {
+  steps = if options.is_traced { timeline.format(work, ours.notes) + "\n" } else { "" }
+  steps + report.compare(work, ours, first_come, options.top)
 }
 
 fn fetch_rows(database: Store, names: [RowName]) -> List<Row?> {
@@ -195,12 +218,12 @@ fn tidy(database: Store) {
 }
 
 // Returns what to print. The database is closed by then, so a slow reader holds nobody up.
-fn perform(command: Command) -> Text {
+fn perform(command: Command) -> Output {
   claim if succeeds { has_read_all() }
 
   match command {
-    :load(options) => load(options)
-    :show(options) => show(options)
+    :load(options) => Output { text: load(options) }
+    :show(options) => Output { text: show(options) }
     :run(options) => run(options)
   }
 }
@@ -213,8 +236,8 @@ fn report_error(exit_code: u8, message: Str) -> u8 {
   io.report(exit_code, "locknext: {system.unquoted_line(message)}")
 }
 
-fn report_refusal(reason: UnsafeRelease) -> u8 {
-  report_error(bad_input, "a release comes too early in {reason.policy.label}: {reason.message}")
+fn report_unsafe_release(found: UnsafeRelease) -> u8 {
+  report_error(bad_input, "a release comes too early in {found.policy.label}: {found.message}")
 }
 
 // Returns the exit code.
@@ -232,11 +255,7 @@ fn main() -> u8 {
     return match failure {
       BadCsv(e) => report_error(bad_input, e.message)
       BadScript(e) => report_error(bad_input, "line {e.line}: {e.message}")
-      UnsafeRelease(e) => report_refusal(e)
-      RefusedDryRun(e) => {
-        _ = print_output(e.output)  // The refusal decides the exit code, even if this is lost.
-        report_refusal(e.reason)
-      }
+      UnsafeRelease(e) => report_unsafe_release(e)
       TableExists(e) =>
         report_error(bad_input, "{e.name} exists: add --replace to discard its rows")
       StoreError(:no_table(name)) => report_error(bad_input, "there's no table {name}")
@@ -250,5 +269,7 @@ fn main() -> u8 {
     }
   }
 
-  print_output(output)
+  // An unsafe release decides the exit code, even if the output is lost.
+  exit_code = print_output(output.text)
+  if output.unsafe_release is some(found) { report_unsafe_release(found) } else { exit_code }
 }
