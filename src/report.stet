@@ -2,6 +2,7 @@
 import unicode
 import ./blame { Charge }
 import ./engine { RollbackCause, Run }
+import ./script { Template }
 import ./workload { Workload }
 
 // Each list in the report has at most `top` entries, and then says how many it left out.
@@ -9,7 +10,7 @@ pub fn compare(workload: Workload, ours: Run, first_come: Run, top: Size) -> Tex
   sections: List<Text> = [
     totals(ours, first_come),
     verdict(ours, first_come),
-    slowest(workload, ours, first_come, top),
+    mean_times(workload, ours, first_come, top),
     to_blame(workload, ours, first_come, top),
     retries(workload, ours, first_come, top),
     rollbacks(workload, ours, first_come, top),
@@ -96,17 +97,16 @@ fn timings(workload: Workload, run: Run) -> List<Timing> {
   by_template
 }
 
-fn slowest(workload: Workload, ours: Run, first_come: Run, top: Size) -> Text {
+// Lists the blocks by the total waiting of their copies, most first.
+fn mean_times(workload: Workload, ours: Run, first_come: Run, top: Size) -> Text {
   (our_times, their_times) = (timings(workload, ours), timings(workload, first_come))
-  order = List.filled_by(our_times.size, at => at).sorted_by(at => -our_times[at].waiting)
+  by_waiting = List.filled_by(our_times.size, at => at).sorted_by(at => -our_times[at].waiting)
   var rows: List<List<Text>> = [["transaction", "copies", "most blocking", "first come"]]
-  for at in order.first_items(top) {
-    template = workload.templates[at]
-    copies = template.copies
-    rows.push([template.name, "{copies}", our_times[at].mean(copies), their_times[at].mean(copies)])
-  }
+  add_top(edit rows, by_waiting, top, rest_row: (_, more) => [more], row: at => {
+    Template { name, copies, .. } = workload.templates[at]
+    [name, "{copies}", our_times[at].mean(copies), their_times[at].mean(copies)]
+  })
 
-  if order.size > top { rows.push(["{order.size - top} more"]) }
   "Mean ticks from start to end (and waiting)\n"
     + unicode.format_table(rows, [:left, :right, :right, :right])
 }
@@ -116,40 +116,41 @@ fn Timing.mean(self, copies: Int) -> Text {
 }
 
 fn to_blame(workload: Workload, ours: Run, first_come: Run, top: Size) -> Text {
-  var ranked = blame.rank_statements(workload, ours.history)
-  their_ranked = blame.rank_statements(workload, first_come.history)
-  theirs = Map.of(their_ranked, charge => (charge.line, charge.ticks))
-
   // A statement that only first-come order blames is listed last, so both columns add up.
-  listed = Set.of(ranked.map(charge => charge.line))
-  for charge in their_ranked {
-    if not listed.has(charge.line) { ranked.push(Charge { line: charge.line }) }
-  }
-
+  ranked = side_by_side(charges_by_line(workload, ours), charges_by_line(workload, first_come))
   if ranked.is_empty() { return "No transaction waited for a lock.\n" }
 
-  total = ranked.sum(charge => charge.ticks)
-  sources = source_lines(workload)
+  total = ranked.sum(entry => entry.ours?.ticks else 0)
   var rows: List<List<Text>> = [["ticks", "share", "first come", "mostly holding", "statement"]]
-  for charge in ranked.first_items(top) {
-    rows.push(
-      blame_cells([charge], total, theirs)
-        + [mostly_holding(workload, charge), sources[charge.line]]
-    )
-  }
+  add_top(
+    edit rows,
+    ranked,
+    top,
+    rest_row: (rest, more) => blame_row(rest, total, "", more),
+    row: entry => {
+      held = entry.ours.map(charge => mostly_holding(workload, charge)) else ""
+      blame_row([entry], total, held, source_line(workload, entry.key))
+    },
+  )
 
-  if ranked.size > top {
-    rows.push(blame_cells(ranked[top..], total, theirs) + ["", "{ranked.size - top} more"])
-  }
-
-  rows.push(blame_cells(ranked, total, theirs) + ["", "in all"])
+  rows.push(blame_row(ranked, total, "", "in all"))
   "Statements to blame for the waiting\n" + unicode.format_table(rows, [:right, :right, :right])
 }
 
-fn blame_cells(charges: [Charge], total: Int, theirs: Map<Size, Int>) -> List<Text> {
-  ticks = charges.sum(charge => charge.ticks)
+// The worst is first.
+fn charges_by_line(workload: Workload, run: Run) -> Map<Size, Charge> {
+  Map.of(blame.rank_statements(workload, run.history), charge => (charge.line, charge))
+}
+
+fn blame_row(
+  entries: [Compared<Size, Charge>],
+  total: Int,
+  take held: Text,
+  take label: Text,
+) -> List<Text> {
+  ticks = entries.sum(entry => entry.ours?.ticks else 0)
   share = if total > 0 { percent(ticks, total) } else { "" }
-  ["{ticks}", share, "{charges.sum(charge => theirs.get(charge.line) else 0)}"]
+  ["{ticks}", share, "{entries.sum(entry => entry.first_come?.ticks else 0)}", held, label]
 }
 
 fn mostly_holding(workload: Workload, charge: Charge) -> Text {
@@ -158,25 +159,16 @@ fn mostly_holding(workload: Workload, charge: Charge) -> Text {
 }
 
 fn retries(workload: Workload, ours: Run, first_come: Run, top: Size) -> Text {
-  (our_costs, their_costs) = (retry_costs(ours), retry_costs(first_come))
-  var pairs = Set.of(our_costs.keys() + their_costs.keys()).into_list()
-  if pairs.is_empty() { return "" }
-  pairs.sort_by(pair => (-(our_costs.get(pair)?.ticks_lost else 0), pair))
-
-  sources = source_lines(workload)
-  var rows: List<List<Text>> = [["most blocking", "first come", "rival", "statement"]]
-  for pair in pairs.first_items(top) {
-    (line, rival_line) = pair
-    rows.push([
-      (our_costs.get(pair) else RetryCost {}).text(),
-      (their_costs.get(pair) else RetryCost {}).text(),
-      "{workload.template_at(rival_line).name}:{rival_line}",
-      sources[line],
-    ])
-  }
-
-  if pairs.size > top { rows.push(["", "", "", "{pairs.size - top} more"]) }
-  "Retries after a deadlock (and ticks lost)\n" + unicode.format_table(rows, [:right, :right])
+  costs = side_by_side(retry_costs(ours), retry_costs(first_come))
+    .sorted_by(entry => (-(entry.ours?.ticks_lost else 0), entry.key))
+  setbacks(
+    "Retries after a deadlock (and ticks lost)",
+    ["most blocking", "first come", "rival", "statement"],
+    costs,
+    top,
+    amount: cost => "{cost?.count else 0} ({cost?.ticks_lost else 0})",
+    labels: ((line, rival_line)) => (line_name(workload, rival_line), source_line(workload, line)),
+  )
 }
 
 data RetryCost { count: Int = 0, ticks_lost: Int = 0 }
@@ -193,28 +185,17 @@ fn retry_costs(run: Run) -> Map<(Size, Size), RetryCost> {
   costs
 }
 
-fn RetryCost.text(self) -> Text { "{@count} ({@ticks_lost})" }
-
 fn rollbacks(workload: Workload, ours: Run, first_come: Run, top: Size) -> Text {
-  (our_counts, their_counts) = (count_rollbacks(ours), count_rollbacks(first_come))
-  var kinds = Set.of(our_counts.keys() + their_counts.keys()).into_list()
-  if kinds.is_empty() { return "" }
-  kinds.sort_by(kind => (-(our_counts.get(kind) else 0), kind.0))
-
-  sources = source_lines(workload)
-  var rows: List<List<Text>> = [["count", "first come", "cause", "statement"]]
-  for kind in kinds.first_items(top) {
-    (line, cause) = kind
-    rows.push([
-      "{our_counts.get(kind) else 0}",
-      "{their_counts.get(kind) else 0}",
-      cause.message(),
-      sources[line],
-    ])
-  }
-
-  if kinds.size > top { rows.push(["", "", "", "{kinds.size - top} more"]) }
-  "Rollbacks\n" + unicode.format_table(rows, [:right, :right])
+  counts = side_by_side(count_rollbacks(ours), count_rollbacks(first_come))
+    .sorted_by(entry => (-(entry.ours else 0), entry.key.0))
+  setbacks(
+    "Rollbacks",
+    ["count", "first come", "cause", "statement"],
+    counts,
+    top,
+    amount: count => "{count else 0}",
+    labels: ((line, cause)) => (cause.message(), source_line(workload, line)),
+  )
 }
 
 fn count_rollbacks(run: Run) -> Map<(Size, RollbackCause), Int> {
@@ -226,18 +207,71 @@ fn count_rollbacks(run: Run) -> Map<(Size, RollbackCause), Int> {
   counts
 }
 
-// Describes each line that can take time or roll a transaction back, by its number.
-fn source_lines(workload: Workload) -> Map<Size, Text> {
-  var lines = Map<Size, Text>()
-  for template in workload.templates {
-    for statement in template.statements {
-      lines[statement.line] = "{template.name}:{statement.line} {statement.text.replace("\t", " ")}"
-    }
+// One entry of a list, with what each order has for it, if anything.
+data Compared<K, V> { key: K, ours: V?, first_come: V? }
 
-    if template.rollback_line is some(line) { lines[line] = "{template.name}:{line} rollback" }
+// Returns our entries in their order, and then those that only first-come order has.
+fn side_by_side<K: Key + Plain, V: Plain>(
+  ours: Map<K, V>,
+  first_come: Map<K, V>,
+) -> List<Compared<K, V>> {
+  var entries = List<Compared<K, V>>()
+  for key, value in ours {
+    entries.push(Compared { key, ours: value, first_come: first_come.get(key) })
   }
 
-  lines
+  for key, value in first_come {
+    if not ours.has(key) {
+      entries.push(Compared { key, ours: none, first_come: value })
+    }
+  }
+
+  entries
+}
+
+// A list of retries or rollbacks, which is left out if there were none. Each row has the amount in
+// each order, and then two labels that say what it's about.
+fn setbacks<K, V>(
+  title: Str,
+  header: [Text],
+  entries: [Compared<K, V>],
+  top: Size,
+  amount: fn(V?) -> Text,
+  labels: fn(K) -> (Text, Text),
+) -> Text {
+  if entries.is_empty() { return "" }
+  var rows: List<List<Text>> = [header]
+  add_top(edit rows, entries, top, rest_row: (_, more) => ["", "", "", more], row: entry => {
+    (detail, statement) = labels(entry.key)
+    [amount(entry.ours), amount(entry.first_come), detail, statement]
+  })
+
+  "{title}\n" + unicode.format_table(rows, [:right, :right])
+}
+
+// Adds a row for each of the first `top` entries. If there are others, `rest_row` makes one row
+// from them and the words "N more".
+fn add_top<T>(
+  edit rows: List<List<Text>>,
+  entries: [T],
+  top: Size,
+  rest_row: fn([T], Str) -> List<Text>,
+  row: fn(T) -> List<Text>,
+) {
+  for entry in entries.first_items(top) { rows.push(row(entry)) }
+  if entries.size > top {
+    rows.push(rest_row(entries[top..], "{entries.size - top} more"))
+  }
+}
+
+fn line_name(workload: Workload, line: Size) -> Text { "{workload.template_at(line).name}:{line}" }
+
+// Names a statement's line, or that of a block's `rollback`, and quotes it.
+fn source_line(workload: Workload, line: Size) -> Text {
+  template = workload.template_at(line)
+  if template.rollback_line == line { return "{template.name}:{line} rollback" }
+  at = template.statements.partition_point(statement => statement.line < line)
+  "{template.name}:{line} {template.statements[at].text.replace("\t", " ")}"
 }
 
 fn percent(part: Int, whole: Int) -> Text { "{(100.0 * F64(part) / F64(whole)).to_fixed(1)}%" }
