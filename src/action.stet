@@ -40,7 +40,6 @@ pub type Action =
   | insert(width: Size, List<Assignment>)
   | update(List<Assignment>)
   | delete
-  | release
 
 // Why a statement rolls its transaction back.
 pub table Refusal | message: Str {
@@ -52,11 +51,10 @@ pub table Refusal | message: Str {
 }
 
 // The lock that it needs before it can start.
-pub fn Action.mode(self) -> Mode? {
+pub fn Action.mode(self) -> Mode {
   match self {
     :read_row | :check(_) => :reading
     :lock_row | :insert(_, _) | :update(_) | :delete => :writing
-    :release => none
   }
 }
 
@@ -66,10 +64,10 @@ pub fn Action.is_change(self) -> Bool { self is :insert(_, _) | :update(_) | :de
 pub fn Action.apply(self, edit row: Row?, copy_number: Int) {
   // Only a change has anything to undo, and it needs a writer's lock.
   claim if not @is_change() { row == old row }
-  claim if @mode() is not some(:writing) { row == old row }
+  claim if @mode() is not :writing { row == old row }
 
   match self {
-    :read_row | :lock_row | :release => {}
+    :read_row | :lock_row => {}
     :check(condition) => {
       cells = row else fail Refusal.no_row
       wanted = condition.term.value(copy_number)

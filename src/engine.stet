@@ -231,10 +231,9 @@ fn Engine.begin_statement(edit self, id: TransactionId) {
   if retries_used > 0 and @progress[id].statement == 0 { @note(id, :restarted(retries_used + 1)) }
 
   (statement, row) = @workload.step(id, @progress[id].statement)
-  (some(access), some(row_id)) = (statement.access, row) else return @start_running(id)
-  mode = access.action.mode() else return @start_running(id)
+  (:access(_, action), some(row_id)) = (statement.kind, row) else return @start_running(id)
   limit = @workload.transactions[id].limit
-  request = Waiter { transaction: id, mode, since: @now, limit }
+  request = Waiter { transaction: id, mode: action.mode(), since: @now, limit }
   match @locks.request(row_id, request) {
     :granted => @start_running(id)
     :waiting => @note(id, :queued(statement.line, row_id))
@@ -258,7 +257,7 @@ fn Engine.finish_statement(edit self, id: TransactionId) {
   // Only a `release` lets go of a row early, and only of its own.
   spec step = (old @workload).step(id, (old @progress)[id].statement)
   claim before Engine.release(_, by, _, row_id) {
-    by == id and step.1 == row_id and step.0.access is some(access) and access.action is :release
+    by == id and step.1 == row_id and step.0.kind is :release(_)
   }
 
   // A try that goes on can still put every row back as it found it.
@@ -270,18 +269,22 @@ fn Engine.finish_statement(edit self, id: TransactionId) {
   }
 
   (statement, row) = @workload.step(id, @progress[id].statement)
-  if statement.access is some(access) and row is some(row_id) {
-    if access.action.mode() is some(mode) {
-      if not @locks.locks[row_id].allows(id, mode) { panic("a statement ran without its lock") }
+  match statement.kind {
+    :work => {}
+    :release(_) => @release(id, statement.line, row else panic("a release has a row"))
+    :access(_, action) => {
+      row_id = row else panic("an access has a row")
+      if not @locks.locks[row_id].allows(id, action.mode()) {
+        panic("a statement ran without its lock")
+      }
+
       @record(id, :used(@progress[id].statement, row_id))
-      if access.action.is_change() { @progress[id].undo.push((row_id, @run.rows[row_id])) }
-      access.action.apply(edit @run.rows[row_id], @workload.transactions[id].copy_number) catch e {
+      if action.is_change() { @progress[id].undo.push((row_id, @run.rows[row_id])) }
+      action.apply(edit @run.rows[row_id], @workload.transactions[id].copy_number) catch e {
         return @end(id, :rolled_back(statement.line, :refused(e)))
       }
 
       @note(id, :finished(statement.line, row_id, @run.rows[row_id]))
-    } else {
-      @release(id, statement.line, row_id)
     }
   }
 

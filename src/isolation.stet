@@ -66,8 +66,8 @@ fn find_mismatch(workload: Workload, before: [Row?], run: Run) -> Text? {
   for id in replay_order(workload, run) {
     transaction = workload.transactions[id]
     for at, statement in workload.template_of(id).statements {
-      (some(access), some(row)) = (statement.access, transaction.rows[at]) else continue
-      access.action.apply(edit rows[row], transaction.copy_number) catch e {
+      (:access(_, action), some(row)) = (statement.kind, transaction.rows[at]) else continue
+      action.apply(edit rows[row], transaction.copy_number) catch e {
         return "{workload.name_of(id)} commits, but when the commits are replayed one at a time, "
           + "it's rolled back on line {statement.line}: {e.message}"
       }

@@ -8,10 +8,12 @@ const max_statements = 5_000_000
 // Each table's columns, by its name. The first column is the key.
 pub type Schema = Map<Text, List<Text>>
 
-pub data Access { table_name: Text, key: Term, action: Action }
+// The row that a statement names, which may differ from copy to copy.
+pub data Target { table_name: Text, key: Term }
 
-// A statement with no access only takes time.
-pub data Statement { line: Size, text: Text, ticks: Tick, access: Access? }
+// Only an access needs a lock.
+pub type Kind = access(Target, Action) | release(Target) | work
+pub data Statement { line: Size, text: Text, ticks: Tick, kind: Kind }
 
 pub type Copies = Int where it >= 1
 pub type Retries = Int where it >= 0
@@ -129,15 +131,15 @@ fn parse_body_line(edit words: Tokens, line: Str, schema: Schema, edit template:
     return true
   }
 
-  access = if words.eat("work") { none } else { parse_access(edit words, schema) }
+  kind: Kind = if words.eat("work") { :work } else { parse_row_statement(edit words, schema) }
   ticks = if words.eat("for") { words.number(1) } else { 1 }
-  template.statements.push(Statement { line: words.line, text: line.trim(), ticks, access })
+  template.statements.push(Statement { line: words.line, text: line.trim(), ticks, kind })
   false
 }
 
 type Verb = read | lock | check | insert | update | delete | release
 
-fn parse_access(edit words: Tokens, schema: Schema) -> Access {
+fn parse_row_statement(edit words: Tokens, schema: Schema) -> Kind {
   verb = Verb.all.first_where(each_verb => words.eat(each_verb.name))
     else fail words.expected("a statement, commit or rollback")
   table_name = copy words.word("a table").text()
@@ -145,6 +147,7 @@ fn parse_access(edit words: Tokens, schema: Schema) -> Access {
   key = parse_term(edit words, "a key")
   if key.choices.any(choice => choice.text().is_empty()) { fail words.problem("the key is empty") }
 
+  target = Target { table_name, key }
   action: Action = match verb {
     :read => :read_row
     :lock => :lock_row
@@ -153,10 +156,10 @@ fn parse_access(edit words: Tokens, schema: Schema) -> Access {
     :insert => :insert(columns.size - 1, parse_assignments(edit words, columns, [:set]))
     :update => :update(parse_assignments(edit words, columns, Operator.all))
     :delete => :delete
-    :release => :release
+    :release => return :release(target)
   }
 
-  Access { table_name, key, action }
+  :access(target, action)
 }
 
 fn parse_condition(edit words: Tokens, columns: [Text]) -> Condition {

@@ -20,18 +20,18 @@ test "a block has its timing, its statements and its ending" {
 
   expect (sale.start, sale.copies, sale.interval, sale.limit) == (3, 4, 2, 7)
   expect sale.statements.map(statement => (statement.line, statement.ticks)) == [(3, 5), (4, 1)]
-  expect sale.statements[0].access == Access {
-    table_name: "products",
-    key: Term { choices: [:bare("mug"), :bare("pen")] },
-    action: :update([
-      Assignment { column: 1, operator: :subtract, term: bare("1") },
-      Assignment { column: 0, operator: :set, term: bare("x") },
-    ]),
-  }
+  expect sale.statements[0].kind
+    == :access(
+      Target { table_name: "products", key: Term { choices: [:bare("mug"), :bare("pen")] } },
+      :update([
+        Assignment { column: 1, operator: :subtract, term: bare("1") },
+        Assignment { column: 0, operator: :set, term: bare("x") },
+      ]),
+    )
 
-  expect sale.statements[1].access is none and sale.rollback_line is none
+  expect sale.statements[1].kind is :work and sale.rollback_line is none
   expect (audit.start, audit.copies, audit.limit, audit.rollback_line) == (0, 1, none, 9)
-  expect audit.statements[0].access?.action == :insert(2, [])
+  expect audit.statements[0].kind is :access(_, :insert(2, []))
 }
 
 fn problem(text: Str) -> Text {
@@ -112,7 +112,7 @@ test "a release has a key and ticks, and counts toward the size" {
   [sale] = parse_for_shop("transaction a\nrelease products a$n|\"b c\" for 3\ncommit")
     else panic("there's one")
   key = Term { choices: [:bare("a$n"), :quoted("b c")] }
-  expect sale.statements[0].access == Access { table_name: "products", key, action: :release }
+  expect sale.statements[0].kind == :release(Target { table_name: "products", key })
   expect sale.statements[0].ticks == 3
   expect problem("transaction a times 5000000\nwork\nrelease products a\ncommit")
     == "1: {too_large}"

@@ -46,8 +46,8 @@ pub fn expand(take templates: List<Template>, default_limit: Tick) -> Workload {
 
       var rows = List<RowId?>.filled(template.statements.size, none)
       for at, statement in template.statements {
-        access = statement.access else continue
-        name = RowName { table_name: access.table_name, key: access.key.value(copy_number) }
+        :access(target, _) | :release(target) = statement.kind else continue
+        name = RowName { table_name: target.table_name, key: target.key.value(copy_number) }
         rows[at] = row_ids.get_or_insert(name, row_ids.size)
       }
 
@@ -100,11 +100,7 @@ pub fn Workload.name_of(self, transaction: Size) -> Text {
 }
 
 pub fn Workload.has_release(self) -> Bool {
-  @templates.any(
-    template => template.statements.any(
-      statement => statement.access is some(access) and access.action is :release
-    )
-  )
+  @templates.any(template => template.statements.any(statement => statement.kind is :release(_)))
 }
 
 pub spec fn Workload.retries_allowed(self, transaction: Int) -> Int {
@@ -123,8 +119,8 @@ pub fn Workload.step(self, transaction: Size, at: Size) -> (read Statement, RowI
 }
 
 pub fn Workload.action_at(self, transaction: Size, at: Size) -> read Action {
-  access = @template_of(transaction).statements[at].access else panic("the statement uses a row")
-  access.action
+  :access(_, action) = @template_of(transaction).statements[at].kind else panic("it's an access")
+  action
 }
 
 pub fn RowName.text(self) -> Text { "{@table_name} {@key}" }
