@@ -57,7 +57,7 @@ pub data Note { tick: Tick, transaction: TransactionId, news: News }
 pub type News =
   | restarted(try_number: Int)
   | queued(line: Size, RowId)
-  | granted(RowId, waited: Tick, Reason?)
+  | granted(RowId, waited: Tick, Reason)
   | finished(line: Size, RowId, Row?)
   | released(line: Size, RowId)
   | not_held(line: Size, RowId)
@@ -122,7 +122,7 @@ pub fn run(
   // A waiter only gets a lock from `pass_on`, which decides by the policy that was asked for.
   // That's done for every lock that frees up before anyone else can ask for it.
   claim never uses LockTable.hand_over except [Engine.pass_on]
-  claim before decide(order, _, _, _, _) { order == policy }
+  claim before decide(order, _, _, _) { order == policy }
   claim before LockTable.request(locks, _, _) { locks.is_settled() }
   claim before LockTable.request(_, _, request) {
     request.limit == workload.transactions[request.transaction].limit
@@ -382,7 +382,7 @@ fn Engine.pass_on(edit self, row_id: RowId, by: TransactionId) {
   // A lock that has freed up goes to the candidate that the policy chooses, and to nobody else.
   spec freed = (old @locks).locks[row_id]
   claim if not freed.is_settled() {
-    chosen = decide(@policy, old @locks, freed.queue, @now, @is_traced).grant
+    chosen = decide(@policy, old @locks, freed.queue, @now).grant
     @locks.locks[row_id].is_held_by(members(chosen, freed.queue))
   }
 
@@ -399,10 +399,11 @@ fn Engine.pass_on(edit self, row_id: RowId, by: TransactionId) {
   lock = @locks.locks[row_id]
   if lock.queue.is_empty() { return }
   if lock.holders.is_empty() {
-    decision = decide(@policy, @locks, lock.queue, @now, @is_traced)
-    @hand_over(row_id, decision.grant, Handover { tick: @now, by, reason: decision.reason })
+    decision = decide(@policy, @locks, lock.queue, @now)
+    reason = if @is_traced { decision.counted_reason(@locks, lock.queue) } else { decision.reason }
+    @hand_over(row_id, decision.grant, Handover { tick: @now, by, reason })
   } else if lock.find_upgrade() is some(at) {
-    @hand_over(row_id, :writer(at), Handover { tick: @now, by, reason: none })
+    @hand_over(row_id, :writer(at), Handover { tick: @now, by, reason: :upgrade })
   }
 }
 

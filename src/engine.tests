@@ -219,9 +219,9 @@ test "the model's workloads reach contests, limits, upgrades and deadlocks" {
   for seed in 0..300 {
     finished = expect_same_as_model(model.random_jobs(:mixed, u64(seed)), :most_blocking)
     handovers = finished.history.handovers.flat_map(of_row => copy of_row)
-    contests += handovers.count(handover => handover.reason is some(:blocks_most(2..=99)))
-    limits += handovers.count(handover => handover.reason is some(:reached_limit))
-    upgrades += handovers.count(handover => handover.reason is none)
+    contests += handovers.count(handover => handover.reason is :blocks_most(2..=99))
+    limits += handovers.count(handover => handover.reason is :reached_limit)
+    upgrades += handovers.count(handover => handover.reason is :upgrade)
     deadlocks += finished.outcomes.count(outcome => outcome.ending is :rolled_back(_, :deadlock))
   }
 
@@ -246,7 +246,7 @@ test "the model's workloads reach retries that commit, that are refused and that
 }
 
 test "the model's workloads reach releases that start contests, meet limits and allow upgrades" {
-  var reasons = List<Reason?>()
+  var reasons = List<Reason>()
   for seed in 0..600 {
     finished = expect_same_as_model(model.random_jobs(:releasing, u64(seed)), :most_blocking)
     for handover in finished.history.handovers.flat_map(of_row => copy of_row) {
@@ -256,9 +256,9 @@ test "the model's workloads reach releases that start contests, meet limits and 
     }
   }
 
-  contests = reasons.count(reason => reason is some(:blocks_most(2..=99)))
-  limits = reasons.count(reason => reason is some(:reached_limit))
-  upgrades = reasons.count(reason => reason is none)
+  contests = reasons.count(reason => reason is :blocks_most(2..=99))
+  limits = reasons.count(reason => reason is :reached_limit)
+  upgrades = reasons.count(reason => reason is :upgrade)
   expect contests >= 30 and limits >= 30 and upgrades >= 30
 }
 

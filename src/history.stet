@@ -10,9 +10,8 @@ pub data Wait { transaction: TransactionId, row: RowId, from: Tick, to: Tick } w
 pub data Span { to: Tick, activity: Activity }
 pub type Activity = running(line: Size) | waiting(row: RowId)
 
-// A lock passed to waiters, because `by` released it or ended a try. An upgrade has no reason,
-// since nobody else could have had the lock.
-pub data Handover { tick: Tick, by: TransactionId, reason: Reason? }
+// A lock passed to waiters, because `by` released it or ended a try.
+pub data Handover { tick: Tick, by: TransactionId, reason: Reason }
 
 // There's a list of spans for each transaction, and of handovers for each row, both in time order.
 pub data History { waits: List<Wait>, spans: List<List<Span>>, handovers: List<List<Handover>> }

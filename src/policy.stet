@@ -11,17 +11,19 @@ pub table Policy | label: Str {
   first_come     | "first-come order"
 }
 
-pub type Reason = came_first | reached_limit | blocks_most(blocked: Size) | unopposed
+// Why a waiter got its lock.
+pub type Reason =
+  | came_first
+  | reached_limit
+  | blocks_most(blocked: Size)
+  | only_candidate  // It's bound to block the most, so nobody was counted, which could take long.
+  // It's the last reader, and wants to write. The lock hasn't freed up, so it's no choice.
+  | upgrade
+
 pub data Decision { grant: Grant, reason: Reason }
 
-// Counting takes as long as the crowd is large, so an only candidate's is just counted for a trace.
-pub fn decide(
-  policy: Policy,
-  locks: LockTable,
-  queue: [Waiter],
-  now: Tick,
-  is_traced: Bool,
-) -> Decision {
+// Chooses among the waiters for a lock that nobody holds.
+pub fn decide(policy: Policy, locks: LockTable, queue: [Waiter], now: Tick) -> Decision {
   require not queue.is_empty()
 
   // Somebody gets the lock, and only a waiter who asked to write gets it as a writer.
@@ -46,7 +48,7 @@ pub fn decide(
   // Otherwise it goes to the candidate that's blocking the most, and in a tie to the earliest.
   claim if policy is :most_blocking and queue.all(waiter => now < waiter.since + waiter.limit) {
     (result.reason is :blocks_most(blocked) and is_best(locks, queue, result.grant, blocked))
-      or (result.reason is :unopposed and not is_traced and is_only_candidate(queue, result.grant))
+      or (result.reason is :only_candidate and is_only_candidate(queue, result.grant))
   }
 
   // In first-come order, nobody is passed at all.
@@ -71,12 +73,22 @@ pub fn decide(
     :first_come => Decision { grant: first_in_line(queue), reason: :came_first }
     :most_blocking => if first_at_limit(queue, now) is some(grant) {
       Decision { grant, reason: :reached_limit }
-    } else if not is_traced and (queue.size == 1 or queue.all(waiter => waiter.mode is :reading)) {
-      Decision { grant: first_in_line(queue), reason: :unopposed }
+    } else if queue.size == 1 or queue.all(waiter => waiter.mode is :reading) {
+      Decision { grant: first_in_line(queue), reason: :only_candidate }
     } else {
       most_blocking(locks, queue)
     }
   }
+}
+
+// Returns the reason as a trace gives it, which is with a count even for an only candidate.
+pub fn Decision.counted_reason(self, locks: LockTable, queue: [Waiter]) -> Reason {
+  claim @reason is :only_candidate or result == @reason
+  claim if @reason is :only_candidate and is_only_candidate(queue, @grant) {
+    result is :blocks_most(blocked) and is_best(locks, queue, @grant, blocked)
+  }
+
+  if @reason is :only_candidate { most_blocking(locks, queue).reason } else { @reason }
 }
 
 // Whether the grant is to a candidate that blocks this many, and each other candidate blocks fewer,

@@ -12,7 +12,7 @@ fn reader(blocks: Size, limit: Tick = 100) -> Contender {
 }
 
 // Decides at tick 10, among contenders who have all waited since tick 0.
-fn decide_among(policy: Policy, contenders: [Contender], is_traced: Bool = false) -> Decision {
+fn decide_among(policy: Policy, contenders: [Contender], is_counted: Bool = false) -> Decision {
   var locks = LockTable.new(contenders.size, 100), queue = List<Waiter>(), next = contenders.size
   for id, contender in contenders {
     request = Waiter { transaction: id, mode: :writing, since: 0, limit: contender.limit }
@@ -25,7 +25,9 @@ fn decide_among(policy: Policy, contenders: [Contender], is_traced: Bool = false
     queue.push(Waiter { ..request, mode: contender.mode })
   }
 
-  decide(policy, locks, queue, 10, is_traced)
+  var decision = decide(policy, locks, queue, 10)
+  if is_counted { decision.reason = decision.counted_reason(locks, queue) }
+  decision
 }
 
 test "readers together can outweigh a writer that outweighs each of them" {
@@ -58,12 +60,12 @@ test "first-come order takes the readers up to the first writer" {
   expect decide_among(:first_come, [writer(0), reader(9, limit: 1)]).grant == :writer(0)
 }
 
-test "an only candidate's crowd is just counted for a trace" {
+test "those whom an only candidate blocks aren't counted unless that's asked for" {
   expect decide_among(:most_blocking, [writer(3)])
-    == Decision { grant: :writer(0), reason: :unopposed }
+    == Decision { grant: :writer(0), reason: :only_candidate }
   expect decide_among(:most_blocking, [reader(3), reader(1)])
-    == Decision { grant: :readers(2), reason: :unopposed }
-  expect decide_among(:most_blocking, [reader(3), reader(1)], is_traced: true)
+    == Decision { grant: :readers(2), reason: :only_candidate }
+  expect decide_among(:most_blocking, [reader(3), reader(1)], is_counted: true)
     == Decision { grant: :readers(2), reason: :blocks_most(4) }
   expect decide_among(:most_blocking, [writer(3, limit: 10)]).reason == :reached_limit
 }

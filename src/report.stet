@@ -2,6 +2,7 @@
 import unicode
 import ./blame { Charge }
 import ./engine { RollbackCause, Run }
+import ./policy { Reason }
 import ./script { Template }
 import ./workload { Workload }
 
@@ -64,14 +65,17 @@ fn verdict(ours: Run, first_come: Run) -> Text {
     text.add("They committed different transactions, so they didn't do the same work.\n")
   }
 
-  reasons =
-    ours.history.handovers.flat_map(of_row => of_row.filter_map(handover => handover.reason))
-  at_limit = reasons.count(reason => reason is :reached_limit)
+  at_limit = count_handovers(ours, reason => reason is :reached_limit)
   if at_limit > 0 {
-    text.add("A waiter had reached its limit at {at_limit} of {reasons.size} handovers.\n")
+    total = count_handovers(ours, reason => reason is not :upgrade)
+    text.add("A waiter had reached its limit at {at_limit} of {total} handovers.\n")
   }
 
   text
+}
+
+fn count_handovers(run: Run, is_counted: fn(Reason) -> Bool) -> Int {
+  run.history.handovers.sum(of_row => of_row.count(handover => is_counted(handover.reason)))
 }
 
 fn committed(run: Run) -> Set<Size> {

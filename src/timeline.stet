@@ -29,12 +29,12 @@ fn describe(workload: Workload, news: News) -> Text {
   }
 }
 
-fn explain(reason: Reason?) -> Text {
+fn explain(reason: Reason) -> Text {
   match reason {
-    some(:blocks_most(blocked)) => "blocking {blocked}"
-    some(:reached_limit) => "a waiting limit was reached"
-    some(:came_first) => "first in line"
-    some(:unopposed) => panic("a traced run counts the blocked for every candidate")
-    none => "the other readers have gone"
+    :came_first => "first in line"
+    :reached_limit => "a waiting limit was reached"
+    :blocks_most(blocked) => "blocking {blocked}"
+    :only_candidate => "the only candidate"
+    :upgrade => "the other readers have gone"
   }
 }
