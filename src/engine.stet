@@ -160,7 +160,11 @@ pub fn run(
     invariant identical(engine.workload, workload)
 
     engine.advance(event.tick)
-    if by_start.get(started) == event.transaction {
+
+    // The next to start has done nothing yet, so its only event is its first start. Any later event
+    // of its own, even a retry's start, comes after `started` has moved past it.
+    is_first_start = by_start.get(started) == event.transaction
+    if is_first_start {
       started += 1
       if by_start.get(started) is some(next) { engine.schedule_start(next) }
     }
