@@ -1,10 +1,129 @@
-// Counts the transactions that each writer in a queue is blocking, for all of them at once.
-//
-// Two waiters can only block the same transaction by way of a lock that has several holders. So
-// each writer's search stops at those locks, and the crowd behind them is found once for all the
-// writers who got to the same ones.
+// Finds and counts the transactions that others are blocking, directly or indirectly.
 import ./lock { TransactionId, Waiter }
-import ./lock_table { LockTable, RowId, add_all, starts_with }
+import ./lock_table { LockTable, RowId }
+
+// One transaction blocks another directly if it holds the lock that the other is queued for.
+pub spec fn blocks(locks: LockTable, holder: Int, blocked: Int) -> Bool {
+  any row in 0..locks.locks.size {
+    locks.locks[row].holders.has(holder) and locks.locks[row].has_waiter(blocked)
+  }
+}
+
+// Whether a group has everyone who's blocked by a source or by one of its own members.
+pub spec fn is_complete(
+  locks: LockTable,
+  sources: [TransactionId],
+  group: Set<TransactionId>,
+) -> Bool {
+  every holder: TransactionId, blocked: TransactionId {
+    if (sources.has(holder) or group.has(holder)) and blocks(locks, holder, blocked) {
+      group.has(blocked)
+    }
+  }
+}
+
+// Whether a group is just those whom the sources block: nobody is missed, and nobody is there who
+// needn't be.
+pub spec fn blocks_exactly(
+  locks: LockTable,
+  sources: [TransactionId],
+  blocked: Set<TransactionId>,
+) -> Bool {
+  is_complete(locks, sources, blocked) and every group: Set<TransactionId> {
+    if is_complete(locks, sources, group) {
+      every member in blocked { group.has(member) }
+    }
+  }
+}
+
+pub spec fn blocks_this_many(locks: LockTable, sources: [TransactionId], count: Int) -> Bool {
+  any blocked: Set<TransactionId> {
+    blocks_exactly(locks, sources, blocked) and count == blocked.size
+  }
+}
+
+// Returns the transactions that any of the sources is blocking, directly or indirectly. It's a set,
+// so one that's blocked along several paths is there once.
+pub fn blocked_by(locks: LockTable, sources: [TransactionId]) -> Set<TransactionId> {
+  claim blocks_exactly(locks, sources, result)
+
+  var blocked = Set<TransactionId>(), seen_rows = Set<RowId>()
+  for source in sources {
+    invariant has_waiters_of(locks, seen_rows, blocked)
+
+    invariant every group: Set<TransactionId> {
+      if is_complete(locks, sources, group) {
+        every member in blocked { group.has(member) }
+      }
+    }
+
+    add_waiters(locks, source, edit blocked, edit seen_rows)
+  }
+
+  var done = 0
+  while done < blocked.size {
+    invariant every source in sources, other: TransactionId {
+      if blocks(locks, source, other) { blocked.has(other) }
+    }
+
+    invariant every i in 0..done, other: TransactionId {
+      if blocks(locks, blocked.key_at(i), other) { blocked.has(other) }
+    }
+
+    add_waiters(locks, blocked.key_at(done), edit blocked, edit seen_rows)
+    done += 1
+  }
+
+  blocked
+}
+
+pub spec fn has_waiters_of(locks: LockTable, rows: Set<RowId>, group: Set<TransactionId>) -> Bool {
+  every row in 0..locks.locks.size {
+    if rows.has(row) {
+      every waiter in locks.locks[row].queue { group.has(waiter.transaction) }
+    }
+  }
+}
+
+// Many readers may share a row, and `seen_rows` saves going through its queue for each of them.
+pub fn add_waiters(
+  locks: LockTable,
+  holder: TransactionId,
+  edit blocked: Set<TransactionId>,
+  edit seen_rows: Set<RowId>,
+) {
+  proved require has_waiters_of(locks, seen_rows, blocked)
+  claim has_waiters_of(locks, seen_rows, blocked)
+  claim every other: TransactionId {
+    blocked.has(other) == ((old blocked).has(other) or blocks(locks, holder, other))
+  }
+
+  claim starts_with(blocked, old blocked)
+
+  rows = locks.contested[holder]
+  for at, row in rows {
+    invariant has_waiters_of(locks, seen_rows, blocked)
+    invariant every other: TransactionId {
+      blocked.has(other)
+        == ((old blocked).has(other) or any i in 0..at { locks.locks[rows[i]].has_waiter(other) })
+    }
+
+    if seen_rows.add(row) { add_all(locks.locks[row].queue, edit blocked) }
+  }
+}
+
+fn add_all(queue: [Waiter], edit group: Set<TransactionId>) {
+  claim starts_with(group, old group)
+  claim every other: TransactionId {
+    group.has(other) == ((old group).has(other) or queue.any(waiter => waiter.transaction == other))
+  }
+
+  for waiter in queue { group.add(waiter.transaction) }
+}
+
+pub spec fn starts_with(group: Set<TransactionId>, start: Set<TransactionId>) -> Bool {
+  start.size <= group.size and every i in 0..start.size { group.key_at(i) == start.key_at(i) }
+}
 
 // Those whom a transaction blocks through unshared locks, and the shared rows where that stops.
 data Reach { blocked: Set<TransactionId> = Set(), shared_rows: Set<RowId> = Set() }
@@ -12,11 +131,16 @@ data Reach { blocked: Set<TransactionId> = Set(), shared_rows: Set<RowId> = Set(
 // A writer whose search came to shared rows, with its position in the queue.
 data Sharer { at: Size, reach: Reach }
 
-// Returns a count for each position in the queue, which means nothing for a reader.
+// Returns how many each writer is blocking, by position in the queue. It means nothing for a
+// reader.
+//
+// Two writers can only block the same transaction by way of a lock that has several holders. So
+// each one's search stops at those locks, and the crowd behind them is found once for all the
+// writers who got to the same ones.
 pub fn count_for_writers(locks: LockTable, queue: [Waiter]) -> List<Size> {
   claim result.size == queue.size
   claim every at, waiter in queue {
-    if waiter.mode is :writing { locks.blocks_this_many([waiter.transaction], result[at]) }
+    if waiter.mode is :writing { blocks_this_many(locks, [waiter.transaction], result[at]) }
   }
 
   var counts = List<Size>.filled(queue.size, 0), groups = Map<List<RowId>, List<Sharer>>()
@@ -29,7 +153,7 @@ pub fn count_for_writers(locks: LockTable, queue: [Waiter]) -> List<Size> {
 
     invariant every i in 0..at {
       queue[i].mode is :reading
-        or locks.blocks_this_many([queue[i].transaction], counts[i])
+        or blocks_this_many(locks, [queue[i].transaction], counts[i])
         or any _, sharers in groups, sharer in sharers { sharer.at == i }
     }
 
@@ -64,7 +188,7 @@ fn count_sharers(
 
   claim every at, waiter in queue {
     if sharers.any(sharer => sharer.at == at) {
-      locks.blocks_this_many([waiter.transaction], counts[at])
+      blocks_this_many(locks, [waiter.transaction], counts[at])
     } else {
       counts[at] == (old counts)[at]
     }
@@ -93,16 +217,16 @@ proof fn together_are_all(
 ) {
   require reach.is_of(locks, source), is_behind(locks, reach.shared_rows.keys(), crowd)
   require every id: TransactionId { both.has(id) == (crowd.has(id) or reach.blocked.has(id)) }
-  claim locks.blocks_this_many([source], both.size)
+  claim blocks_this_many(locks, [source], both.size)
 
-  prove locks.blocks_exactly([source], both)
+  prove blocks_exactly(locks, [source], both)
 }
 
 // Whether everyone who's been found, or is queued for one of the rows, is blocked by the source.
 spec fn Reach.is_within(self, locks: LockTable, source: TransactionId) -> Bool {
   every group: Set<TransactionId> {
-    if locks.is_complete([source], group) {
-      locks.has_waiters_of(@shared_rows, group) and every member in @blocked { group.has(member) }
+    if is_complete(locks, [source], group) {
+      has_waiters_of(locks, @shared_rows, group) and every member in @blocked { group.has(member) }
     }
   }
 }
@@ -160,7 +284,7 @@ spec fn Reach.grew_from(self, before: Reach, locks: LockTable, holder: Transacti
   starts_with(@blocked, before.blocked)
     and every member in before.blocked { @blocked.has(member) }
     and every row in before.shared_rows { @shared_rows.has(row) }
-    and every member in @blocked { before.blocked.has(member) or locks.blocks(holder, member) }
+    and every member in @blocked { before.blocked.has(member) or blocks(locks, holder, member) }
     and every row in @shared_rows {
       before.shared_rows.has(row)
         or (row < locks.locks.size and locks.locks[row].holders.has(holder))
@@ -178,9 +302,9 @@ spec fn has_queues(locks: LockTable, rows: [RowId], group: Set<TransactionId>) -
 // Whether the crowd is just those who are queued for these rows, and everyone whom they block.
 spec fn is_behind(locks: LockTable, rows: [RowId], crowd: Set<TransactionId>) -> Bool {
   has_queues(locks, rows, crowd)
-    and locks.is_complete([], crowd)
+    and is_complete(locks, [], crowd)
     and every group: Set<TransactionId> {
-      if has_queues(locks, rows, group) and locks.is_complete([], group) {
+      if has_queues(locks, rows, group) and is_complete(locks, [], group) {
         every member in crowd { group.has(member) }
       }
     }
@@ -203,11 +327,11 @@ fn crowd_behind(locks: LockTable, rows: [RowId]) -> Set<TransactionId> {
 
   sources = queued.keys()
   prove every group: Set<TransactionId> {
-    if has_queues(locks, rows, group) and locks.is_complete([], group) {
-      locks.is_complete(sources, group)
+    if has_queues(locks, rows, group) and is_complete(locks, [], group) {
+      is_complete(locks, sources, group)
     }
   }
 
-  indirect = locks.blocked_by(sources)
+  indirect = blocked_by(locks, sources)
   queued.union(indirect)
 }

@@ -2,7 +2,7 @@
 //
 // The candidates are each waiting writer on its own, and the waiting readers as one batch. A batch
 // of only some readers could never block more transactions than that one.
-import ./blocking
+import ./blocking { blocked_by, blocks_this_many }
 import ./lock { Grant, Tick, TransactionId, Waiter, is_granted, members }
 import ./lock_table { LockTable }
 
@@ -107,7 +107,7 @@ pub spec fn is_best(locks: LockTable, queue: [Waiter], grant: Grant, blocked: In
 // The count is the size of one set for the whole batch, so a transaction that's behind several of
 // its readers is counted once.
 spec fn is_blocking(locks: LockTable, queue: [Waiter], candidate: Grant, count: Int) -> Bool {
-  locks.blocks_this_many(members(candidate, queue).map(member => member.transaction), count)
+  blocks_this_many(locks, members(candidate, queue).map(member => member.transaction), count)
 }
 
 // A batch has its first reader's place in the queue.
@@ -188,7 +188,7 @@ fn count_blocked(locks: LockTable, queue: [Waiter]) -> List<Size> {
 
   var counts = blocking.count_for_writers(locks, queue)
   if queue.find_where(waiter => waiter.mode is :reading) is some(first_reader) {
-    counts[first_reader] = locks.blocked_by(readers_of(queue)).size
+    counts[first_reader] = blocked_by(locks, readers_of(queue)).size
     prove is_blocking(locks, queue, :readers(queue.size), counts[first_reader])
   }
 
