@@ -47,34 +47,59 @@ pub spec fn blocks_this_many(locks: LockTable, sources: [TransactionId], count: 
 pub fn blocked_by(locks: LockTable, sources: [TransactionId]) -> Set<TransactionId> {
   claim blocks_exactly(locks, sources, result)
 
-  var blocked = Set<TransactionId>(), seen_rows = Set<RowId>()
-  for source in sources {
-    invariant has_waiters_of(locks, seen_rows, blocked)
+  var search = Search.new(sources)
+  while search.next_holder() is some(holder) {
+    invariant search.is_from(locks, sources)
 
-    invariant every group: Set<TransactionId> {
+    search.follow(locks, holder)
+  }
+
+  take search.blocked
+}
+
+// A search for those whom the sources are blocking, which can be taken a step at a time. It follows
+// the sources, and then those whom it has found, and `done` says how many it has followed.
+pub type Search {
+  sources: [TransactionId],
+  pub readonly blocked: Set<TransactionId> = Set(),
+  seen_rows: Set<RowId> = Set(),
+  done: Size = 0,
+}
+
+pub fn Search.new(sources: [TransactionId]) -> Search { Search { sources } }
+
+// Returns none when the search is finished.
+pub fn Search.next_holder(self) -> TransactionId? {
+  if @done < @sources.size { return @sources[@done] }
+  at = @done - @sources.size
+  if at < @blocked.size { @blocked.key_at(at) } else { none }
+}
+
+pub fn Search.follow(edit self, locks: LockTable, holder: TransactionId) {
+  proved require @next_holder() == holder and @is_from(locks, @sources)
+  claim @is_from(locks, old @sources)
+
+  add_waiters(locks, holder, edit @blocked, edit @seen_rows)
+  @done += 1
+}
+
+// Whether the sources block everyone who's been found, and none of those who've been followed has
+// a waiter who hasn't been.
+pub spec fn Search.is_from(self, locks: LockTable, sources: [TransactionId]) -> Bool {
+  @sources == sources
+    and has_waiters_of(locks, @seen_rows, @blocked)
+    and every group: Set<TransactionId> {
       if is_complete(locks, sources, group) {
-        every member in blocked { group.has(member) }
+        every member in @blocked { group.has(member) }
       }
     }
-
-    add_waiters(locks, source, edit blocked, edit seen_rows)
-  }
-
-  var done = 0
-  while done < blocked.size {
-    invariant every source in sources, other: TransactionId {
-      if blocks(locks, source, other) { blocked.has(other) }
+    and every i in 0..min(@done, sources.size), other: TransactionId {
+      if blocks(locks, sources[i], other) { @blocked.has(other) }
     }
-
-    invariant every i in 0..done, other: TransactionId {
-      if blocks(locks, blocked.key_at(i), other) { blocked.has(other) }
+    and @done <= sources.size + @blocked.size
+    and every i in 0..@done - sources.size, other: TransactionId {
+      if blocks(locks, @blocked.key_at(i), other) { @blocked.has(other) }
     }
-
-    add_waiters(locks, blocked.key_at(done), edit blocked, edit seen_rows)
-    done += 1
-  }
-
-  blocked
 }
 
 pub spec fn has_waiters_of(locks: LockTable, rows: Set<RowId>, group: Set<TransactionId>) -> Bool {
@@ -86,7 +111,7 @@ pub spec fn has_waiters_of(locks: LockTable, rows: Set<RowId>, group: Set<Transa
 }
 
 // Many readers may share a row, and `seen_rows` saves going through its queue for each of them.
-pub fn add_waiters(
+fn add_waiters(
   locks: LockTable,
   holder: TransactionId,
   edit blocked: Set<TransactionId>,

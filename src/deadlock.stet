@@ -1,5 +1,5 @@
 // Finds whether a request would wait for a transaction that the asker is blocking.
-import ./blocking { add_waiters, blocks, blocks_exactly, has_waiters_of, is_complete, starts_with }
+import ./blocking { Search, blocks_exactly, is_complete, starts_with }
 import ./lock { TransactionId }
 import ./lock_table { LockTable, RowId }
 
@@ -30,24 +30,10 @@ pub fn find_rival(locks: LockTable, row: RowId, asker: TransactionId) -> Transac
   proved require row < locks.locks.size
   claim is_rival(locks, row, asker, result)
 
-  var blocked = Set<TransactionId>(), seen_rows = Set<RowId>(), done = 0
-  var holder = asker, work = 0, looked_ahead = 0
-  loop {
-    invariant has_waiters_of(locks, seen_rows, blocked) and 0 <= done <= blocked.size
-    invariant holder == if done == 0 { asker } else { blocked.key_at(done - 1) }
-    invariant every group: Set<TransactionId> {
-      if is_complete(locks, [asker], group) {
-        every member in blocked { group.has(member) }
-      }
-    }
-
-    invariant every other: TransactionId {
-      if done > 0 and blocks(locks, asker, other) { blocked.has(other) }
-    }
-
-    invariant every i in 0..done - 1, other: TransactionId {
-      if blocks(locks, blocked.key_at(i), other) { blocked.has(other) }
-    }
+  sources = [asker]
+  var search = Search.new(sources), work = 0, looked_ahead = 0
+  while search.next_holder() is some(holder) {
+    invariant search.is_from(locks, sources)
 
     work += locks.contested[holder].size
     if work > 2 * looked_ahead {
@@ -55,23 +41,19 @@ pub fn find_rival(locks: LockTable, row: RowId, asker: TransactionId) -> Transac
       looked_ahead = work
     }
 
-    add_waiters(locks, holder, edit blocked, edit seen_rows)
-    if done == blocked.size {
-      prove blocks_exactly(locks, [asker], blocked)
-      prove every behind: Set<TransactionId> {
-        if blocks_exactly(locks, [asker], behind) {
-          every id: TransactionId { behind.has(id) == blocked.has(id) }
-        }
-      }
-
-      rivals = blocked.intersection(locks.locks[row].holders).keys()
-      prove every id in locks.locks[row].holders { rivals.has(id) == blocked.has(id) }
-      return rivals.min()
-    }
-
-    holder = blocked.key_at(done)
-    done += 1
+    search.follow(locks, holder)
   }
+
+  prove blocks_exactly(locks, [asker], search.blocked)
+  prove every behind: Set<TransactionId> {
+    if blocks_exactly(locks, [asker], behind) {
+      every id: TransactionId { behind.has(id) == search.blocked.has(id) }
+    }
+  }
+
+  rivals = search.blocked.intersection(locks.locks[row].holders).keys()
+  prove every id in locks.locks[row].holders { rivals.has(id) == search.blocked.has(id) }
+  rivals.min()
 }
 
 // Follows the waits of the row's holders, and of whomever they wait for. Returns true if none leads
