@@ -125,7 +125,7 @@ fn add_waiters(
 
   claim starts_with(blocked, old blocked)
 
-  rows = locks.contested[holder]
+  rows = locks.held.contested[holder]
   for at, row in rows {
     invariant has_waiters_of(locks, seen_rows, blocked)
     invariant every other: TransactionId {
@@ -295,7 +295,7 @@ fn find_reach(locks: LockTable, source: TransactionId) -> Reach {
 fn Reach.follow(edit self, locks: LockTable, holder: TransactionId) {
   claim @has_followed(locks, holder) and @grew_from(old self, locks, holder)
 
-  rows = locks.contested[holder]
+  rows = locks.held.contested[holder]
   for at, row in rows {
     invariant every i in 0..at { @covers(locks, rows[i]) }
 

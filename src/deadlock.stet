@@ -35,7 +35,7 @@ pub fn find_rival(locks: LockTable, row: RowId, asker: TransactionId) -> Transac
   while search.next_holder() is some(holder) {
     invariant search.is_from(locks, sources)
 
-    work += locks.contested[holder].size
+    work += locks.held.contested[holder].size
     if work > 2 * looked_ahead {
       if is_clear_ahead(locks, row, asker, work) { return none }
       looked_ahead = work

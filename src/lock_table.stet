@@ -1,5 +1,6 @@
 // Every row's lock, and what each transaction holds and waits for.
 import ./deadlock { find_rival, is_rival }
+import ./held_rows { HeldRows }
 import ./lock { Grant, Lock, Mode, Tick, TransactionId, Waiter, members }
 
 // Rows and transactions are both numbered from 0.
@@ -8,29 +9,22 @@ pub type RowId = Size
 // The rival is the first of the row's holders whom the asker is blocking.
 pub type Answer = granted | waiting | deadlock(rival: TransactionId)
 
-// `held` lists the rows that each transaction has locked, and `contested` those of them that have a
-// queue. Searches only go through the second, since a transaction may hold any number of rows.
-// `awaited` has the row that it's queued for.
+// `awaited` has the row that each transaction is queued for.
 pub type LockTable {
   pub readonly locks: List<Lock>,
-  held: List<List<RowId>>,
-  pub readonly contested: List<List<RowId>>,
+  pub readonly held: HeldRows,
   pub readonly awaited: List<RowId?>,
 }
-  claim every transaction, rows in @held {
-    every row in rows { row < @locks.size and @locks[row].holders.has(transaction) }
+  claim every holder: TransactionId, row: RowId {
+    @held.has(holder, row) == (row < @locks.size and @locks[row].holders.has(holder))
   }
 
-  claim every row, lock in @locks {
-    every holder in lock.holders { holder < @held.size and @held[holder].has(row) }
-  }
-
-  claim every transaction, rows in @contested {
-    every row in rows { row < @locks.size and @locks[row].holders.has(transaction) }
+  claim every holder: TransactionId, row: RowId {
+    if @held.has_contested(holder, row) { row < @locks.size and @locks[row].holders.has(holder) }
   }
 
   claim every row, lock in @locks, holder in lock.holders {
-    lock.queue.is_empty() or (holder < @contested.size and @contested[holder].has(row))
+    lock.queue.is_empty() or @held.has_contested(holder, row)
   }
 
   // A transaction waits in one place at a time.
@@ -42,8 +36,7 @@ pub type LockTable {
 pub fn LockTable.new(row_count: Size, transaction_count: Size) -> LockTable {
   LockTable {
     locks: List.filled(row_count, Lock.new()),
-    held: List.filled(transaction_count, []),
-    contested: List.filled(transaction_count, []),
+    held: HeldRows.new(transaction_count),
     awaited: List<RowId?>.filled(transaction_count, none),
   }
 }
@@ -101,21 +94,15 @@ pub fn LockTable.request(edit self, row: RowId, request: Waiter) -> Answer {
   transaction = request.transaction
   if @awaited[transaction] is not none { panic("a waiter asked for another lock") }
   was_holder = @locks[row].holders.has(transaction)
+  has_queue = not @locks[row].queue.is_empty()
   if @locks[row].try_acquire(transaction, request.mode) {
-    if not was_holder {
-      @held[transaction].push(row)
-      if not @locks[row].queue.is_empty() { @contested[transaction].push(row) }
-    }
-
+    if not was_holder { @held.add(transaction, row, has_queue) }
     return :granted
   }
 
   prove identical(self, old self)
   if find_rival(self, row, transaction) is some(rival) { return :deadlock(rival) }
-  if @locks[row].queue.is_empty() {
-    for holder in @locks[row].holders { @contested[holder].push(row) }
-  }
-
+  if not has_queue { @held.queue_formed(row, @locks[row].holders) }
   @locks[row].enqueue(request)
   @awaited[transaction] = row
   :waiting
@@ -137,8 +124,7 @@ pub fn LockTable.release(edit self, row: RowId, transaction: TransactionId) -> B
 
   if not @locks[row].holders.has(transaction) { return false }
   @locks[row].release(transaction)
-  @held[transaction].retain(other => other != row)
-  @contested[transaction].retain(other => other != row)
+  @held.remove(transaction, row)
   true
 }
 
@@ -149,8 +135,7 @@ pub fn LockTable.release_all(edit self, transaction: TransactionId) -> List<RowI
   claim @locks.size == (old @locks).size
   claim every row, lock in @locks { result.has(row) or identical(lock, (old @locks)[row]) }
 
-  @contested[transaction] = []
-  rows = replace(edit @held[transaction], [])
+  rows = @held.remove_all(transaction)
   for at, row in rows {
     invariant @locks.size == (old @locks).size
     invariant every now: Tick { @ticks_pending(now) == (old self).ticks_pending(now) }
@@ -180,40 +165,23 @@ pub fn LockTable.hand_over(edit self, row: RowId, grant: Grant) -> List<Waiter> 
 
   is_upgrade = not @locks[row].holders.is_empty()
   winners = @locks[row].hand_over(grant)
+  has_queue = not @locks[row].queue.is_empty()
   if not is_upgrade {
     for at, winner in winners {
-      invariant @held.size == (old @held).size
-      invariant every i in 0..at { winners[i].transaction < @held.size }
-      invariant every holder in 0..@held.size, each_row: RowId {
-        @held[holder].has(each_row)
-          == ((old @held)[holder].has(each_row)
-            or (each_row == row and any i in 0..at { winners[i].transaction == holder }))
+      invariant every holder: TransactionId, each_row: RowId {
+        is_new = each_row == row and any i in 0..at { winners[i].transaction == holder }
+        @held.has(holder, each_row) == ((old @held).has(holder, each_row) or is_new)
+          and @held.has_contested(holder, each_row)
+            == ((old @held).has_contested(holder, each_row) or (is_new and has_queue))
       }
 
-      @held[winner.transaction].push(row)
+      @held.add(winner.transaction, row, has_queue)
     }
+  } else if not has_queue {
+    @held.queue_emptied(row, winners[0].transaction)
   }
 
   for winner in winners { @awaited[winner.transaction] = none }
-
-  has_queue = not @locks[row].queue.is_empty()
-  if has_queue and not is_upgrade {
-    for at, winner in winners {
-      invariant @contested.size == (old @contested).size
-      invariant every i in 0..at { winners[i].transaction < @contested.size }
-      invariant every holder in 0..@contested.size, each_row: RowId {
-        @contested[holder].has(each_row)
-          == ((old @contested)[holder].has(each_row)
-            or (each_row == row and any i in 0..at { winners[i].transaction == holder }))
-      }
-
-      @contested[winner.transaction].push(row)
-    }
-  } else if is_upgrade and not has_queue {
-    // The row was listed when the winner asked to write it, so it's near the end.
-    edit rows = @contested[winners[0].transaction]
-    rows.remove(rows.find_last_where(other => other == row) else panic("it had a queue"))
-  }
 
   winners
 }

@@ -37,12 +37,12 @@ test "whatever is asked for and let go, the shortcuts agree with the locks" (see
       else => _ = ask(edit locks, id, if rng.below(2) == 0 { :reading } else { :writing }, row)
     }
 
-    for holder, rows in locks.held {
+    for holder, rows in locks.held.all {
       expect locks.awaited[holder]
         == locks.locks.find_where(lock => lock.queue.any(waiter => waiter.transaction == holder))
       expect find_rival(locks, row, holder)
         == blocked_by(locks, [holder]).intersection(locks.locks[row].holders).keys().min()
-      expect locks.contested[holder].sorted()
+      expect locks.held.contested[holder].sorted()
         == rows.filter(each_row => not locks.locks[each_row].queue.is_empty()).sorted()
     }
   }
