@@ -38,6 +38,11 @@ pub fn HeldRows.remove_all(edit self, holder: TransactionId) -> List<RowId> {
 }
 
 pub fn HeldRows.queue_formed(edit self, row: RowId, holders: Set<TransactionId>) {
+  claim every holder: TransactionId, each_row: RowId {
+    @has_contested(holder, each_row)
+      == ((old self).has_contested(holder, each_row) or (each_row == row and holders.has(holder)))
+  }
+
   for holder in holders { @contested[holder].push(row) }
 }
 

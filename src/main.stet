@@ -146,6 +146,8 @@ fn run_and_save(options: Run, text: Str) -> Text {
 
 // Returns a script's workload, and the rows that it starts from.
 fn prepare(database: Store, text: Str, default_limit: Tick) -> (Workload, List<Row?>) {
+  claim if succeeds { result.0.row_names.all_distinct(name => name) }
+
   work = workload.expand(script.parse(text, database.columns()), default_limit)
   before = fetch_rows(database, work.row_names)
   (work, before)
