@@ -27,53 +27,24 @@ pub fn follow(history: History) -> Chains {
   claim total_ticks(result.stretches) == history.waits.sum(wait => wait.to - wait.from)
   claim every stretch in result.stretches { stretch.is_real() }
 
-  changes = queue_changes(history.waits)
-  var replay = Replay { history, nodes: Nodes.new(history) }
-  for at, next in changes {
-    invariant replay.waiters() == changes[..at].sum(done => done.change)
-    invariant replay.balance() == -changes[..at].sum(done => done.change * done.tick)
+  // The waits are in the order that they ended, so only their starts need sorting. Within a tick,
+  // those who leave come first, or the chains of two ticks could make a circle together.
+  starts = history.waits.filter(wait => wait.from < wait.to).sorted_by(wait => wait.from)
+  var replay = Replay { history, nodes: Nodes.new(history) }, started = 0
+  for wait in history.waits {
+    while starts.get(started) is some(next) and next.from < wait.to {
+      replay.advance(next.from)
+      replay.join(next)
+      started += 1
+    }
 
-    if next.tick != replay.now { replay.advance(next.tick) }
-    replay.apply(next)
+    // Even a wait of no ticks means that its row has changed hands.
+    replay.advance(wait.to)
+    replay.hand_over(wait.row)
+    if wait.from < wait.to { replay.leave(wait) }
   }
 
   Chains { stretches: take replay.stretches, shifts: take replay.shifts }
-}
-
-// Someone joining a row's queue, which is a change of 1, or leaving it, which is -1. A wait of no
-// ticks is a change of 0, and only matters because the row changed hands.
-data QueueChange { transaction: TransactionId, row: RowId, tick: Tick, change: Int }
-  where -1 <= change <= 1
-
-// Returns the changes in time order. Within a tick, those who leave come first, or the chains of
-// that tick and the one before could make a circle together.
-fn queue_changes(waits: [Wait]) -> List<QueueChange> {
-  claim result.sum(each_one => each_one.change) == 0
-  claim result.sum(each_one => each_one.change * each_one.tick)
-    == -waits.sum(wait => wait.to - wait.from)
-
-  var changes = List<QueueChange>()
-  for at, Wait { transaction, row, from, to } in waits {
-    invariant changes.sum(done => done.change) == -waits[..at].count(wait => wait.from < wait.to)
-    invariant changes.sum(done => done.change * done.tick)
-      == -waits[..at].sum(wait => if wait.from < wait.to { wait.to } else { 0 })
-
-    changes.push(QueueChange { transaction, row, tick: to, change: if from < to { -1 } else { 0 } })
-  }
-
-  for at, Wait { transaction, row, from, to } in waits {
-    invariant changes.sum(done => done.change) == -waits[at..].count(wait => wait.from < wait.to)
-    invariant changes.sum(done => done.change * done.tick)
-      == -waits[at..].sum(wait => if wait.from < wait.to { wait.to } else { 0 })
-        - waits[..at].sum(wait => wait.to - wait.from)
-
-    if from < to {
-      changes.push(QueueChange { transaction, row, tick: from, change: 1 })
-    }
-  }
-
-  changes.sort_by(each_one => each_one.tick)
-  changes
 }
 
 type Party = transaction(TransactionId) | row(RowId)
@@ -138,30 +109,29 @@ spec fn Replay.has_gained(self, change: Int, before: Replay) -> Bool {
   @waiters() == before.waiters() + change and @balance() == before.balance() - change * before.now
 }
 
-fn Replay.apply(edit self, next: QueueChange) {
-  claim @has_gained(next.change, old self)
+fn Replay.join(edit self, wait: Wait) {
+  claim @has_gained(1, old self)
 
-  if next.change == 0 and @nodes.of(:row(next.row)) is none { return }
-  row = @node_of(:row(next.row))
-  if next.change <= 0 { @let_go(row) }
-  if @members[row].hold is none and @loose_rows.last() != next.row { @loose_rows.push(next.row) }
-  if next.change == 0 { return }
+  if @nodes.of(:row(wait.row)) is none { @loose_rows.push(wait.row) }
+  waiter = @node_of(:transaction(wait.transaction))
+  @count(waiter, 1)
+  @link(waiter, @node_of(:row(wait.row)))
+}
 
-  waiter = @node_of(:transaction(next.transaction))
-  if next.change > 0 {
-    @count(waiter, 1)
-    @link(waiter, row)
-  } else {
-    @cut(waiter)
-    @count(waiter, -1)
-    @forget_if_idle(waiter)
-  }
+fn Replay.leave(edit self, wait: Wait) {
+  claim @has_gained(-1, old self)
+
+  waiter = @node_of(:transaction(wait.transaction))
+  @cut(waiter)
+  @count(waiter, -1)
+  @forget_if_idle(waiter)
 }
 
 // Ends a tick, by hanging each row that has waiters from its holder.
 fn Replay.advance(edit self, to: Tick) {
   claim @has_gained(0, old self) and @now == to
 
+  if to == @now { return }
   while @loose_rows.pop() is some(row) {
     node = @nodes.of(:row(row)) else continue
     if @members[node].hold is not none { continue }
@@ -173,10 +143,12 @@ fn Replay.advance(edit self, to: Tick) {
   @now = to
 }
 
-fn Replay.let_go(edit self, row_node: NodeId) {
-  Hold { holder, row, waiters } = @members[row_node].hold.take() else return
+fn Replay.hand_over(edit self, row: RowId) {
+  node = @nodes.of(:row(row)) else return
+  Hold { holder, waiters, .. } = @members[node].hold.take() else return
   @shifts.push(Shift { holder, row, tick: @now, change: -waiters })
-  @cut(row_node)
+  @cut(node)
+  @loose_rows.push(row)
 }
 
 fn Replay.node_of(edit self, party: Party) -> NodeId {

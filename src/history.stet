@@ -13,7 +13,8 @@ pub type Activity = running(line: Size) | waiting(row: RowId)
 // A lock passed to waiters, because `by` released it or ended a try.
 pub data Handover { tick: Tick, by: TransactionId, reason: Reason }
 
-// There's a list of spans for each transaction, and of handovers for each row, both in time order.
+// The waits are in the order that they ended. There's a list of spans for each transaction, and of
+// handovers for each row, both in time order.
 pub data History { waits: List<Wait>, spans: List<List<Span>>, handovers: List<List<Handover>> }
 
 pub fn History.new(row_count: Size, transaction_count: Size) -> History {
