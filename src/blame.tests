@@ -6,8 +6,9 @@ import ./tangled { tangled_script }
 // Writes out the ticks blamed for each line and row, which the program never does.
 pub fn blame_by_row(text: Str, history: History) -> Map<(Int, Int), Int> {
   work = workload_of(text)
+  ruler = Ruler.new(work.templates)
   var blamed = Map<(Int, Int), Int>()
-  for change in holding.changes_by_line(history, chains.follow(history).shifts) {
+  for change in holding.changes_by_line(chains.follow(history, ruler), ruler) {
     blamed.get_or_insert((change.line, change.row), 0) += change.ticks
     for statement in work.template_at(change.line).statements {
       if statement.line <= change.line { continue }

@@ -3,9 +3,9 @@
 import ./blame { Charge }
 import ./history { History }
 
-// One tick of one wait, with the transaction at the head of its chain, the line that it was running
-// and the row that it was holding.
-pub data Cause { tick: Int, head: Int, line: Int, row: Int, chain_length: Int }
+// One tick of one wait, with the line that the head of its chain was running, how many ticks that
+// had left, and the row that it was holding.
+pub data Cause { line: Int, ticks_left: Int, row: Int, chain_length: Int }
 
 pub fn root_causes(history: History) -> List<Cause> {
   var causes = List<Cause>()
@@ -20,7 +20,7 @@ fn root_cause(history: History, row: Int, tick: Int, chain_length: Int) -> Cause
   handover = history.handovers[row].first_where(next => next.tick > tick) else panic("it ends")
   span = history.spans[handover.by].first_where(next => next.to > tick) else panic("it's busy")
   match span.activity {
-    :running(line) => Cause { tick, head: handover.by, line, row, chain_length }
+    :running(line) => Cause { line, ticks_left: span.to - tick, row, chain_length }
     :waiting(next) => root_cause(history, next, tick, chain_length + 1)
   }
 }
@@ -29,7 +29,7 @@ fn root_cause(history: History, row: Int, tick: Int, chain_length: Int) -> Cause
 pub fn charges_for(blamed: Map<(Int, Int), Int>) -> List<Charge> {
   var charges = Map<Int, Charge>()
   for (line, row) in blamed.keys().sorted_by(key => (-blamed[key], key.1)) {
-    edit charge = charges.get_or_insert(line, Charge { line, mostly_holding: row })
+    edit charge = charges.get_or_insert(line, Charge { line, ticks: 0, mostly_holding: row })
     charge.ticks += blamed[(line, row)]
   }
 

@@ -7,9 +7,12 @@ import ./forest { Forest, NodeId }
 import ./history { History, Wait }
 import ./lock { Tick, TransactionId }
 import ./lock_table { RowId }
+import ./ruler { Position, Ruler }
 
-// A time during which a fixed number of transactions were held up by one that was running.
-pub data Stretch { head: TransactionId, from: Tick, to: Tick, waiters: Int }
+// Part of the script that a holder ran while a fixed number of transactions were behind one of its
+// rows, directly or not. It's in positions and not in ticks of the clock, so that a holder's own
+// wait doesn't end the stretch of every row that it holds.
+pub data Stretch { row: RowId, from: Position, to: Position, waiters: Int }
 
 pub spec fn Stretch.is_real(self) -> Bool { @waiters > 0 and @from < @to }
 
@@ -17,20 +20,14 @@ pub spec fn total_ticks(stretches: [Stretch]) -> Int {
   stretches.sum(stretch => stretch.waiters * (stretch.to - stretch.from))
 }
 
-// A change in how many are behind a holder by way of one of its rows, directly or not. One that
-// comes while the holder is itself waiting may be dated later, up to the end of that wait.
-pub data Shift { holder: TransactionId, row: RowId, tick: Tick, change: Int }
-
-pub data Chains { stretches: List<Stretch>, shifts: List<Shift> }
-
-pub fn follow(history: History) -> Chains {
-  claim total_ticks(result.stretches) == history.waits.sum(wait => wait.to - wait.from)
-  claim every stretch in result.stretches { stretch.is_real() }
+pub fn follow(history: History, ruler: Ruler) -> List<Stretch> {
+  claim total_ticks(result) == history.waits.sum(wait => wait.to - wait.from)
+  claim every stretch in result { stretch.is_real() }
 
   // The waits are in the order that they ended, so only their starts need sorting. Within a tick,
   // those who leave come first, or the chains of two ticks could make a circle together.
   starts = history.waits.filter(wait => wait.from < wait.to).sorted_by(wait => wait.from)
-  var replay = Replay { history, nodes: Nodes.new(history) }, started = 0
+  var replay = Replay { history, ruler, nodes: Nodes.new(history) }, started = 0
   for wait in history.waits {
     while starts.get(started) is some(next) and next.from < wait.to {
       replay.advance(next.from)
@@ -44,10 +41,14 @@ pub fn follow(history: History) -> Chains {
     if wait.from < wait.to { replay.leave(wait) }
   }
 
-  Chains { stretches: take replay.stretches, shifts: take replay.shifts }
+  take replay.stretches
 }
 
 type Party = transaction(TransactionId) | row(RowId)
+
+fn Party.weight(self) -> Size {
+  if self is :transaction(_) { 1 } else { 0 }
+}
 
 // Each party's node, if it has one.
 type Nodes { by_transaction: List<NodeId?>, by_row: List<NodeId?> }
@@ -73,70 +74,50 @@ fn Nodes.set(edit self, party: Party, node: NodeId?) {
   }
 }
 
-// How many are waiting in a root's tree, and since when. It's 0 for any other node.
-data Tally { waiters: Size = 0, since: Tick = 0 }
-
 // What a node stands for. A row may have the holder that it hangs from.
-data Member { party: Party, hold: Hold? = none }
+data Member { party: Party, stretch: OpenStretch? = none }
 
-// `waiters` is how many are behind the row, according to the shifts so far.
-data Hold { holder: TransactionId, row: RowId, waiters: Size = 0 }
+data OpenStretch { holder: TransactionId, row: RowId, from: Position, waiters: Size = 0 }
 
-// Each transaction in the forest weighs 1, and each row nothing. `members` and `tallies` are by
+// Each transaction in the forest weighs 1, and each row nothing. `members` is by
 // node. A party only has a node while it has a part in a wait, which keeps them small and quick.
 type Replay {
   history: read History,
+  ruler: read Ruler,
   now: Tick = 0,
   forest: Forest = Forest.new(),
   nodes: Nodes,
   members: List<Member> = [],
-  tallies: List<Tally> = [],
   loose_rows: List<RowId> = [],  // Those that may need a holder when this tick is over.
   stretches: List<Stretch> = [],
-  shifts: List<Shift> = [],
 }
   claim every stretch in @stretches { stretch.is_real() }
 
-spec fn Replay.waiters(self) -> Int { @tallies.sum(tally => tally.waiters) }
-
-// With `waiters() * now`, this comes to all the ticks of waiting so far. Moving waiters from one
-// tally to another doesn't change it, so no tick is lost whatever the forest says.
-spec fn Replay.balance(self) -> Int {
-  total_ticks(@stretches) - @tallies.sum(tally => tally.waiters * tally.since)
-}
-
-spec fn Replay.has_gained(self, change: Int, before: Replay) -> Bool {
-  @waiters() == before.waiters() + change and @balance() == before.balance() - change * before.now
-}
-
 fn Replay.join(edit self, wait: Wait) {
-  claim @has_gained(1, old self)
-
   if @nodes.of(:row(wait.row)) is none { @loose_rows.push(wait.row) }
   waiter = @node_of(:transaction(wait.transaction))
-  @count(waiter, 1)
   @link(waiter, @node_of(:row(wait.row)))
 }
 
 fn Replay.leave(edit self, wait: Wait) {
-  claim @has_gained(-1, old self)
-
   waiter = @node_of(:transaction(wait.transaction))
   @cut(waiter)
-  @count(waiter, -1)
   @forget_if_idle(waiter)
 }
 
 // Ends a tick, by hanging each row that has waiters from its holder.
 fn Replay.advance(edit self, to: Tick) {
-  claim @has_gained(0, old self) and @now == to
-
   if to == @now { return }
   while @loose_rows.pop() is some(row) {
     node = @nodes.of(:row(row)) else continue
-    if @members[node].hold is not none { continue }
+    if @members[node].stretch is not none { continue }
     holder = @history.next_to_pass_on(row, @now)
-    @members[node].hold = Hold { holder, row }
+    @members[node].stretch = OpenStretch {
+      holder,
+      row,
+      from: position_at(@history, @ruler, holder, @now),
+    }
+
     @link(node, @node_of(:transaction(holder)))
   }
 
@@ -145,75 +126,63 @@ fn Replay.advance(edit self, to: Tick) {
 
 fn Replay.hand_over(edit self, row: RowId) {
   node = @nodes.of(:row(row)) else return
-  Hold { holder, waiters, .. } = @members[node].hold.take() else return
-  @shifts.push(Shift { holder, row, tick: @now, change: -waiters })
+  open = @members[node].stretch.take() else return
+  open.end(position_at(@history, @ruler, open.holder, @now), edit @stretches)
   @cut(node)
   @loose_rows.push(row)
 }
 
 fn Replay.node_of(edit self, party: Party) -> NodeId {
-  claim @has_gained(0, old self)
-
   if @nodes.of(party) is some(node) { return node }
-  node = @forest.add(if party is :transaction(_) { 1 } else { 0 })
+  node = @forest.add(party.weight())
   @nodes.set(party, node)
   if node < @members.size {
     @members[node] = Member { party }
   } else {
     @members.push(Member { party })
-    @tallies.push(Tally {})
   }
 
   node
 }
 
 fn Replay.forget_if_idle(edit self, root: NodeId) {
-  if @tallies[root].waiters > 0 { return }
+  if @forest.weight_of_tree(root) > @members[root].party.weight() { return }
   @nodes.set(@members[root].party, none)
   @forest.remove(root)
 }
 
 fn Replay.link(edit self, child: NodeId, parent: NodeId) {
-  claim @has_gained(0, old self)
-
-  waiters = @forest.weight_of_tree(child)
-  root = @forest.link(child, parent)
-  @count(child, -waiters)
-  @count(root, waiters)
-  @record_shifts()
+  _ = @forest.link(child, parent)
+  @recount()
 }
 
 fn Replay.cut(edit self, child: NodeId) {
-  claim @has_gained(0, old self)
-
   root = @forest.cut(child)
-  waiters = @forest.weight_of_tree(child)
-  @count(root, -waiters)
-  @count(child, waiters)
-  @record_shifts()
+  @recount()
   @forget_if_idle(root)
 }
 
-// Changes a root's tally, which ends its stretch.
-fn Replay.count(edit self, root: NodeId, change: Int) {
-  claim @has_gained(change, old self)
-
-  Tally { waiters, since } = @tallies[root]
-  if waiters > 0 and since != @now {
-    :transaction(head) = @members[root].party else panic("a row with waiters has a holder")
-    if @now < since { panic("the changes are in time order") }
-    @stretches.push(Stretch { head, from: since, to: @now, waiters })
-  }
-
-  @tallies[root] = Tally { waiters: waiters + change, since: @now }
-}
-
-fn Replay.record_shifts(edit self) {
+fn Replay.recount(edit self) {
   @forest.take_weighings(weighing => {
-    if edit @members[weighing.node].hold is some(hold) and hold.waiters != weighing.weight {
-      change = weighing.weight - hold.waiters
-      @shifts.push(Shift { holder: hold.holder, row: hold.row, tick: @now, change })
-      hold.waiters = weighing.weight
+    if edit @members[weighing.node].stretch is some(open) and open.waiters != weighing.weight {
+      position = position_at(@history, @ruler, open.holder, @now)
+      open.end(position, edit @stretches)
+      (open.from, open.waiters) = (position, weighing.weight)
     }
   })
+}
+
+fn OpenStretch.end(self, to: Position, edit stretches: List<Stretch>) {
+  if @from < to {
+    stretches.push(Stretch { row: @row, from: @from, to, waiters: @waiters })
+  }
+}
+
+// Returns how far a transaction that's running or waiting has got through the script.
+fn position_at(history: History, ruler: Ruler, id: TransactionId, tick: Tick) -> Position {
+  spans = history.spans[id]
+  at = spans.partition_point(span => span.to < tick)
+  if spans[at].activity is :running(line) { return ruler.ends[line] - (spans[at].to - tick) }
+  :running(line) = spans[at + 1].activity else panic("a statement runs once it has its lock")
+  ruler.start(line)
 }

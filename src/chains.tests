@@ -1,38 +1,26 @@
 import ./blame_model { root_causes }
-import ./helpers { run_script }
+import ./helpers { run_script, workload_of }
 import ./policy { Policy }
 import ./tangled { tangled_script }
 
-test "the stretches have the waiters behind each head, at each tick" (seed: u64, policy: Policy) {
-  history = run_script(tangled_script(seed), policy).history
+test "the stretches have the waiters behind each row, at each tick of each statement" (
+  seed: u64,
+  policy: Policy,
+) {
+  text = tangled_script(seed)
+  (history, ruler) = (run_script(text, policy).history, Ruler.new(workload_of(text).templates))
   var expected = Map<(Int, Int), Int>(), found = Map<(Int, Int), Int>()
-  for cause in root_causes(history) { expected.increment((cause.head, cause.tick)) }
-  for stretch in follow(history).stretches {
-    for tick in stretch.from..stretch.to {
-      found.get_or_insert((stretch.head, tick), 0) += stretch.waiters
+  for cause in root_causes(history) {
+    expected.increment((cause.row, ruler.ends[cause.line] - cause.ticks_left))
+  }
+
+  for stretch in follow(history, ruler) {
+    for position in stretch.from..stretch.to {
+      found.get_or_insert((stretch.row, position), 0) += stretch.waiters
     }
   }
 
   expect found == expected
-}
-
-test "the shifts add up to the waiters behind each row, while its holder is running" (
-  seed: u64,
-  policy: Policy,
-) {
-  history = run_script(tangled_script(seed), policy).history
-  var expected = Map<(Int, Int, Int), Int>(), behind = Map<(Int, Int), List<Shift>>()
-  for cause in root_causes(history) { expected.increment((cause.head, cause.row, cause.tick)) }
-  for shift in follow(history).shifts {
-    behind.get_or_insert((shift.holder, shift.row), []).push(shift)
-  }
-
-  for (head, row, tick), waiters in expected {
-    expect behind[(head, row)].filter(shift => shift.tick <= tick).sum(shift => shift.change)
-      == waiters
-  }
-
-  expect behind.all((_, shifts) => shifts.sum(shift => shift.change) == 0)
 }
 
 test "the tangled scripts reach long chains, and waits of no ticks" {

@@ -1,95 +1,92 @@
-// Finds the row that each statement was mostly holding when it kept others waiting.
+// Works out what each statement is charged, and the row that it was mostly holding.
 //
-// A statement can be blamed for every row that its transaction holds, so the split by row is too
-// large to write out. This goes through the script in order instead, and keeps count of the waiters
-// behind each row, over all of a block's copies and tries. A statement always takes the same ticks,
-// so the rows whose counts don't change while it runs are ranked just as their counts are.
+// A stretch may cover any number of statements, so the ticks for each statement and row are too
+// many to write out. This goes through the lines in order instead, and keeps count of the waiters
+// behind each row. The rows whose counts don't change during a line are ranked as their counts are.
 import sorted { SortedSet }
-import ./chains { Shift }
-import ./history { History }
+import ./blame { Charge }
+import ./chains { Stretch }
 import ./lock_table { RowId }
-import ./workload { Workload }
+import ./ruler { Position, Ruler }
 
-// The ticks blamed on a statement for all of its rows, and the row that has the most of them. In a
-// tie, that's the row with the lowest number.
-pub data Split { ticks: Int, largest: RowId }
-
-// Returns the splits by line, for the statements that kept anyone waiting.
-pub fn split_by_row(workload: Workload, history: History, shifts: [Shift]) -> Map<Size, Split> {
-  changes = changes_by_line(history, shifts)
-  var splits = Map<Size, Split>(), crowd = Crowd {}, done = 0
-  for template in workload.templates {
-    for statement in template.statements {
-      first = done
-      while changes.get(done)?.line == statement.line { done += 1 }
-      if crowd.pass(statement.ticks, changes[first..done]) is some(split) {
-        splits[statement.line] = split
-      }
+// Returns the statements that kept anyone waiting, in the order of their lines.
+pub fn charge_lines(stretches: [Stretch], ruler: Ruler) -> List<Charge> {
+  changes = changes_by_line(stretches, ruler)
+  var charges = List<Charge>(), waiters = WaitersByRow {}, done = 0
+  for line, end in ruler.ends {
+    first = done
+    while done < changes.size and changes[done].line == line { done += 1 }
+    (during, length) = (changes[first..done], end - ruler.start(line))
+    ticks = waiters.total * length + during.sum(change => change.ticks)
+    worst = waiters.pass_line(length, during)
+    if ticks > 0 {
+      charges.push(Charge { line, ticks, mostly_holding: worst else panic("a row had waiters") })
     }
   }
 
-  splits
+  charges
 }
 
-// How many more are behind a row after a statement than before it, and what that adds to the ticks
-// that the statement would otherwise be blamed for. Either may be negative.
-pub data Change { line: Size, row: RowId, waiters: Int = 0, ticks: Int = 0 }
+// How many more are behind a row after a line than before it, and what that adds to the ticks that
+// the line would otherwise be charged. Either may be negative.
+pub data RowChange { line: Size, row: RowId, waiters: Int = 0, ticks: Int = 0 }
 
 // Returns at most one change for each line and row, in the order of the lines.
-pub fn changes_by_line(history: History, shifts: [Shift]) -> List<Change> {
-  var changes = Map<(Size, RowId), Change>()
-  for shift in shifts {
-    (line, ticks_left) = place_of(history, shift)
-    edit change = changes.get_or_insert((line, shift.row), Change { line, row: shift.row })
-    change.waiters += shift.change
-    change.ticks += shift.change * ticks_left
+pub fn changes_by_line(stretches: [Stretch], ruler: Ruler) -> List<RowChange> {
+  var changes = Map<(Size, RowId), RowChange>()
+  for Stretch { row, from, to, waiters } in stretches {
+    (first, last) = (ruler.line_at(from), ruler.line_at(to - 1))
+    add_change(edit changes, first, row, waiters, ruler.ends[first] - from)
+    add_change(edit changes, last, row, -waiters, ruler.ends[last] - to)
   }
 
   changes.values().sorted_by(change => change.line)
 }
 
-// Returns the line that the holder had got to, and how many of its ticks were still to run.
-fn place_of(history: History, shift: Shift) -> (Size, Int) {
-  spans = history.spans[shift.holder]
-  at = spans.partition_point(span => span.to < shift.tick)
-  if spans[at].activity is :running(line) { return (line, spans[at].to - shift.tick) }
-  :running(line) = spans[at + 1].activity else panic("a statement runs once it has its lock")
-  (line, spans[at + 1].to - spans[at].to)
+fn add_change(
+  edit changes: Map<(Size, RowId), RowChange>,
+  line: Size,
+  row: RowId,
+  waiters: Int,
+  ticks_left: Int,
+) {
+  edit change = changes.get_or_insert((line, row), RowChange { line, row })
+  change.waiters += waiters
+  change.ticks += waiters * ticks_left
 }
 
 // The waiters behind each row that has any. `ranked` has the negated count and the row.
-type Crowd {
-  behind: Map<RowId, Int> = Map(),
+type WaitersByRow {
+  counts: Map<RowId, Size> = Map(),
   ranked: SortedSet<(Int, RowId)> = SortedSet.new(),
-  size: Int = 0,
+  total: Int = 0,
 }
 
-// Goes past one statement, and returns its split.
-fn Crowd.pass(edit self, ticks: Int, changes: [Change]) -> Split? {
-  total = @size * ticks + changes.sum(change => change.ticks)
+// Goes past a line, and returns the row with the most ticks of waiting during it. In a tie, that's
+// the row with the lowest number.
+fn WaitersByRow.pass_line(edit self, length: Int, changes: [RowChange]) -> RowId? {
   before = changes.map(change => @take_out(change.row))
-  var best = @ranked.first().map(((negated, row)) => (negated * ticks, row))
+  var best = @ranked.first().map(((negated, row)) => (negated * length, row))
   for at, change in changes {
-    rank = (-(before[at] * ticks + change.ticks), change.row)
+    rank = (-(before[at] * length + change.ticks), change.row)
     best = min(best else rank, rank)
     @put_in(change.row, before[at] + change.waiters)
   }
 
-  (_, largest) = try best
-  if total > 0 { Split { ticks: total, largest } } else { none }
+  best?.1
 }
 
 // Returns how many were behind the row.
-fn Crowd.take_out(edit self, row: RowId) -> Int {
-  waiters = @behind.swap_remove(row) else return 0
-  _ = @ranked.remove((-waiters, row))
-  @size -= waiters
-  waiters
+fn WaitersByRow.take_out(edit self, row: RowId) -> Int {
+  count = @counts.swap_remove(row) else return 0
+  _ = @ranked.remove((-count, row))
+  @total -= count
+  count
 }
 
-fn Crowd.put_in(edit self, row: RowId, waiters: Size) {
-  if waiters == 0 { return }
-  @behind[row] = waiters
-  _ = @ranked.add((-waiters, row))
-  @size += waiters
+fn WaitersByRow.put_in(edit self, row: RowId, count: Size) {
+  if count == 0 { return }
+  @counts[row] = count
+  _ = @ranked.add((-count, row))
+  @total += count
 }

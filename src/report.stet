@@ -132,7 +132,7 @@ fn to_blame(workload: Workload, ours: Run, first_come: Run, top: Size) -> Text {
     top,
     rest_row: (rest, more) => blame_row(rest, total, "", more),
     row: entry => {
-      held = entry.ours.map(charge => mostly_holding(workload, charge)) else ""
+      held = entry.ours.map(charge => workload.row_names[charge.mostly_holding].text()) else ""
       blame_row([entry], total, held, source_line(workload, entry.key))
     },
   )
@@ -155,11 +155,6 @@ fn blame_row(
   ticks = entries.sum(entry => entry.ours?.ticks else 0)
   share = if total > 0 { percent(ticks, total) } else { "" }
   ["{ticks}", share, "{entries.sum(entry => entry.first_come?.ticks else 0)}", held, label]
-}
-
-fn mostly_holding(workload: Workload, charge: Charge) -> Text {
-  row = charge.mostly_holding else return ""
-  workload.row_names[row].text()
 }
 
 fn retries(workload: Workload, ours: Run, first_come: Run, top: Size) -> Text {
