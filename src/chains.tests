@@ -1,6 +1,7 @@
 import ./blame_model { root_causes }
 import ./helpers { run_script, workload_of }
 import ./policy { Policy }
+import ./stretch { waiters_by_position }
 import ./tangled { tangled_script }
 
 test "the stretches have the waiters behind each row, at each tick of each statement" (
@@ -9,18 +10,12 @@ test "the stretches have the waiters behind each row, at each tick of each state
 ) {
   text = tangled_script(seed)
   (history, ruler) = (run_script(text, policy).history, Ruler.new(workload_of(text).templates))
-  var expected = Map<(Int, Int), Int>(), found = Map<(Int, Int), Int>()
+  var expected = Map<(Int, Int), Int>()
   for cause in root_causes(history) {
     expected.increment((cause.row, ruler.ends[cause.line] - cause.ticks_left))
   }
 
-  for stretch in follow(history, ruler) {
-    for position in stretch.from..stretch.to {
-      found.get_or_insert((stretch.row, position), 0) += stretch.waiters
-    }
-  }
-
-  expect found == expected
+  expect waiters_by_position(follow(history, ruler)) == expected
 }
 
 test "the tangled scripts reach long chains, and waits of no ticks" {

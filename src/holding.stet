@@ -5,9 +5,9 @@
 // behind each row. The rows whose counts don't change during a line are ranked as their counts are.
 import sorted { SortedSet }
 import ./blame { Charge }
-import ./chains { Stretch }
 import ./lock_table { RowId }
-import ./ruler { Position, Ruler }
+import ./ruler { Ruler }
+import ./stretch { Stretch }
 
 // Returns the statements that kept anyone waiting, in the order of their lines.
 pub fn charge_lines(stretches: [Stretch], ruler: Ruler) -> List<Charge> {
