@@ -18,8 +18,15 @@ pub fn follow(history: History, ruler: Ruler) -> List<Stretch> {
   // those who leave come first, or the chains of two ticks could make a circle together.
   starts = history.waits.filter(wait => wait.from < wait.to).sorted_by(wait => wait.from)
   var replay = Replay.new(history, ruler), started = 0
-  for wait in history.waits {
+  for at, wait in history.waits {
+    invariant replay.has_seen(starts[..started], history.waits[..at])
+    invariant every done in history.waits[..at], i in started..starts.size {
+      done.to <= starts[i].from
+    }
+
     while starts.get(started) is some(next) and next.from < wait.to {
+      invariant replay.has_seen(starts[..started], history.waits[..at])
+
       replay.advance(next.from)
       replay.join(next)
       started += 1
@@ -31,6 +38,7 @@ pub fn follow(history: History, ruler: Ruler) -> List<Stretch> {
     if wait.from < wait.to { replay.leave(wait.transaction) }
   }
 
+  prove started == starts.size
   (take replay.forest).finish()
 }
 
@@ -45,6 +53,7 @@ type Replay {
   row_nodes: List<NodeId>,
   loose_rows: List<RowId> = [],  // Those that may need a holder when this tick is over.
 }
+  claim @forest.is_sound()
 
 fn Replay.new(history: History, ruler: Ruler) -> Replay {
   Replay {
@@ -55,7 +64,18 @@ fn Replay.new(history: History, ruler: Ruler) -> Replay {
   }
 }
 
+// Whether its waiters and ticks are what the starts and ends of these waits come to.
+spec fn Replay.has_seen(self, starts: [Wait], ends: [Wait]) -> Bool {
+  @forest.waiters() == starts.size - ends.count(wait => wait.from < wait.to)
+    and @forest.ticks()
+      == @forest.waiters() * @forest.now
+        - starts.sum(wait => wait.from)
+        + ends.sum(wait => if wait.from < wait.to { wait.to } else { 0 })
+}
+
 fn Replay.join(edit self, wait: Wait) {
+  claim @forest.has_gained(1, old @forest)
+
   if @find_node(:row(wait.row)) is none { @loose_rows.push(wait.row) }
   row = @node_of(:row(wait.row))
   waiter = @node_of(:transaction(wait.transaction))
@@ -64,6 +84,8 @@ fn Replay.join(edit self, wait: Wait) {
 
 // Takes a row from its holder, unless that's been done for another waiter of the same batch.
 fn Replay.hand_over(edit self, row: RowId) {
+  claim @forest.has_gained(0, old @forest)
+
   node = @find_node(:row(row)) else return
   if @forest.is_root(node) { return }
   holder = @forest.cut(node)
@@ -72,6 +94,8 @@ fn Replay.hand_over(edit self, row: RowId) {
 }
 
 fn Replay.leave(edit self, transaction: TransactionId) {
+  claim @forest.has_gained(-1, old @forest)
+
   waiter = @find_node(:transaction(transaction)) else panic("it has joined a queue")
   row = @forest.cut(waiter)
   @forest.remove_if_idle(row)
@@ -80,8 +104,12 @@ fn Replay.leave(edit self, transaction: TransactionId) {
 
 // Before any time passes, each row that has waiters is hung from its holder.
 fn Replay.advance(edit self, to: Tick) {
+  claim @forest.has_advanced(to, old @forest)
+
   if to == @forest.now { return }
   while @loose_rows.pop() is some(row) {
+    invariant @forest.has_gained(0, old @forest)
+
     node = @find_node(:row(row)) else continue
     if not @forest.is_root(node) { continue }  // It's listed twice if its queue has formed again.
     holder = @node_of(:transaction(@history.next_to_pass_on(row, @forest.now)))
@@ -102,6 +130,9 @@ fn Replay.find_node(self, label: Label) -> NodeId? {
 
 // Adds a node if there isn't one.
 fn Replay.node_of(edit self, label: Label) -> NodeId {
+  claim @forest.has_gained(0, old @forest) and @forest.has_labels_of(old @forest)
+  claim result < @forest.labels.size and @forest.labels[result] == label
+
   if @find_node(label) is some(node) { return node }
   added = @forest.add(label, if label is :transaction(id) { @position_of(id) } else { 0 })
   match label {

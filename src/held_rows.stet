@@ -43,7 +43,14 @@ pub fn HeldRows.queue_formed(edit self, row: RowId, holders: Set<TransactionId>)
       == ((old self).has_contested(holder, each_row) or (each_row == row and holders.has(holder)))
   }
 
-  for holder in holders { @contested[holder].push(row) }
+  for holder in holders {
+    invariant every id: TransactionId, each_row: RowId {
+      is_new = each_row == row and holders.has(id) and not _rest.has(id)
+      @has_contested(id, each_row) == ((old self).has_contested(id, each_row) or is_new)
+    }
+
+    @contested[holder].push(row)
+  }
 }
 
 // A queue only empties while its row is held if the only holder has waited to write it. The row was
