@@ -3,21 +3,46 @@
 // A stretch may cover any number of statements, so the ticks for each statement and row are too
 // many to write out. This goes through the lines in order instead, and keeps count of the waiters
 // behind each row. The rows whose counts don't change during a line are ranked as their counts are.
+part holding_proofs
+
 import sorted { SortedSet }
 import ./blame { Charge }
 import ./lock_table { RowId }
 import ./ruler { Ruler }
-import ./stretch { Stretch }
+import ./stretch { Stretch, ticks_behind, total_ticks }
 
 // Returns the statements that kept anyone waiting, in the order of their lines.
 pub fn charge_lines(stretches: [Stretch], ruler: Ruler) -> List<Charge> {
+  proved require every stretch in stretches { stretch.is_real() }
+  claim result.sum(charge => charge.ticks) == total_ticks(stretches)
+  claim result.all_distinct(charge => charge.line)
+  claim every charge in result {
+    charge.ticks > 0 and charge.ticks == ticks_behind(stretches, ruler, charge.line, none)
+  }
+
   changes = changes_by_line(stretches, ruler)
   var charges = List<Charge>(), waiters = WaitersByRow {}, done = 0
   for line, end in ruler.ends {
+    invariant 0 <= done <= changes.size
+      and every at, change in changes { (at < done) == (change.line < line) }
+    invariant every row: RowId? { waiters.behind(row) == waiters_at(changes, line, row) }
+    invariant charges.sum(charge => charge.ticks)
+      == stretches.sum(stretch => stretch.ticks_between(0, ruler.start(line)))
+    invariant charges.all_distinct(charge => charge.line)
+    invariant every charge in charges {
+      charge.line < line
+        and charge.ticks > 0
+        and charge.ticks == ticks_behind(stretches, ruler, charge.line, none)
+    }
+
     first = done
     while done < changes.size and changes[done].line == line { done += 1 }
     (during, length) = (changes[first..done], end - ruler.start(line))
     ticks = waiters.total * length + during.sum(change => change.ticks)
+    proof changes_during(changes, line, first, done)
+    proof one_more_line(stretches, ruler, line)
+    prove waiters.behind(none) == waiters.total
+    prove ticks == ticks_behind(stretches, ruler, line, none)
     worst = waiters.pass_line(length, during)
     if ticks > 0 {
       charges.push(Charge { line, ticks, mostly_holding: worst else panic("a row had waiters") })
@@ -33,11 +58,34 @@ pub data RowChange { line: Size, row: RowId, waiters: Int = 0, ticks: Int = 0 }
 
 // Returns at most one change for each line and row, in the order of the lines.
 pub fn changes_by_line(stretches: [Stretch], ruler: Ruler) -> List<RowChange> {
+  proved require every stretch in stretches { stretch.is_real() }
+  claim describe(result, stretches, ruler)
+  claim every stretch in stretches { stretch.to <= ruler.start(ruler.ends.size) }
+  claim result.all_distinct(change => (change.line, change.row))
+  claim every later in 0..result.size, earlier in 0..later {
+    result[earlier].line <= result[later].line
+  }
+
   var changes = Map<(Size, RowId), RowChange>()
-  for Stretch { row, from, to, waiters } in stretches {
+  for at, Stretch { row, from, to, waiters } in stretches {
+    invariant describe(changes.values(), stretches[..at], ruler)
+    invariant every stretch in stretches[..at] { stretch.to <= ruler.start(ruler.ends.size) }
+    invariant every key, change in changes { key == (change.line, change.row) }
+
+    spec before = changes.values()
     (first, last) = (ruler.line_at(from), ruler.line_at(to - 1))
     add_change(edit changes, first, row, waiters, ruler.ends[first] - from)
     add_change(edit changes, last, row, -waiters, ruler.ends[last] - to)
+    proof one_more_stretch(
+      changes.values(),
+      before,
+      stretches[..at],
+      stretches[at],
+      ruler,
+      first,
+      last,
+    )
+    prove stretches[..at + 1] == stretches[..at] + [stretches[at]]
   }
 
   changes.values().sorted_by(change => change.line)
@@ -50,6 +98,19 @@ fn add_change(
   waiters: Int,
   ticks_left: Int,
 ) {
+  proved require every key, change in changes { key == (change.line, change.row) }
+  claim every each_line: Int, each_row: RowId? {
+    is_counted = each_row is none or each_row == row
+    waiters_at(changes.values(), each_line, each_row)
+        == waiters_at((old changes).values(), each_line, each_row)
+          + (if is_counted and line < each_line { waiters } else { 0 })
+      and extra_ticks(changes.values(), each_line, each_row)
+        == extra_ticks((old changes).values(), each_line, each_row)
+          + (if is_counted and line == each_line { waiters * ticks_left } else { 0 })
+  }
+
+  claim every key, change in changes { key == (change.line, change.row) }
+
   edit change = changes.get_or_insert((line, row), RowChange { line, row })
   change.waiters += waiters
   change.ticks += waiters * ticks_left
@@ -57,36 +118,64 @@ fn add_change(
 
 // The waiters behind each row that has any. `ranked` has the negated count and the row.
 type WaitersByRow {
-  counts: Map<RowId, Size> = Map(),
+  counts: Map<RowId, Int> = Map(),
   ranked: SortedSet<(Int, RowId)> = SortedSet.new(),
   total: Int = 0,
+}
+  claim every _, count in @counts { count > 0 }
+  claim @total == @counts.values().sum()
+
+// With no row, it's those behind any.
+spec fn WaitersByRow.behind(self, row: RowId?) -> Int {
+  if row is some(id) { @counts.get(id) else 0 } else { @total }
 }
 
 // Goes past a line, and returns the row with the most ticks of waiting during it. In a tie, that's
 // the row with the lowest number.
 fn WaitersByRow.pass_line(edit self, length: Int, changes: [RowChange]) -> RowId? {
-  before = changes.map(change => @take_out(change.row))
+  proved require changes.all_distinct(change => change.row)
+  proved require every row: RowId { @behind(row) + net_waiters(changes, row) >= 0 }
+  claim every row: RowId? {
+    @behind(row) == (old self).behind(row) + net_waiters(changes, row)
+  }
+
+  for change in changes {
+    if @counts.get(change.row) is some(count) { _ = @ranked.remove((-count, change.row)) }
+  }
+
   var best = @ranked.first().map(((negated, row)) => (negated * length, row))
   for at, change in changes {
-    rank = (-(before[at] * length + change.ticks), change.row)
+    invariant every row: RowId? {
+      @behind(row) == (old self).behind(row) + net_waiters(changes[..at], row)
+    }
+
+    prove net_waiters(changes[..at], change.row) == 0
+      and net_waiters(changes[at + 1..], change.row) == 0
+    prove net_waiters(changes, change.row) == change.waiters
+    before = @add(change.row, change.waiters)
+    rank = (-(before * length + change.ticks), change.row)
     best = min(best else rank, rank)
-    @put_in(change.row, before[at] + change.waiters)
   }
 
   best?.1
 }
 
-// Returns how many were behind the row.
-fn WaitersByRow.take_out(edit self, row: RowId) -> Int {
-  count = @counts.swap_remove(row) else return 0
-  _ = @ranked.remove((-count, row))
-  @total -= count
-  count
-}
+// Changes the count of a row that isn't ranked, and ranks it. Returns the count that it had.
+fn WaitersByRow.add(edit self, row: RowId, waiters: Int) -> Int {
+  proved require @behind(row) + waiters >= 0
+  claim result == (old self).behind(row)
+  claim every other: RowId? {
+    @behind(other)
+      == (old self).behind(other) + if other is none or other == row { waiters } else { 0 }
+  }
 
-fn WaitersByRow.put_in(edit self, row: RowId, count: Size) {
-  if count == 0 { return }
-  @counts[row] = count
-  _ = @ranked.add((-count, row))
-  @total += count
+  before = @counts.swap_remove(row) else 0
+  count = before + waiters
+  if count != 0 {
+    @counts[row] = count
+    _ = @ranked.add((-count, row))
+  }
+
+  @total += waiters
+  before
 }

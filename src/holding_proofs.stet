@@ -1,0 +1,89 @@
+// Why keeping count line by line gives the ticks that the stretches have.
+part of holding
+
+spec fn RowChange.is_for(self, row: RowId?) -> Bool { row is none or row == @row }
+
+spec fn net_waiters(changes: [RowChange], row: RowId?) -> Int {
+  changes.sum(change => if change.is_for(row) { change.waiters } else { 0 })
+}
+
+// How many are behind a row as a line begins.
+spec fn waiters_at(changes: [RowChange], line: Int, row: RowId?) -> Int {
+  changes.sum(change => if change.is_for(row) and change.line < line { change.waiters } else { 0 })
+}
+
+spec fn extra_ticks(changes: [RowChange], line: Int, row: RowId?) -> Int {
+  changes.sum(change => if change.is_for(row) and change.line == line { change.ticks } else { 0 })
+}
+
+// Whether the changes give the stretches' ticks for each line and row, with no count below zero.
+spec fn describe(changes: [RowChange], stretches: [Stretch], ruler: Ruler) -> Bool {
+  (every line: Int, row: RowId? { waiters_at(changes, line, row) >= 0 })
+    and every line in 0..ruler.ends.size, row: RowId? {
+      waiters_at(changes, line, row) * (ruler.ends[line] - ruler.start(line))
+          + extra_ticks(changes, line, row)
+        == ticks_behind(stretches, ruler, line, row)
+    }
+}
+
+proof fn one_more_stretch(
+  changes: [RowChange],
+  before: [RowChange],
+  done: [Stretch],
+  next: Stretch,
+  ruler: Ruler,
+  first: Size,
+  last: Size,
+) {
+  require describe(before, done, ruler),
+    next.is_real(),
+    first < ruler.ends.size,
+    last < ruler.ends.size
+  require ruler.start(first) <= next.from < ruler.ends[first],
+    ruler.start(last) < next.to <= ruler.ends[last]
+  require every line: Int, row: RowId? {
+    waiters = if row is none or row == next.row { next.waiters } else { 0 }
+    waiters_at(changes, line, row)
+        == waiters_at(before, line, row)
+          + (if first < line { waiters } else { 0 })
+          - (if last < line { waiters } else { 0 })
+      and extra_ticks(changes, line, row)
+        == extra_ticks(before, line, row)
+          + (if first == line { waiters * (ruler.ends[first] - next.from) } else { 0 })
+          - (if last == line { waiters * (ruler.ends[last] - next.to) } else { 0 })
+  }
+
+  claim describe(changes, done + [next], ruler)
+
+  prove first <= last
+  prove every line in 0..ruler.ends.size {
+    length = ruler.ends[line] - ruler.start(line)
+    next.ticks_between(ruler.start(line), ruler.ends[line])
+      == (if first < line <= last { next.waiters * length } else { 0 })
+        + (if first == line { next.waiters * (ruler.ends[first] - next.from) } else { 0 })
+        - (if last == line { next.waiters * (ruler.ends[last] - next.to) } else { 0 })
+  }
+}
+
+proof fn changes_during(changes: [RowChange], line: Int, first: Int, done: Int) {
+  require 0 <= first <= done <= changes.size
+  require every at, change in changes {
+    (at < first) == (change.line < line) and (at < done) == (change.line <= line)
+  }
+
+  claim extra_ticks(changes, line, none) == changes[first..done].sum(change => change.ticks)
+  claim every row: RowId? {
+    waiters_at(changes, line + 1, row)
+      == waiters_at(changes, line, row) + net_waiters(changes[first..done], row)
+  }
+
+  prove changes == changes[..first] + changes[first..done] + changes[done..]
+}
+
+proof fn one_more_line(stretches: [Stretch], ruler: Ruler, line: Size) {
+  require line < ruler.ends.size, every stretch in stretches { stretch.is_real() }
+  claim ticks_behind(stretches, ruler, line, none) >= 0
+  claim stretches.sum(stretch => stretch.ticks_between(0, ruler.ends[line]))
+    == stretches.sum(stretch => stretch.ticks_between(0, ruler.start(line)))
+      + ticks_behind(stretches, ruler, line, none)
+}
