@@ -5,8 +5,9 @@
 // behind each row. The rows whose counts don't change during a line are ranked as their counts are.
 part holding_proofs
 
-import sorted { SortedSet }
+import sorted { SortedMap }
 import ./blame { Charge }
+import ./lock { Tick }
 import ./lock_table { RowId }
 import ./ruler { Ruler }
 import ./stretch { Stretch, ticks_behind, total_ticks }
@@ -17,7 +18,9 @@ pub fn charge_lines(stretches: [Stretch], ruler: Ruler) -> List<Charge> {
   claim result.sum(charge => charge.ticks) == total_ticks(stretches)
   claim result.all_distinct(charge => charge.line)
   claim every charge in result {
-    charge.ticks > 0 and charge.ticks == ticks_behind(stretches, ruler, charge.line, none)
+    charge.ticks > 0
+      and charge.is_sum_of_rows(stretches, ruler)
+      and charge.has_worst_row(stretches, ruler)
   }
 
   changes = changes_by_line(stretches, ruler)
@@ -32,7 +35,8 @@ pub fn charge_lines(stretches: [Stretch], ruler: Ruler) -> List<Charge> {
     invariant every charge in charges {
       charge.line < line
         and charge.ticks > 0
-        and charge.ticks == ticks_behind(stretches, ruler, charge.line, none)
+        and charge.is_sum_of_rows(stretches, ruler)
+        and charge.has_worst_row(stretches, ruler)
     }
 
     first = done
@@ -43,9 +47,16 @@ pub fn charge_lines(stretches: [Stretch], ruler: Ruler) -> List<Charge> {
     proof one_more_line(stretches, ruler, line)
     prove waiters.behind(none) == waiters.total
     prove ticks == ticks_behind(stretches, ruler, line, none)
+    prove every row: RowId {
+      waiters.ticks_for(row, length, during) == ticks_behind(stretches, ruler, line, row)
+    }
+
     worst = waiters.pass_line(length, during)
     if ticks > 0 {
-      charges.push(Charge { line, ticks, mostly_holding: worst else panic("a row had waiters") })
+      charge = Charge { line, ticks, mostly_holding: worst else panic("a row had waiters") }
+      proof rows_add_up(charge, stretches, ruler)
+      prove charge.has_worst_row(stretches, ruler)
+      charges.push(charge)
     }
   }
 
@@ -119,63 +130,119 @@ fn add_change(
 // The waiters behind each row that has any. `ranked` has the negated count and the row.
 type WaitersByRow {
   counts: Map<RowId, Int> = Map(),
-  ranked: SortedSet<(Int, RowId)> = SortedSet.new(),
+  ranked: SortedMap<(Int, RowId), ()> = SortedMap.new(),
   total: Int = 0,
 }
   claim every _, count in @counts { count > 0 }
-  claim @total == @counts.values().sum()
+  claim @total == @counts.values().sum() and @ranked.is_valid()
+  claim every row, count in @counts { @ranked.has((-count, row)) }
+  claim every entry in @ranked.entries() {
+    @counts.get(entry.key.1) is some(count) and count == -entry.key.0
+  }
 
 // With no row, it's those behind any.
 spec fn WaitersByRow.behind(self, row: RowId?) -> Int {
   if row is some(id) { @counts.get(id) else 0 } else { @total }
 }
 
+spec fn WaitersByRow.ticks_for(self, row: RowId, length: Int, changes: [RowChange]) -> Int {
+  @behind(row) * length + net_ticks(changes, row)
+}
+
+// Whether no row has more ticks than this one, or as many and a lower number. Rows with none don't
+// count.
+spec fn WaitersByRow.is_worse(
+  self,
+  worst: RowId?,
+  row: RowId,
+  length: Int,
+  changes: [RowChange],
+) -> Bool {
+  ticks = @ticks_for(row, length, changes)
+  ticks <= 0
+    or (worst is some(id)
+      and (ticks < @ticks_for(id, length, changes)
+        or (ticks == @ticks_for(id, length, changes) and id <= row)))
+}
+
 // Goes past a line, and returns the row with the most ticks of waiting during it. In a tie, that's
 // the row with the lowest number.
-fn WaitersByRow.pass_line(edit self, length: Int, changes: [RowChange]) -> RowId? {
+fn WaitersByRow.pass_line(edit self, length: Tick, changes: [RowChange]) -> RowId? {
   proved require changes.all_distinct(change => change.row)
   proved require every row: RowId { @behind(row) + net_waiters(changes, row) >= 0 }
   claim every row: RowId? {
     @behind(row) == (old self).behind(row) + net_waiters(changes, row)
   }
 
-  for change in changes {
-    if @counts.get(change.row) is some(count) { _ = @ranked.remove((-count, change.row)) }
-  }
+  claim every row: RowId { (old self).is_worse(result, row, length, changes) }
 
-  var best = @ranked.first().map(((negated, row)) => (negated * length, row))
+  var before = List<Int>()
   for at, change in changes {
-    invariant every row: RowId? {
-      @behind(row) == (old self).behind(row) + net_waiters(changes[..at], row)
+    invariant before.size == at
+      and every i in 0..at { before[i] == (old self).behind(changes[i].row) }
+    invariant @total == old @total - before.sum()
+    invariant every row: RowId {
+      @behind(row) == if has_row(changes[..at], row) { 0 } else { (old self).behind(row) }
     }
 
-    prove net_waiters(changes[..at], change.row) == 0
-      and net_waiters(changes[at + 1..], change.row) == 0
-    prove net_waiters(changes, change.row) == change.waiters
-    before = @add(change.row, change.waiters)
-    rank = (-(before * length + change.ticks), change.row)
+    before.push(@take_out(change.row))
+  }
+
+  var best = @ranked.first().map(entry => (entry.key.0 * length, entry.key.1))
+  prove every row: RowId {
+    has_row(changes, row) or (net_ticks(changes, row) == 0 and net_waiters(changes, row) == 0)
+  }
+
+  for at, change in changes {
+    invariant @total == old @total - before[at..].sum() + net_waiters(changes[..at], none)
+    invariant every row: RowId {
+      @behind(row)
+        == if has_row(changes[at..], row) {
+          0
+        } else {
+          (old self).behind(row) + net_waiters(changes, row)
+        }
+    }
+
+    invariant if best is some((negated, row)) {
+      -negated == (old self).ticks_for(row, length, changes)
+    }
+
+    invariant every row: RowId {
+      has_row(changes[at..], row) or (old self).is_worse(best?.1, row, length, changes)
+    }
+
+    proof only_change(changes, at)
+    rank = (-(before[at] * length + change.ticks), change.row)
     best = min(best else rank, rank)
+    @put_in(change.row, before[at] + change.waiters)
   }
 
   best?.1
 }
 
-// Changes the count of a row that isn't ranked, and ranks it. Returns the count that it had.
-fn WaitersByRow.add(edit self, row: RowId, waiters: Int) -> Int {
-  proved require @behind(row) + waiters >= 0
-  claim result == (old self).behind(row)
-  claim every other: RowId? {
-    @behind(other)
-      == (old self).behind(other) + if other is none or other == row { waiters } else { 0 }
+// Returns how many were behind the row.
+fn WaitersByRow.take_out(edit self, row: RowId) -> Int {
+  claim result == (old self).behind(row) and @total == old @total - result
+  claim every other: RowId {
+    @behind(other) == if other == row { 0 } else { (old self).behind(other) }
   }
 
-  before = @counts.swap_remove(row) else 0
-  count = before + waiters
-  if count != 0 {
-    @counts[row] = count
-    _ = @ranked.add((-count, row))
+  count = @counts.swap_remove(row) else return 0
+  _ = @ranked.remove((-count, row))
+  @total -= count
+  count
+}
+
+fn WaitersByRow.put_in(edit self, row: RowId, count: Int) {
+  proved require count >= 0 and @behind(row) == 0
+  claim @total == old @total + count
+  claim every other: RowId {
+    @behind(other) == if other == row { count } else { (old self).behind(other) }
   }
 
-  @total += waiters
-  before
+  if count == 0 { return }
+  @counts[row] = count
+  _ = @ranked.put((-count, row), ())
+  @total += count
 }

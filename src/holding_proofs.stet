@@ -3,8 +3,16 @@ part of holding
 
 spec fn RowChange.is_for(self, row: RowId?) -> Bool { row is none or row == @row }
 
+spec fn has_row(changes: [RowChange], row: RowId) -> Bool {
+  changes.any(change => change.row == row)
+}
+
 spec fn net_waiters(changes: [RowChange], row: RowId?) -> Int {
   changes.sum(change => if change.is_for(row) { change.waiters } else { 0 })
+}
+
+spec fn net_ticks(changes: [RowChange], row: RowId?) -> Int {
+  changes.sum(change => if change.is_for(row) { change.ticks } else { 0 })
 }
 
 // How many are behind a row as a line begins.
@@ -71,7 +79,10 @@ proof fn changes_during(changes: [RowChange], line: Int, first: Int, done: Int) 
     (at < first) == (change.line < line) and (at < done) == (change.line <= line)
   }
 
-  claim extra_ticks(changes, line, none) == changes[first..done].sum(change => change.ticks)
+  claim every row: RowId? {
+    extra_ticks(changes, line, row) == net_ticks(changes[first..done], row)
+  }
+
   claim every row: RowId? {
     waiters_at(changes, line + 1, row)
       == waiters_at(changes, line, row) + net_waiters(changes[first..done], row)
@@ -80,10 +91,59 @@ proof fn changes_during(changes: [RowChange], line: Int, first: Int, done: Int) 
   prove changes == changes[..first] + changes[first..done] + changes[done..]
 }
 
+proof fn only_change(changes: [RowChange], at: Int) {
+  require 0 <= at < changes.size, changes.all_distinct(change => change.row)
+  claim net_waiters(changes, changes[at].row) == changes[at].waiters
+  claim net_ticks(changes, changes[at].row) == changes[at].ticks
+
+  prove changes == changes[..at] + [changes[at]] + changes[at + 1..]
+  prove not has_row(changes[..at], changes[at].row)
+    and not has_row(changes[at + 1..], changes[at].row)
+}
+
 proof fn one_more_line(stretches: [Stretch], ruler: Ruler, line: Size) {
   require line < ruler.ends.size, every stretch in stretches { stretch.is_real() }
   claim ticks_behind(stretches, ruler, line, none) >= 0
   claim stretches.sum(stretch => stretch.ticks_between(0, ruler.ends[line]))
     == stretches.sum(stretch => stretch.ticks_between(0, ruler.start(line)))
       + ticks_behind(stretches, ruler, line, none)
+}
+
+proof fn rows_add_up(charge: Charge, stretches: [Stretch], ruler: Ruler) {
+  require every stretch in stretches { stretch.is_real() }
+  require charge.line < ruler.ends.size,
+    charge.ticks == ticks_behind(stretches, ruler, charge.line, none),
+    charge.ticks > 0
+  claim charge.is_sum_of_rows(stretches, ruler)
+  claim any row: RowId { ticks_behind(stretches, ruler, charge.line, row) > 0 }
+
+  (from, to) = (ruler.start(charge.line), ruler.ends[charge.line])
+  prove every row: Int { ticks_behind(stretches, ruler, charge.line, row) >= 0 }
+  prove any stretch in stretches { stretch.ticks_between(from, to) > 0 }
+  prove every stretch in stretches {
+    stretch.ticks_between(from, to) <= ticks_behind(stretches, ruler, charge.line, stretch.row)
+  }
+
+  prove every count: Size {
+    range_list(0, count).sum(row => ticks_behind(stretches, ruler, charge.line, row))
+      == stretches.sum(stretch => if stretch.row < count {
+        stretch.ticks_between(from, to)
+      } else {
+        0
+      })
+  } by {
+    first_rows(stretches, ruler, charge.line, count)
+  }
+}
+
+proof fn first_rows(stretches: [Stretch], ruler: Ruler, line: Size, count: Size) {
+  require line < ruler.ends.size
+  claim range_list(0, count).sum(row => ticks_behind(stretches, ruler, line, row))
+    == stretches.sum(stretch => if stretch.row < count {
+      stretch.ticks_between(ruler.start(line), ruler.ends[line])
+    } else {
+      0
+    })
+
+  if count > 0 { first_rows(stretches, ruler, line, count - 1) }
 }

@@ -19,7 +19,7 @@ pub spec fn Stretch.ticks_between(self, from: Int, to: Int) -> Int {
 }
 
 // The ticks that were waited behind a row while a line ran, or with no row, behind any.
-pub spec fn ticks_behind(stretches: [Stretch], ruler: Ruler, line: Size, row: RowId?) -> Int {
+pub spec fn ticks_behind(stretches: [Stretch], ruler: Ruler, line: Size, row: Int?) -> Int {
   if line >= ruler.ends.size { return 0 }
   stretches.sum(stretch => if row is none or row == stretch.row {
     stretch.ticks_between(ruler.start(line), ruler.ends[line])
