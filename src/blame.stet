@@ -47,6 +47,7 @@ pub fn rank_statements(workload: Workload, history: History) -> List<Charge> {
     charge.is_sum_of_rows(waiting, laid_out) and charge.has_worst_row(waiting, laid_out)
   }
 
+  if history.waits.is_empty() { return [] }
   ruler = Ruler.new(workload.templates)
   stretches = chains.follow(history, ruler)
   holding.charge_lines(stretches, ruler).sorted_by(charge => (-charge.ticks, charge.line))

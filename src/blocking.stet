@@ -69,13 +69,13 @@ pub type Search {
 pub fn Search.new(sources: [TransactionId]) -> Search { Search { sources } }
 
 // Returns none when the search is finished.
-pub fn Search.next_holder(self) -> TransactionId? {
+pub inline fn Search.next_holder(self) -> TransactionId? {
   if @done < @sources.size { return @sources[@done] }
   at = @done - @sources.size
   if at < @blocked.size { @blocked.key_at(at) } else { none }
 }
 
-pub fn Search.follow(edit self, locks: LockTable, holder: TransactionId) {
+pub inline fn Search.follow(edit self, locks: LockTable, holder: TransactionId) {
   proved require @next_holder() == holder and @is_from(locks, @sources)
   claim @is_from(locks, old @sources)
 
