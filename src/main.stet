@@ -123,7 +123,7 @@ fn run(options: Run) -> Output {
 }
 
 // This goes on after an unsafe release, so that it can show what happened.
-fn dry_run(options: Run, text: Str) -> Output {
+fn dry_run(options: Run, take text: Text) -> Output {
   database = Store.open(options.database.path(), :reading)
   (work, before) = prepare(database, text, options.limit)
   ours = engine.run(work, before, :most_blocking, options.is_traced)
@@ -134,7 +134,7 @@ fn dry_run(options: Run, text: Str) -> Output {
   Output { text: findings + "\nThis was a dry run, so nothing was saved.\n", unsafe_release }
 }
 
-fn run_and_save(options: Run, text: Str) -> Text {
+fn run_and_save(options: Run, take text: Text) -> Text {
   var database = Store.open(options.database.path(), :writing)
   (work, before) = prepare(database, text, options.limit)
   ours = run_safely(work, before, :most_blocking, options.is_traced)
@@ -144,8 +144,9 @@ fn run_and_save(options: Run, text: Str) -> Text {
   findings + "\nSaved changes to {count.with_noun("row", "rows")}.\n"
 }
 
-// Returns a script's workload, and the rows that it starts from.
-fn prepare(database: Store, text: Str, default_limit: Tick) -> (Workload, List<Row?>) {
+// Returns a script's workload, and the rows that it starts from. It takes the text, which may be
+// large, so that it's freed before the runs.
+fn prepare(database: Store, take text: Text, default_limit: Tick) -> (Workload, List<Row?>) {
   claim if succeeds { result.0.row_names.all_distinct(name => name) }
 
   work = workload.expand(script.parse(text, database.columns()), default_limit)
