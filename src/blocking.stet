@@ -48,11 +48,7 @@ pub fn blocked_by(locks: LockTable, sources: [TransactionId]) -> Set<Transaction
   claim blocks_exactly(locks, sources, result)
 
   var search = Search.new(sources)
-  while search.next_holder() is some(holder) {
-    invariant search.is_from(locks, sources)
-
-    search.follow(locks, holder)
-  }
+  while search.next_holder() is some(holder) { search.follow(locks, holder) }
 
   take search.blocked
 }

@@ -192,8 +192,6 @@ fn Forest.expose(edit self, node: NodeId) -> NodeId {
   claim result == node or (@nodes[node].place is :hangs(from, _) and from == result)
 
   loop {
-    invariant @has_gained(0, old self)
-
     @splay(node)
     :hangs(from, _) = @nodes[node].place else return node
     if @is_root(from) { return from }

@@ -177,10 +177,7 @@ proof fn rotation_keeps_stretches(
 
   // For these sums, only the two that changed places matter.
   swapped = before.with_item_at(node, nodes[node]).with_item_at(parent, nodes[parent])
-  prove nodes[node].balance() + nodes[parent].balance()
-    == before[node].balance() + before[parent].balance()
   same_sum(nodes, swapped, each_one => each_one.balance())
-  same_sum(nodes, swapped, each_one => each_one.waiters_if_root())
   prove every id in 0..nodes.size {
     nodes.sum(other => other.weight_on(id)) == before.sum(other => other.weight_on(id))
   } by {

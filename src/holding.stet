@@ -80,8 +80,6 @@ pub fn changes_by_line(stretches: [Stretch], ruler: Ruler) -> List<RowChange> {
   var changes = Map<(Size, RowId), RowChange>()
   for at, Stretch { row, from, to, waiters } in stretches {
     invariant describe(changes.values(), stretches[..at], ruler)
-    invariant every stretch in stretches[..at] { stretch.to <= ruler.start(ruler.ends.size) }
-    invariant every key, change in changes { key == (change.line, change.row) }
 
     spec before = changes.values()
     (first, last) = (ruler.line_at(from), ruler.line_at(to - 1))
@@ -96,7 +94,6 @@ pub fn changes_by_line(stretches: [Stretch], ruler: Ruler) -> List<RowChange> {
       first,
       last,
     )
-    prove stretches[..at + 1] == stretches[..at] + [stretches[at]]
   }
 
   changes.values().sorted_by(change => change.line)

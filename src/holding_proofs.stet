@@ -87,18 +87,12 @@ proof fn changes_during(changes: [RowChange], line: Int, first: Int, done: Int) 
     waiters_at(changes, line + 1, row)
       == waiters_at(changes, line, row) + net_waiters(changes[first..done], row)
   }
-
-  prove changes == changes[..first] + changes[first..done] + changes[done..]
 }
 
 proof fn only_change(changes: [RowChange], at: Int) {
   require 0 <= at < changes.size, changes.all_distinct(change => change.row)
   claim net_waiters(changes, changes[at].row) == changes[at].waiters
   claim net_ticks(changes, changes[at].row) == changes[at].ticks
-
-  prove changes == changes[..at] + [changes[at]] + changes[at + 1..]
-  prove not has_row(changes[..at], changes[at].row)
-    and not has_row(changes[at + 1..], changes[at].row)
 }
 
 proof fn one_more_line(stretches: [Stretch], ruler: Ruler, line: Size) {
@@ -119,7 +113,6 @@ proof fn rows_add_up(charge: Charge, stretches: [Stretch], ruler: Ruler) {
 
   (from, to) = (ruler.start(charge.line), ruler.ends[charge.line])
   prove every row: Int { ticks_behind(stretches, ruler, charge.line, row) >= 0 }
-  prove any stretch in stretches { stretch.ticks_between(from, to) > 0 }
   prove every stretch in stretches {
     stretch.ticks_between(from, to) <= ticks_behind(stretches, ruler, charge.line, stretch.row)
   }

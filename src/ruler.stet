@@ -13,12 +13,8 @@ pub fn Ruler.new(templates: [Template]) -> Ruler {
   var ends = List<Position>(), end = 0
   for template in templates {
     invariant every each_end in ends { each_end <= end }
-    invariant every later in 0..ends.size, earlier in 0..later { ends[earlier] <= ends[later] }
 
     for statement in template.statements {
-      invariant every each_end in ends { each_end <= end }
-      invariant every later in 0..ends.size, earlier in 0..later { ends[earlier] <= ends[later] }
-
       ends.grow_to(statement.line, end)
       end += statement.ticks
       ends.push(end)
