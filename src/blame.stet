@@ -1,5 +1,8 @@
 // Charges every tick of waiting to its root cause, which is the statement that's running at the
 // head of the chain of waits.
+//
+// ruler.stet lays the script out end to end. chains.stet cuts the waiting into
+// stretches of the script, each behind one row. holding.stet then adds those up by statement.
 import ./chains
 import ./history { History }
 import ./holding

@@ -152,8 +152,7 @@ data Reach { blocked: Set<TransactionId> = Set(), shared_rows: Set<RowId> = Set(
 // A writer whose search came to shared rows, with its position in the queue.
 data Sharer { at: Size, reach: Reach }
 
-// Returns how many each writer is blocking, by position in the queue. It means nothing for a
-// reader.
+// Returns how many each writer is blocking, by its position in the queue. Readers are skipped.
 //
 // Two writers can only block the same transaction by way of a lock that has several holders. So
 // each one's search stops at those locks, and the crowd behind them is found once for all the

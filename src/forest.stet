@@ -4,6 +4,7 @@
 //
 // It's Sleator and Tarjan's link-cut tree. Below its root, a tree is divided into downward paths,
 // each kept as a splay tree with its top on the left. A path is named by its splay tree's root.
+// `heights` and the other terms of the proof are explained in forest_proofs.stet.
 part forest_proofs
 
 import ./lock { Tick, TransactionId }
@@ -22,7 +23,7 @@ type Place =
 // `left`, `right`, `total` and `top` are only for a node that's in a path.
 data Node {
   place: Place,
-  position: Position,  // A root has moved on from here.
+  position: Position,  // Where it stopped, or for a root, where it set off.
   hanging: Int = 0,    // The waiters in and below the paths that hang from it.
   left: NodeId? = none,
   right: NodeId? = none,
@@ -153,10 +154,10 @@ pub fn Forest.cut(edit self, child: NodeId) -> NodeId {
   @splay(child)
   @end_path_at(child)
   root = @end_stretch(child)
-  spec alone = self
-  @nodes[root].hanging -= @nodes[child].total
   if @nodes[child].left is not none or not @is_root(root) { panic("it isn't a root's child") }
+  spec alone = self
 
+  @nodes[root].hanging -= @nodes[child].total
   @nodes[child].place = :root(@now)
   prove @nodes == alone.nodes.with_item_at(child, @nodes[child]).with_item_at(root, @nodes[root])
   prove alone.nodes[child].total == weight(@labels[child]) + @nodes[child].hanging

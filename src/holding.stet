@@ -142,26 +142,6 @@ spec fn WaitersByRow.behind(self, row: RowId?) -> Int {
   if row is some(id) { @counts.get(id) else 0 } else { @total }
 }
 
-spec fn WaitersByRow.ticks_for(self, row: RowId, length: Int, changes: [RowChange]) -> Int {
-  @behind(row) * length + net_ticks(changes, row)
-}
-
-// Whether no row has more ticks than this one, or as many and a lower number. Rows with none don't
-// count.
-spec fn WaitersByRow.is_worse(
-  self,
-  worst: RowId?,
-  row: RowId,
-  length: Int,
-  changes: [RowChange],
-) -> Bool {
-  ticks = @ticks_for(row, length, changes)
-  ticks <= 0
-    or (worst is some(id)
-      and (ticks < @ticks_for(id, length, changes)
-        or (ticks == @ticks_for(id, length, changes) and id <= row)))
-}
-
 // Goes past a line, and returns the row with the most ticks of waiting during it. In a tie, that's
 // the row with the lowest number.
 fn WaitersByRow.pass_line(edit self, length: Tick, changes: [RowChange]) -> RowId? {
@@ -171,8 +151,9 @@ fn WaitersByRow.pass_line(edit self, length: Tick, changes: [RowChange]) -> RowI
     @behind(row) == (old self).behind(row) + net_waiters(changes, row)
   }
 
-  claim every row: RowId { (old self).is_worse(result, row, length, changes) }
+  claim every row: RowId { (old self).outranks(result, row, length, changes) }
 
+  // With the rows that change taken out, the best of the others is the first in rank.
   var before = List<Int>()
   for at, change in changes {
     invariant before.size == at
@@ -206,7 +187,7 @@ fn WaitersByRow.pass_line(edit self, length: Tick, changes: [RowChange]) -> RowI
     }
 
     invariant every row: RowId {
-      has_row(changes[at..], row) or (old self).is_worse(best?.1, row, length, changes)
+      has_row(changes[at..], row) or (old self).outranks(best?.1, row, length, changes)
     }
 
     proof only_change(changes, at)

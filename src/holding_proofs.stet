@@ -15,6 +15,25 @@ spec fn net_ticks(changes: [RowChange], row: RowId?) -> Int {
   changes.sum(change => if change.is_for(row) { change.ticks } else { 0 })
 }
 
+spec fn WaitersByRow.ticks_for(self, row: RowId, length: Int, changes: [RowChange]) -> Int {
+  @behind(row) * length + net_ticks(changes, row)
+}
+
+// Whether a row has no ticks, or `worst` has more, or as many and no higher a number.
+spec fn WaitersByRow.outranks(
+  self,
+  worst: RowId?,
+  row: RowId,
+  length: Int,
+  changes: [RowChange],
+) -> Bool {
+  ticks = @ticks_for(row, length, changes)
+  ticks <= 0
+    or (worst is some(id)
+      and (ticks < @ticks_for(id, length, changes)
+        or (ticks == @ticks_for(id, length, changes) and id <= row)))
+}
+
 // How many are behind a row as a line begins.
 spec fn waiters_at(changes: [RowChange], line: Int, row: RowId?) -> Int {
   changes.sum(change => if change.is_for(row) and change.line < line { change.waiters } else { 0 })

@@ -56,7 +56,7 @@ data Output { text: Text, unsafe_release: UnsafeRelease? = none }
 
 // Only `load` and `run` save anything, and a command's change takes effect in one step.
 claim never uses io.Folder.save except [load, save_changes]
-claim never uses save_changes except [run_and_save]
+claim never uses save_changes except [run]
 claim never uses store.save_manifest except [Store.open_or_create, Store.switch_to]
 claim before Store.switch_to(_, _) { Store.switch_to never called }
 claim before Store.write_segment(_, _, _) { Store.switch_to never called }

@@ -11,14 +11,10 @@ pub table Policy | label: Str {
   first_come     | "first-come order"
 }
 
-// Why a waiter got its lock.
-pub type Reason =
-  | came_first
-  | reached_limit
-  | blocks_most(blocked: Size)
-  | only_candidate  // It's bound to block the most, so nobody was counted, which could take long.
-  // It's the last reader, and wants to write. The lock hasn't freed up, so it's no choice.
-  | upgrade
+// Why a waiter got its lock. An only candidate is bound to block the most, so it has no count,
+// which could take long to find. An upgrade is when the last reader goes on to write, and isn't a
+// choice.
+pub type Reason = came_first | reached_limit | blocks_most(blocked: Size) | only_candidate | upgrade
 
 pub data Decision { grant: Grant, reason: Reason }
 
