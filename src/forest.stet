@@ -159,9 +159,14 @@ pub fn Forest.cut(edit self, child: NodeId) -> NodeId {
 
   @nodes[root].hanging -= @nodes[child].total
   @nodes[child].place = :root(@now)
+
+  // Only these two nodes have changed, and the child's own waiters have gone with it.
   prove @nodes == alone.nodes.with_item_at(child, @nodes[child]).with_item_at(root, @nodes[root])
   prove alone.nodes[child].total == weight(@labels[child]) + @nodes[child].hanging
   prove @waiters() == alone.waiters() - weight(@labels[child])
+  prove @nodes[child].balance() + @nodes[root].balance()
+    == alone.nodes[child].balance() + alone.nodes[root].balance() + weight(@labels[child]) * @now
+  prove @ticks() == alone.ticks()
   prove are_linked(@nodes)
   prove have_no_circle(@nodes, @heights.of)
   prove hanging_adds_up(@nodes)
