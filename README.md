@@ -1,11 +1,17 @@
 # locknext
 
-A durable table engine that gives a contested lock to whichever waiters are holding up the most
-work, and charges every tick of waiting to its root cause. You write timed transactions, and it runs
-them on your stored rows, compares the waiting with first-come order and ranks the statements to
-blame.
+locknext shows whether lock queues are what's slowing a set of transactions, such as a shop's
+checkout, and which statements are to blame. You write a script of timed transactions, and it runs
+them on tables that it keeps in files.
+
+When a lock frees up, it goes to the waiters who are blocking the most transactions, unless someone
+has reached a waiting limit. The report compares that order with first-come order, and charges every
+tick of waiting to the statement that was its root cause.
 
 ## Running it
+
+From the top of the project, these commands build the program, load a small shop, run its checkouts
+and show the stock that's left:
 
     stet build
     tmp/main load tmp/shop products examples/products.csv
@@ -70,6 +76,12 @@ many ticks a copy waits for a lock before it takes priority. A block ends with `
 `rollback`. In a key or a value, `$n` is the copy's number, the copies take `a|b|c` in turn, and
 quotes keep spaces and symbols as they are.
 
+A value is plain text apart from `$n` and `|`. So `stock = stock-1` saves the letters `stock-1`, and
+in the first copy `$name` saves `1ame`. To do arithmetic, use `+=` or `-=`.
+
+A waiter at its limit only takes priority when the lock frees up. So a reader who holds the row and
+goes on to write it passes that waiter.
+
 Outside quotes, `#` starts a comment only at the start of a line, or after a space or tab. Any other
 `#` that's outside quotes and comments is a mistake, and the script is refused before anything runs.
 So write `"1#2"` for the key 1#2.
@@ -131,7 +143,12 @@ still commit, and leave the same rows. Most of what's left is waiting for the gi
   two buyers each check the last item, release it, and then both take it.
 
 Neither happens if each block's releases come after its last statement that takes a lock, and it
-ends with `commit`, as in the shop.
+ends with `commit`, as in the shop. The "last statement that takes a lock" includes one on a row that
+the copy already holds, such as a `check` of a row that it has updated.
+
+Not every harm is refused. Another transaction's `check` may fail on a released, half-done value,
+and that run is still saved. If a recount sets the stock to 0, releases it and later sets it to 500,
+then a sale that checks the stock in between is rolled back.
 
 A refused run prints no trace or report. To see what happened, add `--dry-run`. That prints all that
 any dry run does, for both orders as they ran, and then gives the refusal and exits with 1.
@@ -155,7 +172,8 @@ Only a deadlock is retried. The lost try is undone and its locks are freed at on
 from the first statement, on the rows as they then are, with the same `$n`, choices, limit and place
 in the script's order. `--trace` shows it as `starts try 2`.
 
-If either order retried, the report has one more list, before Rollbacks:
+If either order retried, the report has one more list, before Rollbacks. On the shop,
+`tmp/main run tmp/shop examples/retry.txt --dry-run` prints these:
 
     Retries after a deadlock (and ticks lost)
     most blocking  first come  rival       statement
@@ -176,112 +194,134 @@ The counts of commits and rollbacks have each copy once, by its last try. A copy
 its first start to its last try's end. Waiting, blame and handovers include every try. A pause isn't
 waiting, and nothing is blamed for it.
 
-## Storage and size
+## The database's folder
 
 A table is a few sorted files of checksummed blocks, which are merged as they pile up. A run reads
-just the blocks that it needs, and takes effect by replacing one manifest file. A million rows load
-in about 2 seconds, and a million uncontested transactions take about 8 seconds and 1.5 GB.
-
-A script at the limit of 5,000,000 statements can take about 4 GB of memory, or 6 GB with `--trace`,
-as it does if each is a copy that inserts its own short row. If they share one row, it takes about
-2 GB, and if each has a block of its own, about 7 GB, or 9 GB with `--trace`. Long keys and wide
-rows take more, and the limit doesn't bound those. A script with `release` keeps a record of its run
-to check, and took up to 4.4 GB at the limit without `--trace`.
+just the blocks that it needs, and takes effect by replacing one manifest file.
 
 A database may share its folder with other files, but **the names `manifest` and `<digits>.rows`
 there are the database's own.** A file of yours that has such a name may be written over or removed.
 
-Apart from the slow cases below, a long transaction or a long line of waits takes time and memory
-about in proportion to its length. A line of 50,000 orders that each wait for the one before takes
-about a second, and a stocktake that waits at each of 300,000 rows takes about two.
+New files of rows don't take the old files' permissions. To keep the rows private, make the folder
+private, as with `chmod 700 tmp/shop`.
 
-Time grows with the square of a queue's length. With no waiting limit in reach, 20,000 waiters for
-one row take about 2 seconds, and 10,000 who block 10,000 more take about 7. It grows with the cube
-if the waiters all block one crowd, and each also blocks a different set of shared rows: 1,000 of
-those take about 5 seconds. Each retry joins its queues afresh, so 2,000 transactions that queue for
-two rows and retry 600,000 times in all take about 20 seconds. A `release` looks through the rows
-that its copy holds, so a copy that locks 100,000 rows and then releases each takes about 4 seconds.
+## Time and memory
 
-Until a waiting limit is reached, each choice between candidates counts everyone whom they block,
-and with `--trace` so does a handover to an only candidate. So a stocktake that beats a rival to
-each of 20,000 rows, and keeps them all waiting, takes about 9 seconds. A traced line of 20,000
-orders with no limit in reach takes about 7.
+Most runs take time and memory about in proportion to their size.
 
-## What's proved, and what's only tested
+| Job | Rough cost |
+|-|-|
+| Loading a million rows | 2 seconds |
+| A million uncontested transactions | 8 seconds and 1.5 GB |
+| A line of 50,000 orders that each wait for the one before | 1 second |
+| A stocktake that waits at each of 300,000 rows | 2 seconds |
 
-The proofs are about calls that return: they don't rule out a panic or a run that never ends.
+A script at the limit of 5,000,000 statements needs several gigabytes. Long keys and wide rows take
+more than this, and the limit doesn't bound those.
 
-Proved, with where each proof stops:
+| Script at the limit | Rough memory |
+|-|-|
+| Copies that share one row | 2 GB |
+| Copies that each insert a short row | 4 GB, or 6 GB with `--trace` |
+| Copies that use `release`, whose run is recorded to be checked | up to 4.4 GB without `--trace` |
+| Separate blocks that each insert a short row | 7 GB, or 9 GB with `--trace` |
+
+A few kinds of script are slow for their size:
+- **Long queues.** Time grows with the square of a queue's length. With no waiting limit in reach,
+  20,000 waiters for one row take about 2 seconds, and 10,000 who block 10,000 more take about 7.
+- **Overlapping crowds.** Time grows with the cube if the waiters all block one crowd, and each also
+  blocks a different set of shared rows. A thousand of those take about 5 seconds.
+- **Many retries.** Each retry joins its queues afresh, so 2,000 transactions that queue for two
+  rows and retry 600,000 times in all take about 20 seconds.
+- **Many releases by one copy.** A `release` looks through the rows that its copy holds, so locking
+  100,000 rows and then releasing each takes about 4 seconds.
+- **Many contests.** Until a waiting limit is reached, each choice between candidates counts
+  everyone whom they block. So a stocktake that beats a rival to each of 20,000 rows, and keeps them
+  all waiting, takes about 9 seconds.
+- **Traced lines of waits.** With `--trace`, a handover to an only candidate is counted in the same
+  way. So a traced line of 20,000 orders with no limit in reach takes about 7 seconds.
+
+## What's proved
+
+`stet prove --thorough` proves these for every input. The proofs are about calls that return, so
+they don't rule out a panic or a run that never ends.
+
 - **Who gets a lock.** The candidates are each waiting writer, and the waiting readers as one batch.
   When nobody has reached a waiting limit, the one that blocks the most is chosen, and in a tie the
   one that asked first. Otherwise a waiter at its limit is chosen, and no later waiter is chosen
   over one. First-come order passes nobody. The engine hands every freed lock that has waiters to
-  the chosen candidate alone, before anyone else can ask for it. Getting each transaction's limit
-  from the script is only tested.
+  the chosen candidate alone, before anyone else can ask for it.
 - **Counted once.** A candidate's count is the number of different transactions that wait, directly
   or indirectly, for any of its members. That goes for a batch of readers too.
 - **Blame adds up.** The ticks blamed on statements equal the ticks that passed while transactions
-  were in lock queues. No statement is ranked twice, and the worst is first. That every charge is
-  positive rests on a check, on every run, that no count of waiters goes below zero. Which statement
-  and row are blamed, whose wait it was, and printing the numbers are only tested.
+  were in lock queues. No count of waiters goes below zero, and every charge is positive. No
+  statement is ranked twice, and the worst is first.
+- **The row mostly held.** A statement's ticks by row add up to its charge, and the row that's
+  picked has the most of them.
 - **Locks.** A lock only lets a transaction write if that's its only holder, and a statement that
   takes a shared lock doesn't change its row. A request is granted at once if nobody else holds the
   row, or if it's to read a row that's only being read and has no queue. One that isn't granted is a
-  deadlock exactly when it would wait for a transaction that it's blocking. Which lock each
-  statement asks for is only tested, as is that a copy keeps it until it releases it or its try
-  ends, and no longer.
+  deadlock exactly when it would wait for a transaction that it's blocking.
 - **Releases.** A lock that a `release` frees is passed on by the same rule as at a commit, and no
-  other row's lock is touched. Taking one holder off a row leaves its other holders in place. That a
-  `release` does let go when its ticks are up, and its lines in the trace, are only tested.
+  other row's lock is touched. Taking one holder off a row leaves its other holders in place. Rows
+  are only saved if their run has passed the check for a release that comes too early.
 - **Retries.** A copy is tried again exactly when its request is a deadlock and it has had fewer
   retries than its block allows. With none left, it ends. Its kth retry is scheduled k pauses later,
   from its first statement. The rival that's found is the first of the row's holders whom the loser
-  is blocking. Reading `retry` and `pause`, and reporting that rival and the ticks lost, are only
-  tested.
+  is blocking.
 - **Undoing a try for a retry.** A try remembers how each row was before it changed it. A retry puts
-  all of those back, changes no other row and starts with nothing to undo. Undoing a copy that's
-  rolled back for good is only tested, as is that a whole run saves a copy's changes once or not at
-  all.
+  all of those back, changes no other row and starts with nothing to undo.
 - **The newest row.** Looking up a key and listing a table both give the row that was saved last.
   Merging a run's changes with a table's files gives the changed keys their new rows, and loses,
   alters or brings back no other. This supposes that each file was written in key order, and is read
-  as it was written. The rows from a load or a merge are proved to be in key order, and to decode as
-  they were encoded. Their trip through the files and the manifest, and matching the rows found to
-  the script's keys, are only tested.
+  as it was written. The rows from a load or a merge are in key order, and decode as they were
+  encoded.
 - **What's saved.** A dry run saves nothing. Any other run that succeeds has handed over for saving
   exactly the rows that the most-blocking run changed. A command's change takes effect in one step,
   by replacing the manifest. It writes no rows after that, and removes no file before it. It only
   removes a `.rows` file whose number the database has given out, and that no table uses. A command
   that can't open or read a file of rows fails without saving its change.
 - **A script's size.** A script that's accepted has at most 5,000,000 statements, counting every
-  copy and retry, and no more than that are written out to be run. That a smaller script is never
-  refused for its size, and which line a refusal names, are only tested.
+  copy and retry, and no more than that are written out to be run.
 
-Checked on every run: each statement that needs a lock holds it when it takes effect, a lock is only
-handed over when nobody else holds it, no wait ends before it began, there are as many endings as
-copies, no request is left in a queue, a statement's ticks by row add up to its charge, and each
-block and manifest that's read matches its checksum. With `release`, it's also checked that no
-undone change was seen, and that the commits replay one at a time. It's proved that the rows that
-are saved have passed that check. The check itself, and that the first-come run gets it too, are
-only tested.
+## What's checked on every run
 
-Only tested:
-- Endings, retries, rows, each transaction's waiting, and blame by statement and row match a
-  separate tick-by-tick model, on generated workloads. Those are checked to reach limits, upgrades,
+These aren't proved, but a command that finds one of them false saves nothing.
+
+- Each statement that needs a lock holds it when it takes effect, and a lock is only handed over
+  when nobody else holds it.
+- There are as many endings as copies, and no request is left in a queue.
+- No wait ends before it began, and each chain of waits leads to a transaction that isn't waiting.
+- Each block and manifest that's read matches its checksum.
+- With `release`, no undone change was seen, and the commits replay one at a time.
+
+## What's only tested
+
+`stet test --thorough --scripts` runs the tests. Each module's are beside it in src/, those of whole
+commands are in src/commands/, and the scripts in test/ try the built program on large inputs.
+
+- **Whole runs.** Endings, retries, rows and each transaction's waiting match a separate
+  tick-by-tick model, on generated workloads. Those are checked to reach limits, upgrades,
   deadlocks, repeated retries, contests that a release starts, and contests that two paths to one
   transaction decide.
-- On longer chains and transactions, and on blocks with copies, the blame and the row mostly held
-  match going along every chain at every tick.
-- Large lines of waits and stocktakes, of 20 shapes, finish in seconds. Their memory was only
-  measured by hand.
-- A dry run prints its trace and report whether or not it's refused, and is refused just when a real
-  run is.
-- The report's list of retries, and its counts of handovers and of those with a waiter at its limit,
-  match that model too.
-- The rows end up as if the committed transactions had run one at a time, and a rollback or an
-  undone try leaves no trace.
-- A run with `release` that's accepted has rows that some one-at-a-time order gives. Only one order
-  is replayed, so where commits cross each other, a run may be refused that another order explains.
-- A command's changes are all or nothing across kills, power losses and disk failures, and commands
-  that overlap act as if they took turns.
-- Reading scripts and CSV files, including where a comment starts, and the report's text.
+- **Who's blamed.** The statement and row that each tick is charged to match that model. On longer
+  chains and transactions, and on blocks with copies, they match going along every chain at every
+  tick.
+- **Holding locks.** Each statement asks for the right lock. A copy keeps that lock until a
+  `release` of it has had its ticks or the try ends, and no longer.
+- **The rows that a run leaves.** They end up as if the committed transactions had run one at a
+  time, once each. A copy that's rolled back for good leaves no trace, and nor does an undone try.
+- **The check on releases.** Both orders get it, and a run that passes has rows that some
+  one-at-a-time order gives. Only one order is replayed, so where commits cross each other, a run
+  may be refused that another order explains. A dry run prints its trace and report whether or not
+  it's refused, and is refused just when a real run is.
+- **Reading scripts and CSV files.** Limits, retries, pauses and comments are read as described
+  above. A script within the size limit is never refused for its size, and a refusal names the right
+  line.
+- **The report and the trace.** They print the right words and numbers. The report's rivals, ticks
+  lost and counts of handovers match the model's.
+- **Storage.** Rows survive their trip through the files and the manifest, and are matched to the
+  script's keys. A command's changes are all or nothing across kills, power losses and disk
+  failures, and commands that overlap act as if they took turns.
+- **Speed.** Large lines of waits and stocktakes, of more than 20 shapes, finish in seconds. Memory
+  was only measured by hand.
