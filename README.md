@@ -143,8 +143,8 @@ still commit, and leave the same rows. Most of what's left is waiting for the gi
   two buyers each check the last item, release it, and then both take it.
 
 Neither happens if each block's releases come after its last statement that takes a lock, and it
-ends with `commit`, as in the shop. The "last statement that takes a lock" includes one on a row that
-the copy already holds, such as a `check` of a row that it has updated.
+ends with `commit`, as in the shop. The "last statement that takes a lock" includes one on a row
+that the copy already holds, such as a `check` of a row that it has updated.
 
 Not every harm is refused. Another transaction's `check` may fail on a released, half-done value,
 and that run is still saved. If a recount sets the stock to 0, releases it and later sets it to 500,
